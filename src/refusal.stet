@@ -1,0 +1,8 @@
+// Why a request was refused. The console gets "ERR", the case's name and its explanation.
+pub table Refusal | explanation: Str {
+  unknown         | "that isn't a command"
+  usage           | "the command takes other arguments"
+  range           | "a number is malformed or out of range"
+  occupied        | "there's already a plate in the machine"
+  overlap         | "the plate is longer than a circle of that radius"
+}
