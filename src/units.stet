@@ -10,3 +10,11 @@ pub type Radius = Int where 1_000 <= it <= 10_000
 
 // The flat plate, and the radius that it's wanted at.
 pub data Order { length: Length, width: Width, thickness: Thickness, radius: Radius }
+
+// Curvature is a billion divided by the radius, so 0 is flat and more is tighter. Whole numbers
+// keep the safety rules exact. A "bend" is a curvature under load, and a "curve" is the part of it
+// that stays.
+pub const curvature_scale = 1_000_000_000
+pub const max_curvature = curvature_scale / 400  // The top roll's own radius is 400.
+
+pub type Curvature = Int where 0 <= it <= max_curvature
