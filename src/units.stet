@@ -18,3 +18,11 @@ pub const curvature_scale = 1_000_000_000
 pub const max_curvature = curvature_scale / 400  // The top roll's own radius is 400.
 
 pub type Curvature = Int where 0 <= it <= max_curvature
+
+pub type Millimeters = Decimal(3)
+
+pub const min_span = 400
+pub const max_span = 1_200
+
+pub type Span = Int where min_span <= it <= max_span
+pub type Depth = Millimeters where 0 <= it <= 450

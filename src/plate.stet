@@ -1,0 +1,45 @@
+// One plate, with a point at each millimeter from its leading end.
+import ./rolls { Rolls }
+import ./steel { Steel }
+import ./units { Curvature, Order }
+
+// The rolls only bend one way, so a point's curve follows from the tightest bend that it has had.
+pub type Plate {
+  pub readonly order: Order,
+  pub readonly steel: Steel,
+  pub readonly bends: List<Curvature>,
+} where bends.size == order.length + 1
+
+pub fn Plate.flat(order: Order, metal: Steel) -> Plate {
+  Plate { order, steel: metal, bends: List.filled(order.length + 1, 0) }
+}
+
+// The permanent curve at a point.
+pub fn Plate.curve_at(self, point: Int) -> Curvature {
+  require 0 <= point <= @order.length
+
+  @steel.curve_after(@order.thickness, @bends[point])
+}
+
+// The force on the top roll while it's over a point, in kN.
+pub fn Plate.force(self, point: Int, setting: Rolls) -> Int {
+  require 0 <= point <= @order.length
+
+  curve = @steel.curve_after(@order.thickness, max(@bends[point], setting.bend()))
+
+  // Where the plate is already curved more than the rolls ask, the top roll is clear of it.
+  if curve >= setting.bend() { return 0 }
+  rolls.force(@order, setting.span, setting.bend() - curve)
+}
+
+// Bends each point from `first` through `last`.
+pub fn Plate.press(edit self, first: Int, last: Int, bend: Curvature) {
+  require 0 <= first <= last <= @order.length
+
+  claim @order == old @order and @steel == old @steel
+  claim every point, was in old @bends {
+    @bends[point] == if first <= point <= last { max(was, bend) } else { was }
+  }
+
+  for point in first..last + 1 { @bends[point] = max(@bends[point], bend) }
+}

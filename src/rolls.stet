@@ -1,0 +1,48 @@
+// The geometry of the three rolls. The plate lies on two bottom rolls, and the top roll presses it
+// down midway between them.
+import ./steel { elastic_modulus }
+import ./units { curvature_scale, max_curvature, Curvature, Depth, Length, Order, Span }
+
+const grip = 20  // How far the plate has to reach past each bottom roll.
+
+// `span` is the distance between the bottom rolls, and at depth 0 the top roll touches flat plate.
+pub type Rolls { pub readonly span: Span, pub readonly depth: Depth }
+  where bend_at(span, depth) <= max_curvature
+
+// Returns none if the plate would be bent tighter than the top roll itself.
+pub fn Rolls.at(span: Span, depth: Depth) -> Rolls? {
+  if bend_at(span, depth) <= max_curvature { Rolls { span, depth } } else { none }
+}
+
+pub fn Rolls.raised(span: Span) -> Rolls { Rolls { span, depth: 0 } }
+
+pub fn Rolls.bend(self) -> Curvature { bend_at(@span, @depth) }
+
+// The curvature of a shallow arc through the three rolls.
+fn bend_at(span: Span, depth: Depth) -> Int {
+  8 * depth.units * (curvature_scale / 1_000) / (span * span)
+}
+
+// How near the top roll may come to an end of the plate. That much of each end stays flat.
+pub fn end_margin(span: Span) -> Int { span.ceil_div(2) + grip }
+
+// Whether the rolls hold a plate whose leading end is `position` past the top roll.
+pub fn Rolls.hold(self, length: Length, position: Int) -> Bool {
+  end_margin(@span) <= position <= length - end_margin(@span)
+}
+
+// The force in kN that holds a plate `springback` tighter than it would rest. For a beam on two
+// supports, that's 4 M / span, where M = E I springback and I = width * thickness^3 / 12.
+pub fn force(order: Order, span: Span, springback: Curvature) -> Int {
+  // It's rounded up, so that no load at all can hide behind a reading of 0.
+  claim result >= 0 and (result == 0) == (springback == 0)
+
+  section = order.width * order.thickness * order.thickness * order.thickness
+  (elastic_modulus / 1_000 * section * springback).ceil_div(3 * span * curvature_scale)
+}
+
+expect Rolls.at(600, 22.5)?.bend() == 500_000  // a radius of 2 m
+expect Rolls.at(400, 50)?.bend() == max_curvature
+expect Rolls.at(400, 50.001) is none
+expect Rolls.raised(601).hold(2_000, each(321, 1_679))
+expect not Rolls.raised(601).hold(2_000, each(320, 1_680))
