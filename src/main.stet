@@ -1,4 +1,4 @@
-// bender --listen HOST:PORT
+// bender --listen HOST:PORT [--seed N]
 //
 // A simulated three-roll plate bender, which operator consoles drive over TCP. README.md lists the
 // commands.
@@ -12,12 +12,13 @@ import ./talk
 
 data Options is cli.Cli {
   listen: net.Address,  // where consoles connect
+  seed: Int?,           // repeats the same hidden strengths on every run
 }
 
 // The exit code is 2 for a bad option, and 1 for any other failure.
 fn main() {
-  Options { listen: address } = cli.read<Options>("bender")
-  with Shared = state.new() {
+  Options { listen: address, seed } = cli.read<Options>("bender")
+  with Shared = state.new(seed else Random.below(Int.max_value())) {
     has_listened = listener.serve(
       address.host,
       address.port,

@@ -5,7 +5,7 @@ import server/scenarios { checkpoint, send_sigterm, write_bytes }
 with scenarios
 
 fn with_server(scenario: fn()) {
-  scenarios.run(main, settings: ["--listen", "127.0.0.1:8090"], scenario)
+  scenarios.run(main, settings: ["--listen", "127.0.0.1:8090", "--seed", "1"], scenario)
 }
 
 // Sends a request from the named console, which stays connected, and returns the reply.
@@ -21,6 +21,12 @@ fn outcome(console: Str, request: Str) -> Text {
     ["ERR", name, ..] => name
     else => panic("the reply is neither OK nor ERR")
   }
+}
+
+// Returns the value of `name=value` in a reply.
+fn field(reply: Str, name: Str) -> Text {
+  values = reply.words().filter_map(word => word.strip_prefix("{name}="))
+  values.first() else panic("the reply has no such field")
 }
 
 const load_can = "LOAD 12566 3000 30 2000"
@@ -49,6 +55,35 @@ test "a plate that doesn't suit the machine or its target is refused" {
     expect outcome("a", "LOAD 12566 3000 30 0") == "range"
     expect outcome("a", "LOAD 12567 3000 30 2000") == "overlap"
     expect send("a", "STATUS").starts_with("OK plate=none")
+  })
+}
+
+test "a move's reply shows the rolls, and a refused move changes nothing" {
+  with_server(() => {
+    expect outcome("a", "FEED 100") == "no_plate"
+    expect outcome("a", "LOAD 6000 3000 70 2000") == "OK"
+    expect field(send("a", "DEPTH 40.5"), "depth") == "40.500"
+    moved = send("a", "FEED 1000")
+    expect field(moved, "position") == "1620"
+    expect field(moved, "force") != "0"
+
+    expect outcome("a", "FEED -1001") == "run_out"
+    expect outcome("a", "SPAN 400") == "force"
+    for request in ["DEPTH -1", "DEPTH 1.0001", "DEPTH nan", "SPAN 399", "FEED 1.5"] {
+      expect outcome("a", request) == "range"
+    }
+
+    expect outcome("a", "FEED 9223372036854775807") == "range"
+    expect send("a", "STATUS") == moved
+  })
+}
+
+test "consoles that feed at once can't run the plate out between them" {
+  with_server(() => {
+    expect outcome("a", "LOAD 2000 3000 30 2000") == "OK"
+    outcomes = simulate(only: [], () => tasks.map_index(3, i => outcome("b-{i}", "FEED 380")))
+    expect outcomes.sorted() == ["OK", "OK", "run_out"]
+    expect field(send("a", "STATUS"), "position") == "1380"
   })
 }
 

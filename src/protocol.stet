@@ -1,12 +1,13 @@
 // Parses a line into a request. README.md describes each one.
+import ./job { Move }
 import ./refusal { Refusal }
-import ./units { Length, Order, Radius, Thickness, Width }
+import ./units { Depth, Feed, Length, Millimeters, Order, Radius, Span, Thickness, Width }
 
 pub type Request = query(Query) | command(Command)
 pub type Query = status
-pub type Command = load(Order)
+pub type Command = load(Order) | move(Move)
 
-type Verb = load | status
+type Verb = status | load | depth | span | feed
 
 pub fn parse(line: [u8]) -> Request {
   text = line.utf8() else fail Refusal.unknown
@@ -17,17 +18,28 @@ pub fn parse(line: [u8]) -> Request {
   match (verb, words[1..]) {
     (:status, []) => :query(:status)
     (:load, [length, width, thickness, radius]) => {
-      :command(:load(parse_order(length, width, thickness, radius) else fail Refusal.range))
+      :command(:load(parse_order(length, width, thickness, radius)))
     }
+    (:depth, [depth]) => :command(:move(:depth(parse_depth(depth))))
+    (:span, [span]) => :command(:move(:span(parse_span(span))))
+    (:feed, [distance]) => :command(:move(:feed(in_range(Feed.of(parse_whole(distance))))))
     else => fail Refusal.usage
   }
 }
 
-fn parse_order(length: Str, width: Str, thickness: Str, radius: Str) -> Order? {
+fn parse_order(length: Str, width: Str, thickness: Str, radius: Str) -> Order {
   Order {
-    length: try Length.of(try length.to_int()),
-    width: try Width.of(try width.to_int()),
-    thickness: try Thickness.of(try thickness.to_int()),
-    radius: try Radius.of(try radius.to_int()),
+    length: in_range(Length.of(parse_whole(length))),
+    width: in_range(Width.of(parse_whole(width))),
+    thickness: in_range(Thickness.of(parse_whole(thickness))),
+    radius: in_range(Radius.of(parse_whole(radius))),
   }
 }
+
+fn parse_span(word: Str) -> Span { in_range(Span.of(parse_whole(word))) }
+
+fn parse_depth(word: Str) -> Depth { in_range(Depth.of(in_range(Millimeters.read(word)))) }
+
+fn parse_whole(word: Str) -> Int { in_range(word.to_int()) }
+
+fn in_range<T: Plain>(number: T?) -> T { number else fail Refusal.range }

@@ -5,4 +5,8 @@ pub table Refusal | explanation: Str {
   range           | "a number is malformed or out of range"
   occupied        | "there's already a plate in the machine"
   overlap         | "the plate is longer than a circle of that radius"
+  no_plate        | "there's no plate in the machine"
+  run_out         | "the plate would leave the rolls"
+  force           | "the rolls would exceed their force limit"
+  too_tight       | "the plate would be bent tighter than the top roll"
 }

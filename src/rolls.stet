@@ -3,6 +3,8 @@
 import ./steel { elastic_modulus }
 import ./units { curvature_scale, max_curvature, Curvature, Depth, Length, Order, Span }
 
+pub const force_limit = 8_000  // in kN
+
 const grip = 20  // How far the plate has to reach past each bottom roll.
 
 // `span` is the distance between the bottom rolls, and at depth 0 the top roll touches flat plate.

@@ -1,15 +1,18 @@
 // The one machine that all consoles share. A command runs on a draft, so if it fails or panics,
 // the machine stays as it was.
+import random
 import shared_state { SharedState }
 import ./machine { Machine }
 import ./protocol { Command, Query, Request }
 import ./replies
+import ./steel { Steel }
 
 pub shared port Shared = SharedState<State>
 
-pub type State { machine: Machine = Machine() }
+// `mill` decides each new plate's steel.
+pub type State { machine: Machine = Machine(), mill: random.Rng }
 
-pub fn new() -> SharedState<State> { shared_state.new(State {}) }
+pub fn new(seed: Int) -> SharedState<State> { shared_state.new(State { mill: random.new(seed) }) }
 
 // The reply is worded in the same step as the request, so no other console's move gets into it.
 pub fn respond(request: Request) -> Text {
@@ -27,7 +30,8 @@ fn State.answer(self, query: Query) -> Text {
 
 fn State.run(edit self, command: Command) -> Text {
   match command {
-    :load(order) => @machine.load(order)
+    :load(order) => @machine.load(order, Steel.draw(edit @mill))
+    :move(move) => @machine.make(move)
   }
 
   replies.status(@machine)

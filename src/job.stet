@@ -1,0 +1,62 @@
+// A plate in the rolls, and the moves that it can safely make.
+import ./plate { Plate }
+import ./refusal { Refusal }
+import ./rolls { force_limit, Rolls }
+import ./steel { Steel }
+import ./units { max_span, Depth, Feed, Order, Span }
+
+// `position` is the point of the plate that's under the top roll.
+pub type Job { pub readonly plate: Plate, pub readonly rolls: Rolls, pub readonly position: Int }
+  // Rule 1: each end reaches at least 20 mm past its bottom roll.
+  claim 2 * (@position - 20) >= @rolls.span
+  claim 2 * (@plate.order.length - @position - 20) >= @rolls.span
+  // Rule 2, for the machine at rest.
+  claim @plate.force(@position, @rolls) <= 8_000
+
+// The plate goes in just far enough to lie across the widest span.
+pub fn Job.new(order: Order, metal: Steel) -> Job {
+  Job {
+    plate: Plate.flat(order, metal),
+    rolls: Rolls.raised(max_span),
+    position: rolls.end_margin(max_span),
+  }
+}
+
+pub fn Job.force(self) -> Int { @plate.force(@position, @rolls) }
+
+pub type Move = depth(Depth) | span(Span) | feed(Feed)
+
+pub fn Job.make(edit self, move: Move) {
+  claim if fails { identical(self, old self) }
+
+  match move {
+    :depth(depth) => @move_to(@position, Rolls.at(@rolls.span, depth) else fail Refusal.too_tight)
+    :span(span) => @move_to(@position, Rolls.at(span, @rolls.depth) else fail Refusal.too_tight)
+    :feed(distance) => @move_to(@position + distance, @rolls)
+  }
+}
+
+// Every move goes through here. It sets the rolls, and rolls each point on the way to `position`.
+fn Job.move_to(edit self, position: Int, setting: Rolls) {
+  spec stays_in = 2 * (min(position, old @plate.order.length - position) - 20) >= setting.span
+  spec from = min(old @position, position)
+  spec through = max(old @position, position)
+
+  // Rules 2 and 3: a move is made exactly when it's safe all the way.
+  claim succeeds
+    == (stays_in
+      and every point in from..through + 1 { (old @plate).force(point, setting) <= 8_000 })
+  claim if fails { identical(self, old self) }
+  claim if succeeds { @position == position and @rolls == setting }
+
+  if not setting.hold(@plate.order.length, position) { fail Refusal.run_out }
+  first = min(@position, position)
+  last = max(@position, position)
+  for point in first..last + 1 {
+    if @plate.force(point, setting) > force_limit { fail Refusal.force }
+  }
+
+  @plate.press(first, last, setting.bend())
+  @position = position
+  @rolls = setting
+}
