@@ -9,6 +9,8 @@ pub type Machine { pub readonly job: Job? = none }
 
 pub fn Machine.new() -> Machine { Machine {} }
 
+pub fn Machine.current(self) -> read Job { @job else fail Refusal.no_plate }
+
 pub fn Machine.load(edit self, order: Order, metal: Steel) {
   if @job is not none { fail Refusal.occupied }
   if F64(order.length) > tau * F64(order.radius) { fail Refusal.overlap }

@@ -29,6 +29,8 @@ fn field(reply: Str, name: Str) -> Text {
   values.first() else panic("the reply has no such field")
 }
 
+fn number(word: Str) -> F64 { word.to_float() else panic("that isn't a number") }
+
 const load_can = "LOAD 12566 3000 30 2000"
 
 test "consoles share one machine" {
@@ -75,6 +77,27 @@ test "a move's reply shows the rolls, and a refused move changes nothing" {
 
     expect outcome("a", "FEED 9223372036854775807") == "range"
     expect send("a", "STATUS") == moved
+  })
+}
+
+test "replies give the outline, the flat ends and the gap" {
+  with_server(() => {
+    expect outcome("a", "OUTLINE") == "no_plate"
+    expect field(send("a", "LOAD 2500 3000 30 2000"), "gap") == "2500.0"
+    expect send("a", "OUTLINE 2000")
+      == "OK points=3\n0 0.0 0.0 flat\n2000 2000.0 0.0 flat\n2500 2500.0 0.0 flat"
+    expect outcome("a", "OUTLINE 0") == "range"
+
+    expect outcome("a", "DEPTH 120") == "OK"
+    rolled = send("a", "FEED 1000")
+    expect (field(rolled, "lead_flat"), field(rolled, "tail_flat")) == ("620", "880")
+
+    listing = send("a", "OUTLINE")
+    lines = listing.lines()
+    expect lines[0] == "OK points=26" and lines.size == 27
+    expect lines.count(line => line.ends_with("flat")) == 16
+    end = lines[26].words().list()
+    expect (number(end[1]).hypot(number(end[2])) - number(field(rolled, "gap"))).abs() < 0.15
   })
 }
 

@@ -21,6 +21,10 @@ pub fn Plate.curve_at(self, point: Int) -> Curvature {
   @steel.curve_after(@order.thickness, @bends[point])
 }
 
+pub fn Plate.curves(self) -> List<Curvature> {
+  @bends.map(bend => @steel.curve_after(@order.thickness, bend))
+}
+
 // The force on the top roll while it's over a point, in kN.
 pub fn Plate.force(self, point: Int, setting: Rolls) -> Int {
   require 0 <= point <= @order.length

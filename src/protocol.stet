@@ -1,13 +1,15 @@
 // Parses a line into a request. README.md describes each one.
 import ./job { Move }
 import ./refusal { Refusal }
-import ./units { Depth, Feed, Length, Millimeters, Order, Radius, Span, Thickness, Width }
+import ./units { Depth, Feed, Length, Millimeters, Order, Radius, Spacing, Span, Thickness, Width }
+
+const default_spacing = 100
 
 pub type Request = query(Query) | command(Command)
-pub type Query = status
+pub type Query = status | outline(Spacing)
 pub type Command = load(Order) | move(Move)
 
-type Verb = status | load | depth | span | feed
+type Verb = status | outline | load | depth | span | feed
 
 pub fn parse(line: [u8]) -> Request {
   text = line.utf8() else fail Refusal.unknown
@@ -17,6 +19,8 @@ pub fn parse(line: [u8]) -> Request {
   verb = Verb.from_name(first) else fail Refusal.unknown
   match (verb, words[1..]) {
     (:status, []) => :query(:status)
+    (:outline, []) => :query(:outline(default_spacing))
+    (:outline, [spacing]) => :query(:outline(in_range(Spacing.of(parse_whole(spacing)))))
     (:load, [length, width, thickness, radius]) => {
       :command(:load(parse_order(length, width, thickness, radius)))
     }

@@ -1,14 +1,39 @@
 // The wording of the replies.
 import ./machine { Machine }
+import ./plate { Plate }
 import ./refusal { Refusal }
+import ./shape
+import ./units { curvature_scale, Curvature, Spacing }
 
 pub fn refused(reason: Refusal) -> Text { "ERR {reason.name} {reason.explanation}" }
 
 pub fn status(bender: Machine) -> Text {
   job = bender.job else return "OK plate=none"
   order = job.plate.order
+  curves = job.plate.curves()
+  flats = shape.flats(curves)
+  gap = shape.gap(shape.outline(curves))
   [
     "OK plate={order.length}x{order.width}x{order.thickness} target={order.radius}",
     "position={job.position} span={job.rolls.span} depth={job.rolls.depth} force={job.force()}",
+    "lead_flat={flats.lead} tail_flat={flats.tail} gap={gap.to_fixed(1)}",
   ].join(" ")
+}
+
+// Lists a point at every `spacing`, and always both ends.
+pub fn outline(sheet: Plate, spacing: Spacing) -> Text {
+  curves = sheet.curves()
+  points = shape.outline(curves)
+  count = sheet.order.length.ceil_div(spacing) + 1
+  var reply = "OK points={count}"
+  for index in 0..count {
+    at = min(index * spacing, sheet.order.length)
+    reply.add("\n{at} {points[at].x.to_fixed(1)} {points[at].y.to_fixed(1)} {radius(curves[at])}")
+  }
+
+  reply
+}
+
+fn radius(curve: Curvature) -> Text {
+  if curve == 0 { "flat" } else { (F64(curvature_scale) / F64(curve)).to_fixed(1) }
 }

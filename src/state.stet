@@ -25,6 +25,7 @@ pub fn respond(request: Request) -> Text {
 fn State.answer(self, query: Query) -> Text {
   match query {
     :status => replies.status(@machine)
+    :outline(spacing) => replies.outline(@machine.current().plate, spacing)
   }
 }
 

@@ -7,6 +7,7 @@ import ./replies
 import ./state
 
 const max_line_size = 256
+const outline_memory = 4 << 20  // Enough to build the longest outline, which is about 1 MB.
 
 pub const options: listener.Options = listener.Options {
   idle_timeout: 30m,  // An operator may be away at the plate for a while.
@@ -28,6 +29,7 @@ pub fn handle_connection(edit connection: listener.Connection) {
       continue
     }
 
+    if request is :query(:outline(_)) { connection.reserve_memory(outline_memory) }
     reply = state.respond(request) catch reason { replies.refused(reason) }
     connection.send("{reply}\n")
   }

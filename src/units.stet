@@ -27,3 +27,4 @@ pub const max_span = 1_200
 pub type Span = Int where min_span <= it <= max_span
 pub type Depth = Millimeters where 0 <= it <= 450
 pub type Feed = Int where -max_length <= it <= max_length
+pub type Spacing = Int where 1 <= it <= max_length

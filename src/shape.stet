@@ -1,0 +1,58 @@
+// The shape that a plate takes when nothing loads it, seen from the end of the rolls.
+import math { tau }
+import ./units { curvature_scale, Curvature }
+
+pub data Point { x: F64, y: F64 }
+
+// Returns where each point of the plate is. The leading end is at the origin, and the plate sets
+// off along x and curls toward y.
+pub fn outline(curves: [Curvature]) -> List<Point> {
+  claim result.size == curves.size
+
+  var points = List<Point>(), here = Point { x: 0.0, y: 0.0 }, turned = 0
+  for curve in curves {
+    points.push(here)
+    turned += curve
+    heading = F64(turned) / F64(curvature_scale)
+    here = Point { x: here.x + heading.cos(), y: here.y + heading.sin() }
+  }
+
+  points
+}
+
+pub data Flats { lead: Int, tail: Int }
+
+// The distance from each end to the nearest curved point. A flat plate's are both its length.
+pub fn flats(curves: [Curvature]) -> Flats {
+  length = curves.size - 1
+  Flats {
+    lead: curves.find_where(curve => curve > 0) else length,
+    tail: length - (curves.find_last_where(curve => curve > 0) else 0),
+  }
+}
+
+// The straight distance between the ends, which is negative once they have passed each other.
+pub fn gap(points: [Point]) -> F64 {
+  require not points.is_empty()
+
+  across = points[points.size - 1].minus(points[0])
+  distance = across.x.hypot(across.y)
+  if wrap_angle(points) > tau { -distance } else { distance }
+}
+
+// How far the plate wraps around its own centroid. Its total turn wouldn't do, since flat ends
+// cross before the plate has turned a full circle.
+fn wrap_angle(points: [Point]) -> F64 {
+  count = F64(points.size)
+  center = Point { x: points.sum(p => p.x) / count, y: points.sum(p => p.y) / count }
+  var angle = 0.0
+  for index in 1..points.size {
+    from = points[index - 1].minus(center)
+    to = points[index].minus(center)
+    angle += (from.x * to.y - from.y * to.x).atan2(from.x * to.x + from.y * to.y)
+  }
+
+  angle
+}
+
+fn Point.minus(self, other: Point) -> Point { Point { x: @x - other.x, y: @y - other.y } }
