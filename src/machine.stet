@@ -1,11 +1,23 @@
-// The machine, which holds one plate at a time.
+// The machine, which holds one plate at a time. A rolled plate wraps the top roll, so it can only
+// come off sideways, hanging from the overhead support, with the top roll's end bearing open.
 import math { tau }
 import ./job { Job, Move }
 import ./refusal { Refusal }
 import ./steel { Steel }
 import ./units { Order }
 
-pub type Machine { pub readonly job: Job? = none }
+pub type Bearing = closed | open
+pub type Support = off | on
+
+pub type Machine {
+  pub readonly job: Job? = none,
+  pub readonly bearing: Bearing = :closed,
+  pub readonly support: Support = :off,
+}
+  // Rule 6, for as long as the bearing stays open.
+  claim if @bearing is :open and @job is some(current) { @support is :on and current.force() == 0 }
+  // The support isn't carried over from one plate to the next.
+  claim if @job is none { @support is :off }
 
 pub fn Machine.new() -> Machine { Machine {} }
 
@@ -13,13 +25,40 @@ pub fn Machine.current(self) -> read Job { @job else fail Refusal.no_plate }
 
 pub fn Machine.load(edit self, order: Order, metal: Steel) {
   if @job is not none { fail Refusal.occupied }
+  if @bearing is :open { fail Refusal.bearing_open }
   if F64(order.length) > tau * F64(order.radius) { fail Refusal.overlap }
   @job = Job(order, metal)
 }
 
 pub fn Machine.make(edit self, move: Move) {
   claim if fails { identical(self, old self) }
+  claim if old @bearing is :open { fails }
 
   edit current = @job else fail Refusal.no_plate
+  if @bearing is :open { fail Refusal.bearing_open }
   current.make(move)
+}
+
+pub fn Machine.set_support(edit self, support: Support) {
+  if @job is none { fail Refusal.no_plate }
+  if support is :off and @bearing is :open { fail Refusal.bearing_open }
+  @support = support
+}
+
+pub fn Machine.open_bearing(edit self) {
+  claim succeeds == (old @job is some(current) and old @support is :on and current.force() == 0)
+
+  force = @current().force()
+  if @support is :off { fail Refusal.unsupported }
+  if force > 0 { fail Refusal.loaded }
+  @bearing = :open
+}
+
+pub fn Machine.close_bearing(edit self) { @bearing = :closed }
+
+pub fn Machine.unload(edit self) {
+  if @job is none { fail Refusal.no_plate }
+  if @bearing is :closed { fail Refusal.bearing_closed }
+  @job = none
+  @support = :off
 }

@@ -110,6 +110,25 @@ test "consoles that feed at once can't run the plate out between them" {
   })
 }
 
+test "one console can't open the bearing as another presses the plate or drops it" {
+  with_server(() => {
+    for request in [load_can, "SUPPORT ON"] { expect outcome("a", request) == "OK" }
+    (rival, refusal) = each(("DEPTH 50", "loaded"), ("SUPPORT OFF", "unsupported"))
+    outcomes =
+      simulate(only: [], () => tasks.map(["BEARING OPEN", rival], line => outcome(line, line)))
+    expect outcomes == ["OK", "bearing_open"] or outcomes == [refusal, "OK"]
+  })
+}
+
+test "a plate is unloaded, and the next goes in" {
+  with_server(() => {
+    for request in [load_can, "SUPPORT ON", "BEARING OPEN"] { expect outcome("a", request) == "OK" }
+    expect send("a", "UNLOAD") == "OK plate=none support=off bearing=open"
+    expect outcome("a", "BEARING AJAR") == "usage"
+    for request in ["BEARING CLOSE", load_can] { expect outcome("a", request) == "OK" }
+  })
+}
+
 test "a line that isn't a command closes the connection, and later lines aren't run" {
   with_server(() => {
     reply = write_bytes("stranger", "HELLO\n{load_can}\n", 1s)

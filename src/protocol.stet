@@ -1,5 +1,6 @@
 // Parses a line into a request. README.md describes each one.
 import ./job { Move }
+import ./machine { Support }
 import ./refusal { Refusal }
 import ./units { Depth, Feed, Length, Millimeters, Order, Radius, Spacing, Span, Thickness, Width }
 
@@ -7,9 +8,16 @@ const default_spacing = 100
 
 pub type Request = query(Query) | command(Command)
 pub type Query = status | outline(Spacing)
-pub type Command = load(Order) | move(Move)
 
-type Verb = status | outline | load | depth | span | feed
+pub type Command =
+  | load(Order)
+  | move(Move)
+  | support(Support)
+  | open_bearing
+  | close_bearing
+  | unload
+
+type Verb = status | outline | load | depth | span | feed | support | bearing | unload
 
 pub fn parse(line: [u8]) -> Request {
   text = line.utf8() else fail Refusal.unknown
@@ -27,6 +35,11 @@ pub fn parse(line: [u8]) -> Request {
     (:depth, [depth]) => :command(:move(:depth(parse_depth(depth))))
     (:span, [span]) => :command(:move(:span(parse_span(span))))
     (:feed, [distance]) => :command(:move(:feed(in_range(Feed.of(parse_whole(distance))))))
+    (:support, ["on"]) => :command(:support(:on))
+    (:support, ["off"]) => :command(:support(:off))
+    (:bearing, ["open"]) => :command(:open_bearing)
+    (:bearing, ["close"]) => :command(:close_bearing)
+    (:unload, []) => :command(:unload)
     else => fail Refusal.usage
   }
 }

@@ -9,4 +9,8 @@ pub table Refusal | explanation: Str {
   run_out         | "the plate would leave the rolls"
   force           | "the rolls would exceed their force limit"
   too_tight       | "the plate would be bent tighter than the top roll"
+  unsupported     | "the plate isn't supported"
+  loaded          | "the rolls are still pressing the plate"
+  bearing_open    | "the end bearing is open"
+  bearing_closed  | "the end bearing is closed"
 }

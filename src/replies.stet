@@ -1,4 +1,5 @@
 // The wording of the replies.
+import ./job { Job }
 import ./machine { Machine }
 import ./plate { Plate }
 import ./refusal { Refusal }
@@ -8,13 +9,17 @@ import ./units { curvature_scale, Curvature, Spacing }
 pub fn refused(reason: Refusal) -> Text { "ERR {reason.name} {reason.explanation}" }
 
 pub fn status(bender: Machine) -> Text {
-  job = bender.job else return "OK plate=none"
+  work = if bender.job is some(current) { describe(current) } else { "plate=none" }
+  "OK {work} support={bender.support.name} bearing={bender.bearing.name}"
+}
+
+fn describe(job: Job) -> Text {
   order = job.plate.order
   curves = job.plate.curves()
   flats = shape.flats(curves)
   gap = shape.gap(shape.outline(curves))
   [
-    "OK plate={order.length}x{order.width}x{order.thickness} target={order.radius}",
+    "plate={order.length}x{order.width}x{order.thickness} target={order.radius}",
     "position={job.position} span={job.rolls.span} depth={job.rolls.depth} force={job.force()}",
     "lead_flat={flats.lead} tail_flat={flats.tail} gap={gap.to_fixed(1)}",
   ].join(" ")

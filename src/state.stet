@@ -33,6 +33,10 @@ fn State.run(edit self, command: Command) -> Text {
   match command {
     :load(order) => @machine.load(order, Steel.draw(edit @mill))
     :move(move) => @machine.make(move)
+    :support(support) => @machine.set_support(support)
+    :open_bearing => @machine.open_bearing()
+    :close_bearing => @machine.close_bearing()
+    :unload => @machine.unload()
   }
 
   replies.status(@machine)
