@@ -24,16 +24,42 @@ pub fn Job.new(order: Order, metal: Steel) -> Job {
 
 pub fn Job.force(self) -> Int { @plate.force(@position, @rolls) }
 
-pub type Move = depth(Depth) | span(Span) | feed(Feed)
+pub type Move = depth(Depth) | span(Span) | feed(Feed) | pass(span: Span, depth: Depth)
 
 pub fn Job.make(edit self, move: Move) {
   claim if fails { identical(self, old self) }
 
   match move {
-    :depth(depth) => @move_to(@position, Rolls.at(@rolls.span, depth) else fail Refusal.too_tight)
-    :span(span) => @move_to(@position, Rolls.at(span, @rolls.depth) else fail Refusal.too_tight)
+    :depth(depth) => @move_to(@position, rolls_at(@rolls.span, depth))
+    :span(span) => @move_to(@position, rolls_at(span, @rolls.depth))
     :feed(distance) => @move_to(@position + distance, @rolls)
+    :pass(span, depth) => @roll_pass(rolls_at(span, depth))
   }
+}
+
+fn rolls_at(span: Span, depth: Depth) -> Rolls { Rolls.at(span, depth) else fail Refusal.too_tight }
+
+// Rolls all of the plate that these rolls can reach. It starts from the nearer end, so passes go
+// back and forth, and it leaves the top roll raised.
+fn Job.roll_pass(edit self, setting: Rolls) {
+  claim if fails { identical(self, old self) }
+  claim if succeeds {
+    every point, was in old @plate.bends {
+      @plate.bends[point]
+        == if setting.hold(@plate.order.length, point) { max(was, setting.bend()) } else { was }
+    }
+  }
+
+  length = @plate.order.length
+  margin = rolls.end_margin(setting.span)
+  start = if 2 * @position <= length { margin } else { length - margin }
+
+  // The moves are tried on a copy, so that a refusal takes back the earlier ones too.
+  var trial = copy self
+  trial.move_to(start, Rolls.raised(setting.span))
+  trial.move_to(length - start, setting)
+  trial.move_to(length - start, Rolls.raised(setting.span))
+  self = trial
 }
 
 // Every move goes through here. It sets the rolls, and rolls each point on the way to `position`.

@@ -51,3 +51,20 @@ test "the plate can't be bent tighter than the top roll" {
   job.make(:depth(450))
   expect job.make(:span(1_199)) fails :too_tight
 }
+
+test "passes go back and forth, and curve all but the ends" {
+  var job = job_of(30)
+  job.make(:pass(400, 10))
+  expect (job.position, job.rolls) == (2_780, Rolls.raised(400))
+  for point, curve in job.plate.curves() { expect (curve > 0) == (220 <= point <= 2_780) }
+
+  job.make(:pass(1_000, 70))
+  expect (job.position, job.rolls) == (520, Rolls.raised(1_000))
+}
+
+test "a pass that's refused doesn't even go to its start" {
+  var job = job_of(70)
+  expect job.make(:pass(400, 10)) fails :force
+  expect job.make(:pass(400, 51)) fails :too_tight
+  expect job == job_of(70)
+}

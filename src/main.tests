@@ -101,6 +101,14 @@ test "replies give the outline, the flat ends and the gap" {
   })
 }
 
+test "a pass on a narrower span leaves shorter flats" {
+  with_server(() => {
+    expect outcome("a", load_can) == "OK"
+    expect field(send("a", "PASS 1000 60"), "lead_flat") == "520"
+    expect field(send("a", "PASS 400 10"), "tail_flat") == "220"
+  })
+}
+
 test "consoles that feed at once can't run the plate out between them" {
   with_server(() => {
     expect outcome("a", "LOAD 2000 3000 30 2000") == "OK"

@@ -17,7 +17,7 @@ pub type Command =
   | close_bearing
   | unload
 
-type Verb = status | outline | load | depth | span | feed | support | bearing | unload
+type Verb = status | outline | load | depth | span | feed | pass | support | bearing | unload
 
 pub fn parse(line: [u8]) -> Request {
   text = line.utf8() else fail Refusal.unknown
@@ -35,6 +35,7 @@ pub fn parse(line: [u8]) -> Request {
     (:depth, [depth]) => :command(:move(:depth(parse_depth(depth))))
     (:span, [span]) => :command(:move(:span(parse_span(span))))
     (:feed, [distance]) => :command(:move(:feed(in_range(Feed.of(parse_whole(distance))))))
+    (:pass, [span, depth]) => :command(:move(:pass(parse_span(span), parse_depth(depth))))
     (:support, ["on"]) => :command(:support(:on))
     (:support, ["off"]) => :command(:support(:off))
     (:bearing, ["open"]) => :command(:open_bearing)
