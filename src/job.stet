@@ -1,4 +1,5 @@
 // A plate in the rolls, and the moves that it can safely make.
+import ./estimate { Estimate, Reading }
 import ./plate { Plate }
 import ./refusal { Refusal }
 import ./rolls { force_limit, Rolls }
@@ -6,12 +7,20 @@ import ./steel { Steel }
 import ./units { max_span, Depth, Feed, Order, Span }
 
 // `position` is the point of the plate that's under the top roll.
-pub type Job { pub readonly plate: Plate, pub readonly rolls: Rolls, pub readonly position: Int }
+pub type Job {
+  pub readonly plate: Plate,
+  pub readonly rolls: Rolls,
+  pub readonly position: Int,
+  pub readonly estimate: Estimate = Estimate(),
+}
   // Rule 1: each end reaches at least 20 mm past its bottom roll.
   claim 2 * (@position - 20) >= @rolls.span
   claim 2 * (@plate.order.length - @position - 20) >= @rolls.span
   // Rule 2, for the machine at rest.
   claim @plate.force(@position, @rolls) <= 8_000
+  // The estimate rests on a true reading of this plate, from no tighter than the target.
+  claim @estimate.best.curve == @plate.curve_after(@estimate.best.bend)
+  claim @estimate.best.curve <= @plate.order.target()
 
 // The plate goes in just far enough to lie across the widest span.
 pub fn Job.new(order: Order, metal: Steel) -> Job {
@@ -23,6 +32,17 @@ pub fn Job.new(order: Order, metal: Steel) -> Job {
 }
 
 pub fn Job.force(self) -> Int { @plate.force(@position, @rolls) }
+
+// Measures the permanent curve at a point, which takes a plate that's free to spring back.
+pub fn Job.gauge(edit self, point: Int) -> Reading {
+  claim identical(self, Job { ..old self, estimate: @estimate })
+
+  if not (0 <= point <= @plate.order.length) { fail Refusal.range }
+  if @force() > 0 { fail Refusal.loaded }
+  reading = Reading { bend: @plate.bends[point], curve: @plate.curve_at(point) }
+  @estimate.learn(reading, @plate.order.target())
+  reading
+}
 
 pub type Move = depth(Depth) | span(Span) | feed(Feed) | pass(span: Span, depth: Depth)
 

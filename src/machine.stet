@@ -1,6 +1,7 @@
 // The machine, which holds one plate at a time. A rolled plate wraps the top roll, so it can only
 // come off sideways, hanging from the overhead support, with the top roll's end bearing open.
 import math { tau }
+import ./estimate { Reading }
 import ./job { Job, Move }
 import ./refusal { Refusal }
 import ./steel { Steel }
@@ -37,6 +38,11 @@ pub fn Machine.make(edit self, move: Move) {
   edit current = @job else fail Refusal.no_plate
   if @bearing is :open { fail Refusal.bearing_open }
   current.make(move)
+}
+
+pub fn Machine.gauge(edit self, point: Int) -> Reading {
+  edit current = @job else fail Refusal.no_plate
+  current.gauge(point)
 }
 
 pub fn Machine.set_support(edit self, support: Support) {

@@ -109,6 +109,22 @@ test "a pass on a narrower span leaves shorter flats" {
   })
 }
 
+test "the gauge reads a point of an unloaded plate" {
+  with_server(() => {
+    expect outcome("a", "GAUGE 0") == "no_plate"
+    for request in [load_can, "DEPTH 90"] { expect outcome("a", request) == "OK" }
+    expect outcome("a", "GAUGE 620") == "loaded"
+    expect outcome("a", "DEPTH 0") == "OK"
+    for request in ["GAUGE -1", "GAUGE 12567"] { expect outcome("a", request) == "range" }
+    expect send("a", "GAUGE 12566") == "OK radius=flat bent_to=flat springback=0.00"
+
+    reading = send("a", "GAUGE 620")
+    expect reading == "OK radius=3573.5 bent_to=2000.0 springback=44.03"
+    kept = 100.0 * 2000.0 / number(field(reading, "radius"))
+    expect (kept + number(field(reading, "springback")) - 100.0).abs() < 0.01
+  })
+}
+
 test "consoles that feed at once can't run the plate out between them" {
   with_server(() => {
     expect outcome("a", "LOAD 2000 3000 30 2000") == "OK"

@@ -14,22 +14,24 @@ pub fn Plate.flat(order: Order, metal: Steel) -> Plate {
   Plate { order, steel: metal, bends: List.filled(order.length + 1, 0) }
 }
 
+pub fn Plate.curve_after(self, bend: Curvature) -> Curvature {
+  @steel.curve_after(@order.thickness, bend)
+}
+
 // The permanent curve at a point.
 pub fn Plate.curve_at(self, point: Int) -> Curvature {
   require 0 <= point <= @order.length
 
-  @steel.curve_after(@order.thickness, @bends[point])
+  @curve_after(@bends[point])
 }
 
-pub fn Plate.curves(self) -> List<Curvature> {
-  @bends.map(bend => @steel.curve_after(@order.thickness, bend))
-}
+pub fn Plate.curves(self) -> List<Curvature> { @bends.map(bend => @curve_after(bend)) }
 
 // The force on the top roll while it's over a point, in kN.
 pub fn Plate.force(self, point: Int, setting: Rolls) -> Int {
   require 0 <= point <= @order.length
 
-  curve = @steel.curve_after(@order.thickness, max(@bends[point], setting.bend()))
+  curve = @curve_after(max(@bends[point], setting.bend()))
 
   // Where the plate is already curved more than the rolls ask, the top roll is clear of it.
   if curve >= setting.bend() { return 0 }

@@ -12,12 +12,24 @@ pub type Query = status | outline(Spacing)
 pub type Command =
   | load(Order)
   | move(Move)
+  | gauge(Int)
   | support(Support)
   | open_bearing
   | close_bearing
   | unload
 
-type Verb = status | outline | load | depth | span | feed | pass | support | bearing | unload
+type Verb =
+  | status
+  | outline
+  | load
+  | depth
+  | span
+  | feed
+  | pass
+  | gauge
+  | support
+  | bearing
+  | unload
 
 pub fn parse(line: [u8]) -> Request {
   text = line.utf8() else fail Refusal.unknown
@@ -36,6 +48,7 @@ pub fn parse(line: [u8]) -> Request {
     (:span, [span]) => :command(:move(:span(parse_span(span))))
     (:feed, [distance]) => :command(:move(:feed(in_range(Feed.of(parse_whole(distance))))))
     (:pass, [span, depth]) => :command(:move(:pass(parse_span(span), parse_depth(depth))))
+    (:gauge, [point]) => :command(:gauge(parse_whole(point)))
     (:support, ["on"]) => :command(:support(:on))
     (:support, ["off"]) => :command(:support(:off))
     (:bearing, ["open"]) => :command(:open_bearing)

@@ -1,4 +1,5 @@
 // The wording of the replies.
+import ./estimate { Reading }
 import ./job { Job }
 import ./machine { Machine }
 import ./plate { Plate }
@@ -37,6 +38,16 @@ pub fn outline(sheet: Plate, spacing: Spacing) -> Text {
   }
 
   reply
+}
+
+pub fn gauged(reading: Reading) -> Text {
+  springback = share(reading.springback(), reading.bend)
+  "OK radius={radius(reading.curve)} bent_to={radius(reading.bend)} springback={springback}"
+}
+
+// The percentage of a bend that springs back. Plate that was never bent has none.
+fn share(springback: Curvature, bend: Curvature) -> Text {
+  if bend == 0 { "0.00" } else { (100.0 * F64(springback) / F64(bend)).to_fixed(2) }
 }
 
 fn radius(curve: Curvature) -> Text {

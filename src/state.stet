@@ -33,6 +33,7 @@ fn State.run(edit self, command: Command) -> Text {
   match command {
     :load(order) => @machine.load(order, Steel.draw(edit @mill))
     :move(move) => @machine.make(move)
+    :gauge(point) => return replies.gauged(@machine.gauge(point))
     :support(support) => @machine.set_support(support)
     :open_bearing => @machine.open_bearing()
     :close_bearing => @machine.close_bearing()

@@ -3,7 +3,7 @@
 part proofs/steel
 
 import random
-import ./units { curvature_scale, Curvature, Thickness }
+import ./units { curvature_scale, max_springback, Curvature, Thickness }
 
 pub const elastic_modulus = 210_000  // in MPa
 
@@ -28,7 +28,7 @@ pub fn Steel.draw(edit rng: random.Rng) -> Steel {
 
 // The curve that's left in flat plate after it's bent this far and let go.
 pub fn Steel.curve_after(self, thickness: Thickness, bend: Curvature) -> Curvature {
-  claim result <= bend
+  claim 0 <= bend - result <= max_springback
 
   yielded(@elastic_limit(thickness), bend) * (100 - @hardening) / 100
 }

@@ -19,6 +19,16 @@ pub const max_curvature = curvature_scale / 400  // The top roll's own radius is
 
 pub type Curvature = Int where 0 <= it <= max_curvature
 
+pub const max_springback = 1_000_000  // The thinnest, strongest plate comes close to this.
+
+pub type Springback = Int where 0 <= it <= max_springback
+
+pub fn Order.target(self) -> Curvature {
+  claim result * @radius <= 1_000_000_000 < (result + 1) * @radius
+
+  curvature_scale / @radius
+}
+
 pub type Millimeters = Decimal(3)
 
 pub const min_span = 400
