@@ -1,5 +1,6 @@
 // A plate in the rolls, and the moves that it can safely make.
 import ./estimate { Estimate, Reading }
+import ./planner { Advice }
 import ./plate { Plate }
 import ./refusal { Refusal }
 import ./rolls { force_limit, Rolls }
@@ -43,6 +44,8 @@ pub fn Job.gauge(edit self, point: Int) -> Reading {
   @estimate.learn(reading, @plate.order.target())
   reading
 }
+
+pub fn Job.advice(self) -> Advice { planner.advise(@plate.order, @plate.bends, @estimate) }
 
 pub type Move = depth(Depth) | span(Span) | feed(Feed) | pass(span: Span, depth: Depth)
 

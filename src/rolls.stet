@@ -1,11 +1,17 @@
 // The geometry of the three rolls. The plate lies on two bottom rolls, and the top roll presses it
 // down midway between them.
 import ./steel { elastic_modulus }
-import ./units { curvature_scale, max_curvature, Curvature, Depth, Length, Order, Span }
+import ./units {
+  curvature_scale, max_curvature, Curvature, Depth, Length, Millimeters, Order, Span,
+}
 
 pub const force_limit = 8_000  // in kN
 
 const grip = 20  // How far the plate has to reach past each bottom roll.
+
+// A shallow arc through the three rolls has a curvature of 8 depth / span^2. A Depth's units are
+// micrometers.
+const arc_factor = 8 * curvature_scale / 1_000
 
 // `span` is the distance between the bottom rolls, and at depth 0 the top roll touches flat plate.
 pub type Rolls { pub readonly span: Span, pub readonly depth: Depth }
@@ -18,12 +24,16 @@ pub fn Rolls.at(span: Span, depth: Depth) -> Rolls? {
 
 pub fn Rolls.raised(span: Span) -> Rolls { Rolls { span, depth: 0 } }
 
+// The deepest setting that bends no tighter than `bend`.
+pub fn Rolls.bending_up_to(span: Span, bend: Curvature) -> Rolls {
+  claim result.span == span and bend - 50 <= result.bend() <= bend
+
+  Rolls { span, depth: Millimeters.units(bend * span * span / arc_factor) }
+}
+
 pub fn Rolls.bend(self) -> Curvature { bend_at(@span, @depth) }
 
-// The curvature of a shallow arc through the three rolls.
-fn bend_at(span: Span, depth: Depth) -> Int {
-  8 * depth.units * (curvature_scale / 1_000) / (span * span)
-}
+fn bend_at(span: Span, depth: Depth) -> Int { arc_factor * depth.units / (span * span) }
 
 // How near the top roll may come to an end of the plate. That much of each end stays flat.
 pub fn end_margin(span: Span) -> Int { span.ceil_div(2) + grip }

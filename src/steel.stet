@@ -3,7 +3,7 @@
 part proofs/steel
 
 import random
-import ./units { curvature_scale, max_springback, Curvature, Thickness }
+import ./units { curvature_scale, max_springback, Curvature, Springback, Thickness }
 
 pub const elastic_modulus = 210_000  // in MPa
 
@@ -31,6 +31,12 @@ pub fn Steel.curve_after(self, thickness: Thickness, bend: Curvature) -> Curvatu
   claim 0 <= bend - result <= max_springback
 
   yielded(@elastic_limit(thickness), bend) * (100 - @hardening) / 100
+}
+
+// No steel of the grade springs back more than this on its way to `curve`.
+pub fn worst_springback(thickness: Thickness, curve: Curvature) -> Springback {
+  fully_plastic = 3 * Steel(max_strength, max_hardening).elastic_limit(thickness) / 2
+  fully_plastic + ((curve + 1) * max_hardening).ceil_div(100 - max_hardening)
 }
 
 type ElasticLimit = Int where 1 <= it <= 600_000

@@ -1,0 +1,81 @@
+// Chooses what to do next. It's given only what a real controller would know, which is the order,
+// the bends that it has made and the gauge's readings. It never sees the plate's steel.
+import ./estimate { Estimate }
+import ./rolls { force_limit, Rolls }
+import ./steel
+import ./units { max_span, min_span, Curvature, Order, Span, Springback }
+
+const span_step = 10
+
+// A pass, the springback that it allows for, and the most force that it could take.
+pub data Proposal { rolls: Rolls, springback: Springback, max_force: Int }
+
+// The curve that the pass is expected to leave.
+pub fn Proposal.aim(self) -> Curvature { @rolls.bend() - @springback }
+
+// Bends past the target by the estimated springback. The estimate is never too high, so each pass
+// falls a little short, and the next one only has to add what's still missing.
+pub fn propose(order: Order, springback: Springback) -> Proposal {
+  // Rule 4. The 50 is what the top roll's last micrometer can be worth.
+  claim order.target() - 50 <= result.rolls.bend() - springback <= order.target()
+  claim result.springback == springback
+  claim result.max_force == worst_force(order, result.rolls.span)
+
+  span = choose_span(order)
+  Proposal {
+    rolls: Rolls.bending_up_to(span, order.target() + springback),
+    springback,
+    max_force: worst_force(order, span),
+  }
+}
+
+// A narrow span leaves short flats but takes more force. This is the narrowest that's safe for
+// any steel of the grade, or else the widest, which a weaker plate may get through.
+fn choose_span(order: Order) -> Span {
+  for span in min_span..max_span by span_step {
+    if worst_force(order, span) <= force_limit { return span }
+  }
+
+  max_span
+}
+
+fn worst_force(order: Order, span: Span) -> Int {
+  rolls.force(order, span, steel.worst_springback(order.thickness, order.target()))
+}
+
+pub type Advice =
+  | roll(Proposal)
+  | gauge(point: Int)  // No pass would add anything until this point has been measured.
+  | done
+  | overbent(point: Int)  // Nothing is left to roll, but this point is tighter than the target.
+
+pub fn advise(order: Order, bends: [Curvature], known: Estimate) -> Advice {
+  require bends.size == order.length + 1
+
+  proposal = propose(order, known.springback())
+  slackest = slackest_point(bends, rolls.end_margin(proposal.rolls.span))
+  if bends[slackest] < proposal.rolls.bend() { return :roll(proposal) }
+  if known.verdict(bends[slackest]) is :unmeasured { return :gauge(slackest) }
+
+  tightest = bends.find_max_by(bend => bend) else panic("a plate has points")
+  match known.verdict(bends[tightest]) {
+    :unmeasured => :gauge(tightest)
+    :within_target => :done
+    :past_target => :overbent(tightest)
+  }
+}
+
+// The least bent point that's at least `margin` from each end. The middle wins a tie.
+fn slackest_point(bends: [Curvature], margin: Int) -> Int {
+  require 0 <= margin < bends.size / 2
+
+  claim margin <= result < bends.size - margin
+  claim every point in margin..bends.size - margin { bends[result] <= bends[point] }
+
+  var slackest = bends.size / 2
+  for point in margin..bends.size - margin {
+    if bends[point] < bends[slackest] { slackest = point }
+  }
+
+  slackest
+}

@@ -1,0 +1,109 @@
+import ./job { Job, Move }
+import ./shape
+import ./steel { Steel }
+import ./units { Radius, Thickness, Width }
+
+const can = Order { length: 12_566, width: 3_000, thickness: 30, radius: 2_000 }
+
+// Takes the advice until there's nothing left to do, and returns each pass's depth in micrometers.
+fn follow_advice(edit work: Job) -> List<Int> {
+  var depths = List<Int>()
+  for _ in 0..200 {
+    match work.advice() {
+      :roll(proposal) => {
+        work.make(:pass(proposal.rolls.span, proposal.rolls.depth))
+        depths.push(proposal.rolls.depth.units)
+      }
+      :gauge(point) => _ = work.gauge(point)
+      :done | :overbent(_) => return depths
+    }
+  }
+
+  panic("the advice never ends")
+}
+
+fn expect_gentle_finish(order: Order, metal: Steel) {
+  var work = Job(order, metal)
+  depths = follow_advice(edit work) catch :force {
+    expect worst_force(order, max_span) > force_limit
+    return
+  }
+
+  expect work.advice() == :done
+  expect order.target() - 50 <= work.plate.curve_at(order.length / 2) <= order.target()
+  var last_step = depths[0]
+  for pass in 1..depths.size {
+    step = depths[pass] - depths[pass - 1]
+    expect 0 < step <= last_step
+    last_step = step
+  }
+}
+
+test "a tower can closes to a weldable gap in a few passes" {
+  var work = Job(can, Steel(each(355, 500), each(1, 4)))
+  expect follow_advice(edit work).size <= 6
+  expect 0.0 < shape.gap(shape.outline(work.plate.curves())) < 4.0
+  expect shape.flats(work.plate.curves()) == shape.Flats { lead: 220, tail: 220 }
+}
+
+test "ever gentler passes reach the target" (
+  width: Width,
+  thickness: Thickness,
+  radius: Radius,
+  metal: Steel,
+) {
+  expect_gentle_finish(Order { length: 2_000, width, thickness, radius }, metal)
+}
+
+test "they do at the corners of the machine's range too" {
+  order = Order {
+    length: 2_000,
+    width: each(100, 4_000),
+    thickness: each(8, 100),
+    radius: each(1_000, 10_000),
+  }
+
+  expect_gentle_finish(order, Steel(each(355, 500), each(1, 4)))
+}
+
+test "thick plate gets a wider span, and plate that may be too strong gets a warning" {
+  expect propose(can, 0).rolls.span == 400
+  thick = propose(Order { ..can, thickness: 60 }, 0)
+  expect thick.rolls.span > 700 and 7_800 < thick.max_force <= 8_000
+
+  heavy = Order { ..can, thickness: 80 }
+  expect propose(heavy, 0).rolls.span == 1_200 and propose(heavy, 0).max_force > 8_000
+  var weak = Job(heavy, Steel(355, 1)), strong = Job(heavy, Steel(500, 4))
+  _ = follow_advice(edit weak)
+  expect weak.advice() == :done
+  expect follow_advice(edit strong) fails :force
+}
+
+test "a kink is reported, and its reading doesn't spoil the rest of the plate" {
+  var work = Job(can, Steel(420, 4))
+  work.make(:depth(400))
+  work.make(:depth(0))
+  if each(true, false) { _ = work.gauge(620) }
+
+  _ = follow_advice(edit work)
+  expect work.advice() == :overbent(620)
+  expect 499_950 <= work.plate.curve_at(621) <= 500_000
+}
+
+test "after any work by hand, the advice ends and overbends nothing" (
+  moves: List<Move>,
+  metal: Steel,
+) {
+  var work = Job(Order { ..can, length: 2_000 }, metal)
+  for move in moves {
+    work.make(move) catch _ { continue }
+    _ = work.gauge(1_000) catch :loaded { continue }
+  }
+
+  work.make(:depth(0))
+  before = work.plate.curves()
+  _ = follow_advice(edit work)
+  after = work.plate.curves()
+  expect every point, curve in after { curve <= max(before[point], 500_000) }
+  expect (work.advice() is :done) == before.all(curve => curve <= 500_000)
+}
