@@ -125,6 +125,52 @@ test "the gauge reads a point of an unloaded plate" {
   })
 }
 
+// Sends whatever PLAN proposes, until it says that the plate is done.
+fn follow_plan(console: Str) {
+  for _ in 0..30 {
+    plan = send(console, "PLAN")
+    match field(plan, "next") {
+      "pass" => {
+        expect number(field(plan, "aim")) >= 2000.0
+        expect outcome(console, "PASS {field(plan, "span")} {field(plan, "depth")}") == "OK"
+      }
+      "gauge" => expect outcome(console, "GAUGE {field(plan, "point")}") == "OK"
+      else => break
+    }
+  }
+
+  expect send(console, "PLAN") == "OK next=done"
+}
+
+test "the first proposal allows for no springback, and a reading deepens the next" {
+  with_server(() => {
+    expect outcome("a", "PLAN") == "no_plate"
+    expect outcome("a", load_can) == "OK"
+    expect send("a", "PLAN")
+      .starts_with("OK next=pass span=400 depth=10.000 bent_to=2000.0 springback=0.00 aim=2000.0")
+    expect outcome("a", "PASS 400 10") == "OK"
+    expect send("a", "PLAN") == "OK next=gauge point=6283"
+    expect outcome("a", "GAUGE 6283") == "OK"
+    expect field(send("a", "PLAN"), "depth") == "14.403"
+  })
+}
+
+test "a plate that was rolled too tight by hand is reported as overbent" {
+  with_server(() => {
+    for request in [load_can, "PASS 400 15", "GAUGE 6283"] { expect outcome("a", request) == "OK" }
+    expect send("a", "PLAN") == "OK next=overbent point=220"
+    expect number(field(send("a", "STATUS"), "gap")) < 0.0
+  })
+}
+
+test "consoles that follow the plan at once close the can, though their proposals go stale" {
+  with_server(() => {
+    expect outcome("a", load_can) == "OK"
+    simulate(only: [], () => { _ = tasks.map(["a", "b"], console => follow_plan(console)) })
+    expect 0.0 < number(field(send("a", "STATUS"), "gap")) < 4.0
+  })
+}
+
 test "consoles that feed at once can't run the plate out between them" {
   with_server(() => {
     expect outcome("a", "LOAD 2000 3000 30 2000") == "OK"

@@ -7,7 +7,7 @@ import ./units { Depth, Feed, Length, Millimeters, Order, Radius, Spacing, Span,
 const default_spacing = 100
 
 pub type Request = query(Query) | command(Command)
-pub type Query = status | outline(Spacing)
+pub type Query = status | outline(Spacing) | plan
 
 pub type Command =
   | load(Order)
@@ -21,6 +21,7 @@ pub type Command =
 type Verb =
   | status
   | outline
+  | plan
   | load
   | depth
   | span
@@ -41,6 +42,7 @@ pub fn parse(line: [u8]) -> Request {
     (:status, []) => :query(:status)
     (:outline, []) => :query(:outline(default_spacing))
     (:outline, [spacing]) => :query(:outline(in_range(Spacing.of(parse_whole(spacing)))))
+    (:plan, []) => :query(:plan)
     (:load, [length, width, thickness, radius]) => {
       :command(:load(parse_order(length, width, thickness, radius)))
     }

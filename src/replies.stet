@@ -2,6 +2,7 @@
 import ./estimate { Reading }
 import ./job { Job }
 import ./machine { Machine }
+import ./planner { Advice, Proposal }
 import ./plate { Plate }
 import ./refusal { Refusal }
 import ./shape
@@ -43,6 +44,24 @@ pub fn outline(sheet: Plate, spacing: Spacing) -> Text {
 pub fn gauged(reading: Reading) -> Text {
   springback = share(reading.springback(), reading.bend)
   "OK radius={radius(reading.curve)} bent_to={radius(reading.bend)} springback={springback}"
+}
+
+pub fn advised(advice: Advice) -> Text {
+  match advice {
+    :roll(proposal) => proposed(proposal)
+    :gauge(point) => "OK next=gauge point={point}"
+    :done => "OK next=done"
+    :overbent(point) => "OK next=overbent point={point}"
+  }
+}
+
+fn proposed(proposal: Proposal) -> Text {
+  setting = proposal.rolls
+  [
+    "OK next=pass span={setting.span} depth={setting.depth} bent_to={radius(setting.bend())}",
+    "springback={share(proposal.springback, setting.bend())} aim={radius(proposal.aim())}",
+    "max_force={proposal.max_force}",
+  ].join(" ")
 }
 
 // The percentage of a bend that springs back. Plate that was never bent has none.

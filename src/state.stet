@@ -26,6 +26,7 @@ fn State.answer(self, query: Query) -> Text {
   match query {
     :status => replies.status(@machine)
     :outline(spacing) => replies.outline(@machine.current().plate, spacing)
+    :plan => replies.advised(@machine.current().advice())
   }
 }
 
