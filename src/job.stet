@@ -5,7 +5,7 @@ import ./plate { Plate }
 import ./refusal { Refusal }
 import ./rolls { force_limit, Rolls }
 import ./steel { Steel }
-import ./units { max_span, Depth, Feed, Order, Span }
+import ./units { max_span, Curvature, Depth, Feed, Order, Span }
 
 // `position` is the point of the plate that's under the top roll.
 pub type Job {
@@ -45,7 +45,34 @@ pub fn Job.gauge(edit self, point: Int) -> Reading {
   reading
 }
 
-pub fn Job.advice(self) -> Advice { planner.advise(@plate.order, @plate.bends, @estimate) }
+// The planner can't see the steel. These claims say what its advice does to the real plate.
+pub fn Job.advice(self) -> Advice {
+  spec target = @plate.order.target()
+
+  // Rule 4.
+  claim if result is :roll(pass) { pass.rolls.bend() - @estimate.springback() <= target }
+
+  // Rule 5.
+  claim if result is :roll(pass) { @plate.curve_after(pass.rolls.bend()) <= target }
+
+  // A plate that's overbent anywhere is never called done.
+  claim if result is :done {
+    every bend in @plate.bends { @plate.curve_after(bend) <= target }
+  }
+
+  prove every bend: Curvature {
+    if bend - @estimate.springback() <= target { @plate.curve_after(bend) <= target }
+  } by {
+    steel.tighter_bend(
+      @plate.steel,
+      @plate.order.thickness,
+      min(bend, @estimate.best.bend),
+      max(bend, @estimate.best.bend),
+    )
+  }
+
+  planner.advise(@plate.order, @plate.bends, @estimate)
+}
 
 pub type Move = depth(Depth) | span(Span) | feed(Feed) | pass(span: Span, depth: Depth)
 
@@ -65,6 +92,10 @@ fn rolls_at(span: Span, depth: Depth) -> Rolls { Rolls.at(span, depth) else fail
 // Rolls all of the plate that these rolls can reach. It starts from the nearer end, so passes go
 // back and forth, and it leaves the top roll raised.
 fn Job.roll_pass(edit self, setting: Rolls) {
+  claim succeeds == every point in 0..old @plate.bends.size {
+    if setting.hold(old @plate.order.length, point) { (old @plate).force(point, setting) <= 8_000 }
+  }
+
   claim if fails { identical(self, old self) }
   claim if succeeds {
     every point, was in old @plate.bends {
