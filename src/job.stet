@@ -55,6 +55,11 @@ pub fn Job.advice(self) -> Advice {
   // Rule 5.
   claim if result is :roll(pass) { @plate.curve_after(pass.rolls.bend()) <= target }
 
+  // The force that a proposal quotes is never exceeded.
+  claim if result is :roll(pass) {
+    every point in 0..@plate.bends.size { @plate.force(point, pass.rolls) <= pass.max_force }
+  }
+
   // A plate that's overbent anywhere is never called done.
   claim if result is :done {
     every bend in @plate.bends { @plate.curve_after(bend) <= target }
@@ -70,6 +75,8 @@ pub fn Job.advice(self) -> Advice {
       max(bend, @estimate.best.bend),
     )
   }
+
+  proof plate.force_is_bounded(@plate, planner.propose(@plate.order, @estimate.springback()).rolls)
 
   planner.advise(@plate.order, @plate.bends, @estimate)
 }

@@ -49,3 +49,19 @@ pub fn Plate.press(edit self, first: Int, last: Int, bend: Curvature) {
 
   for point in first..last + 1 { @bends[point] = max(@bends[point], bend) }
 }
+
+// Rolls that don't overbend the plate take no more force than the grade's worst steel would.
+pub proof fn force_is_bounded(plate: Plate, setting: Rolls) {
+  require plate.curve_after(setting.bend()) <= plate.order.target()
+
+  spec worst = steel.worst_springback(plate.order.thickness, plate.order.target())
+  claim every point in 0..plate.bends.size {
+    plate.force(point, setting) <= rolls.force(plate.order, setting.span, worst)
+  } by {
+    spec bend = setting.bend()
+    spec tightest = max(plate.bends[point], bend)
+    steel.springback_is_bounded(plate.steel, plate.order.thickness, bend, plate.order.target())
+    steel.tighter_bend(plate.steel, plate.order.thickness, bend, tightest)
+    rolls.force_grows(plate.order, setting.span, max(bend - plate.curve_after(tightest), 0), worst)
+  }
+}

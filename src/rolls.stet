@@ -53,6 +53,23 @@ pub fn force(order: Order, span: Span, springback: Curvature) -> Int {
   (elastic_modulus / 1_000 * section * springback).ceil_div(3 * span * curvature_scale)
 }
 
+pub proof fn force_grows(order: Order, span: Span, less: Curvature, more: Curvature) {
+  require less <= more
+
+  claim force(order, span, less) <= force(order, span, more)
+
+  // The prover manages without these steps, but only after a long search.
+  stiffness = 210 * (order.width * order.thickness * order.thickness * order.thickness)
+  mul_monotonic(less, more, stiffness)
+  quotient_grows(stiffness * less, stiffness * more, 3 * span * curvature_scale)
+}
+
+proof fn quotient_grows(less: Int, more: Int, divisor: Int) {
+  require 0 <= less <= more, divisor > 0
+
+  claim less.ceil_div(divisor) <= more.ceil_div(divisor)
+}
+
 expect Rolls.at(600, 22.5)?.bend() == 500_000  // a radius of 2 m
 expect Rolls.at(400, 50)?.bend() == max_curvature
 expect Rolls.at(400, 50.001) is none

@@ -67,3 +67,23 @@ pub proof fn tighter_bend(steel: Steel, thickness: Thickness, slight: Curvature,
   yielding_keeps_pace(limit, slight, tight)
   share_keeps_pace(yielded(limit, slight), yielded(limit, tight), 100 - steel.hardening)
 }
+
+pub proof fn springback_is_bounded(
+  steel: Steel,
+  thickness: Thickness,
+  bend: Curvature,
+  curve: Curvature,
+) {
+  require steel.curve_after(thickness, bend) <= curve
+
+  claim bend - steel.curve_after(thickness, bend) <= worst_springback(thickness, curve)
+
+  prove steel.elastic_limit(thickness)
+    <= Steel(max_strength, max_hardening).elastic_limit(thickness)
+
+  mul_monotonic(
+    100 - max_hardening,
+    100 - steel.hardening,
+    yielded(steel.elastic_limit(thickness), bend),
+  )
+}
