@@ -83,7 +83,36 @@ pub fn Job.advice(self) -> Advice {
 
 pub type Move = depth(Depth) | span(Span) | feed(Feed) | pass(span: Span, depth: Depth)
 
+// What makes each move safe, in the README's terms.
+pub spec fn Job.is_safe(self, move: Move) -> Bool {
+  match move {
+    :depth(depth) => @can_roll(@rolls.span, depth, @position, @position)
+    :span(span) => @can_roll(span, @rolls.depth, @position, @position)
+    :feed(distance) => {
+      @can_roll(
+        @rolls.span,
+        @rolls.depth,
+        @position + min(distance, 0),
+        @position + max(distance, 0),
+      )
+    }
+    :pass(span, depth) => {
+      margin = (span + 1) / 2 + 20
+      @can_roll(span, depth, margin, @plate.order.length - margin)
+    }
+  }
+}
+
+pub spec fn Job.can_roll(self, span: Span, depth: Depth, first: Int, last: Int) -> Bool {
+  setting = Rolls.at(span, depth) else return false
+  2 * (first - 20) >= span
+    and 2 * (@plate.order.length - last - 20) >= span
+    and every point in first..last + 1 { @plate.force(point, setting) <= 8_000 }
+}
+
 pub fn Job.make(edit self, move: Move) {
+  // Rules 1 to 3: a move is made exactly when it's safe all the way.
+  claim succeeds == (old self).is_safe(move)
   claim if fails { identical(self, old self) }
 
   match move {
@@ -99,10 +128,7 @@ fn rolls_at(span: Span, depth: Depth) -> Rolls { Rolls.at(span, depth) else fail
 // Rolls all of the plate that these rolls can reach. It starts from the nearer end, so passes go
 // back and forth, and it leaves the top roll raised.
 fn Job.roll_pass(edit self, setting: Rolls) {
-  claim succeeds == every point in 0..old @plate.bends.size {
-    if setting.hold(old @plate.order.length, point) { (old @plate).force(point, setting) <= 8_000 }
-  }
-
+  claim succeeds == (old self).is_safe(:pass(setting.span, setting.depth))
   claim if fails { identical(self, old self) }
   claim if succeeds {
     every point, was in old @plate.bends {
@@ -115,9 +141,10 @@ fn Job.roll_pass(edit self, setting: Rolls) {
   margin = rolls.end_margin(setting.span)
   start = if 2 * @position <= length { margin } else { length - margin }
 
-  // The moves are tried on a copy, so that a refusal takes back the earlier ones too.
+  // The moves are tried on a copy, so that a refusal takes back the earlier ones too. The span
+  // only widens once the plate is at the start, or a bottom roll could slide out from under an end.
   var trial = copy self
-  trial.move_to(start, Rolls.raised(setting.span))
+  trial.move_to(start, Rolls.raised(min(@rolls.span, setting.span)))
   trial.move_to(length - start, setting)
   trial.move_to(length - start, Rolls.raised(setting.span))
   self = trial
@@ -125,18 +152,18 @@ fn Job.roll_pass(edit self, setting: Rolls) {
 
 // Every move goes through here. It sets the rolls, and rolls each point on the way to `position`.
 fn Job.move_to(edit self, position: Int, setting: Rolls) {
-  spec stays_in = 2 * (min(position, old @plate.order.length - position) - 20) >= setting.span
   spec from = min(old @position, position)
   spec through = max(old @position, position)
 
-  // Rules 2 and 3: a move is made exactly when it's safe all the way.
-  claim succeeds
-    == (stays_in
-      and every point in from..through + 1 { (old @plate).force(point, setting) <= 8_000 })
+  claim succeeds == (old self).can_roll(setting.span, setting.depth, from, through)
   claim if fails { identical(self, old self) }
   claim if succeeds { @position == position and @rolls == setting }
 
-  if not setting.hold(@plate.order.length, position) { fail Refusal.run_out }
+  length = @plate.order.length
+  if not (setting.hold(length, @position) and setting.hold(length, position)) {
+    fail Refusal.run_out
+  }
+
   first = min(@position, position)
   last = max(@position, position)
   for point in first..last + 1 {

@@ -33,7 +33,7 @@ pub fn Machine.load(edit self, order: Order, metal: Steel) {
 
 pub fn Machine.make(edit self, move: Move) {
   claim if fails { identical(self, old self) }
-  claim if old @bearing is :open { fails }
+  claim succeeds == (old @bearing is :closed and old @job is some(held) and held.is_safe(move))
 
   edit current = @job else fail Refusal.no_plate
   if @bearing is :open { fail Refusal.bearing_open }
