@@ -16,3 +16,18 @@ SPEC.md is a brief, so these were decided here.
 4. A proposed pass never aims tighter than the target after estimated springback.
 5. Rolling a proposed pass never overbends my plate, whatever its hidden strength.
 6. The end bearing is never open on a plate unless it's supported and the rolls are unloaded.
+
+## Other rules
+- A plate's yield strength is 355 to 500 MPa, and it keeps 1 to 4% of its stiffness after yield. Both are drawn at LOAD, and are the same all along it.
+- Only the point under the top roll is bent, to the shallow arc 8 × depth / span². The rolls' diameters and the plate's weight are ignored.
+- The rolls only bend one way, so an overbent plate can't be flattened, and repeating a pass adds nothing.
+- Radii, the outline and the gap are those of the middle of the plate's thickness, as it would lie with no load.
+- The outline starts at (0, 0), sets off along x and curls toward y.
+- The ends don't collide. They pass each other.
+- The rolls are unloaded when their force is 0, which on curved plate comes before depth 0.
+- The estimate is the springback of the most bent point gauged that wasn't past the target. It starts at none for each plate.
+- A proposal's span is the narrowest multiple of 10 mm that's safe for the strongest steel, or else the widest.
+- A plate is done when one more micrometer of depth would aim past the target.
+- LOAD raises the top roll and sets the widest span. UNLOAD frees the support, and leaves the bearing open.
+- A console that disconnects leaves the machine as it was, even under load.
+- A blank line isn't a command, so it ends the connection.
