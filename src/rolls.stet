@@ -60,7 +60,6 @@ pub proof fn force_grows(order: Order, span: Span, less: Curvature, more: Curvat
 
   // The prover manages without these steps, but only after a long search.
   stiffness = 210 * (order.width * order.thickness * order.thickness * order.thickness)
-  mul_monotonic(less, more, stiffness)
   quotient_grows(stiffness * less, stiffness * more, 3 * span * curvature_scale)
 }
 

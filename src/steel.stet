@@ -65,7 +65,6 @@ pub proof fn tighter_bend(steel: Steel, thickness: Thickness, slight: Curvature,
 
   limit = steel.elastic_limit(thickness)
   yielding_keeps_pace(limit, slight, tight)
-  share_keeps_pace(yielded(limit, slight), yielded(limit, tight), 100 - steel.hardening)
 }
 
 pub proof fn springback_is_bounded(
@@ -77,13 +76,4 @@ pub proof fn springback_is_bounded(
   require steel.curve_after(thickness, bend) <= curve
 
   claim bend - steel.curve_after(thickness, bend) <= worst_springback(thickness, curve)
-
-  prove steel.elastic_limit(thickness)
-    <= Steel(max_strength, max_hardening).elastic_limit(thickness)
-
-  mul_monotonic(
-    100 - max_hardening,
-    100 - steel.hardening,
-    yielded(steel.elastic_limit(thickness), bend),
-  )
 }

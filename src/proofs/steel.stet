@@ -15,10 +15,6 @@ proof fn core_shrinks_slowly(limit: Int, a: Int, b: Int) {
   spec cube = limit * limit * limit
   claim 0 <= cube / (a * a) - cube / (b * b) <= 2 * (b - a)
 
-  product_grows(limit, limit, a, a)
-  product_grows(a, a, b, b)
-  product_grows(limit * limit, limit, a * a, b)
-  product_grows(cube, a + b, a * a * b, 2 * b)
   mul_monotonic(cube * (a + b), a * a * b * (2 * b), b - a)
   quotients_stay_close(cube, a * a, b * b, 2 * (b - a))
 }
@@ -27,16 +23,4 @@ proof fn quotients_stay_close(n: Int, small: Int, large: Int, most: Int) {
   require 0 <= n, 1 <= small <= large, n * (large - small) <= most * small * large
 
   claim 0 <= n / small - n / large <= most
-
-  mul_monotonic(n / small * small, n, large)
-  prove (n / small - most) * large * small <= n * small
-  prove (n / small - most) * large <= n
-}
-
-proof fn share_keeps_pace(a: Int, b: Int, percent: Int) {
-  require 0 <= a <= b, 0 <= percent <= 100
-
-  claim 0 <= b * percent / 100 - a * percent / 100 <= b - a
-
-  product_grows(b - a, percent, b - a, 100)
 }
