@@ -23,7 +23,7 @@ fn describe(job: Job) -> Text {
   [
     "plate={order.length}x{order.width}x{order.thickness} target={order.radius}",
     "position={job.position} span={job.rolls.span} depth={job.rolls.depth} force={job.force()}",
-    "lead_flat={flats.lead} tail_flat={flats.tail} gap={gap.to_fixed(1)}",
+    "lead_flat={flats.lead} tail_flat={flats.tail} gap={tenths(gap)}",
   ].join(" ")
 }
 
@@ -35,7 +35,7 @@ pub fn outline(sheet: Plate, spacing: Spacing) -> Text {
   var reply = "OK points={count}"
   for index in 0..count {
     at = min(index * spacing, sheet.order.length)
-    reply.add("\n{at} {points[at].x.to_fixed(1)} {points[at].y.to_fixed(1)} {radius(curves[at])}")
+    reply.add("\n{at} {tenths(points[at].x)} {tenths(points[at].y)} {radius(curves[at])}")
   }
 
   reply
@@ -70,5 +70,12 @@ fn share(springback: Curvature, bend: Curvature) -> Text {
 }
 
 fn radius(curve: Curvature) -> Text {
-  if curve == 0 { "flat" } else { (F64(curvature_scale) / F64(curve)).to_fixed(1) }
+  if curve == 0 { "flat" } else { tenths(F64(curvature_scale) / F64(curve)) }
 }
+
+fn tenths(distance: F64) -> Text {
+  text = distance.to_fixed(1)
+  if text == "-0.0" { "0.0" } else { text }
+}
+
+expect tenths(-0.04) == "0.0" and tenths(-0.06) == "-0.1"
