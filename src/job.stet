@@ -110,10 +110,59 @@ pub spec fn Job.can_roll(self, span: Span, depth: Depth, first: Int, last: Int) 
     and every point in first..last + 1 { @plate.force(point, setting) <= 8_000 }
 }
 
+// What each move does, in the README's terms.
+pub spec fn Job.follows(self, before: Job, move: Move) -> Bool {
+  here = before.position
+  setting = before.rolls
+  match move {
+    :depth(depth) => {
+      @stands_at(here, setting.span, depth) and @has_rolled(before, setting.span, depth, here, here)
+    }
+    :span(span) => {
+      @stands_at(here, span, setting.depth) and @has_rolled(before, span, setting.depth, here, here)
+    }
+    :feed(distance) => {
+      there = here + distance
+      @stands_at(there, setting.span, setting.depth)
+        and @has_rolled(before, setting.span, setting.depth, min(here, there), max(here, there))
+    }
+    :pass(span, depth) => {
+      first = (span + 1) / 2 + 20
+      last = before.plate.order.length - first
+      far_end = if here - first <= last - here { last } else { first }
+      @stands_at(far_end, span, 0) and @has_rolled(before, span, depth, first, last)
+    }
+  }
+}
+
+pub spec fn Job.stands_at(self, position: Int, span: Span, depth: Depth) -> Bool {
+  @position == position and @rolls.span == span and @rolls.depth == depth
+}
+
+// The points from `first` through `last` have had this setting's bend, and nothing else about the
+// plate or the estimate has changed.
+pub spec fn Job.has_rolled(
+  self,
+  before: Job,
+  span: Span,
+  depth: Depth,
+  first: Int,
+  last: Int,
+) -> Bool {
+  bend = 8_000_000 * depth.units / (span * span)
+  @plate.order == before.plate.order
+    and @plate.steel == before.plate.steel
+    and @estimate == before.estimate
+    and every point, was in before.plate.bends {
+      @plate.bends[point] == if first <= point <= last { max(was, bend) } else { was }
+    }
+}
+
 pub fn Job.make(edit self, move: Move) {
   // Rules 1 to 3: a move is made exactly when it's safe all the way.
   claim succeeds == (old self).is_safe(move)
   claim if fails { identical(self, old self) }
+  claim if succeeds { @follows(old self, move) }
 
   match move {
     :depth(depth) => @move_to(@position, rolls_at(@rolls.span, depth))
@@ -130,12 +179,7 @@ fn rolls_at(span: Span, depth: Depth) -> Rolls { Rolls.at(span, depth) else fail
 fn Job.roll_pass(edit self, setting: Rolls) {
   claim succeeds == (old self).is_safe(:pass(setting.span, setting.depth))
   claim if fails { identical(self, old self) }
-  claim if succeeds {
-    every point, was in old @plate.bends {
-      @plate.bends[point]
-        == if setting.hold(@plate.order.length, point) { max(was, setting.bend()) } else { was }
-    }
-  }
+  claim if succeeds { @follows(old self, :pass(setting.span, setting.depth)) }
 
   length = @plate.order.length
   margin = rolls.end_margin(setting.span)
@@ -158,6 +202,9 @@ fn Job.move_to(edit self, position: Int, setting: Rolls) {
   claim succeeds == (old self).can_roll(setting.span, setting.depth, from, through)
   claim if fails { identical(self, old self) }
   claim if succeeds { @position == position and @rolls == setting }
+  claim if succeeds {
+    @has_rolled(old self, setting.span, setting.depth, from, through)
+  }
 
   length = @plate.order.length
   if not (setting.hold(length, @position) and setting.hold(length, position)) {

@@ -34,6 +34,10 @@ pub fn Machine.load(edit self, order: Order, metal: Steel) {
 pub fn Machine.make(edit self, move: Move) {
   claim if fails { identical(self, old self) }
   claim succeeds == (old @bearing is :closed and old @job is some(held) and held.is_safe(move))
+  claim @bearing == old @bearing and @support == old @support
+  claim if succeeds {
+    old @job is some(before) and @job is some(after) and after.follows(before, move)
+  }
 
   edit current = @job else fail Refusal.no_plate
   if @bearing is :open { fail Refusal.bearing_open }
