@@ -27,7 +27,7 @@ SPEC.md is a brief, so these were decided here.
 - The rolls are unloaded when their force is 0, which on curved plate comes before depth 0.
 - The estimate is the springback of the most bent point gauged that wasn't past the target. It starts at none for each plate.
 - A proposal's span is the narrowest multiple of 10 mm that's safe for the strongest steel, or else the widest.
-- A plate is done when one more micrometer of depth would aim past the target.
+- A plate is done when one more micrometer of depth would aim past the target. The ends that the proposal's span can't reach may be slacker, even if a narrower pass by hand has curved them.
 - LOAD raises the top roll and sets the widest span. UNLOAD frees the support, and leaves the bearing open.
 - A console that disconnects leaves the machine as it was, even under load.
 - A blank line isn't a command, so it ends the connection.

@@ -10,7 +10,7 @@ pub type Estimate {
   // The reading with the tightest bend that didn't go past the target.
   pub readonly best: Reading = Reading { bend: 0, curve: 0 },
   // The slightest bend that did.
-  overbend: Curvature? = none,
+  pub readonly overbend: Curvature? = none,
 }
 
 pub fn Estimate.new() -> Estimate { Estimate {} }

@@ -1,4 +1,6 @@
 // A plate in the rolls, and the moves that it can safely make.
+part proofs/job
+
 import ./estimate { Estimate, Reading }
 import ./planner { Advice }
 import ./plate { Plate }
@@ -22,6 +24,8 @@ pub type Job {
   // The estimate rests on a true reading of this plate, from no tighter than the target.
   claim @estimate.best.curve == @plate.curve_after(@estimate.best.bend)
   claim @estimate.best.curve <= @plate.order.target()
+  // A bend that the estimate knows to be too tight really is.
+  claim if @estimate.overbend is some(bend) { @plate.curve_after(bend) > @plate.order.target() }
 
 // The plate goes in just far enough to lie across the widest span.
 pub fn Job.new(order: Order, metal: Steel) -> Job {
@@ -65,17 +69,31 @@ pub fn Job.advice(self) -> Advice {
     every bend in @plate.bends { @plate.curve_after(bend) <= target }
   }
 
-  prove every bend: Curvature {
-    if bend - @estimate.springback() <= target { @plate.curve_after(bend) <= target }
-  } by {
-    steel.tighter_bend(
-      @plate.steel,
-      @plate.order.thickness,
-      min(bend, @estimate.best.bend),
-      max(bend, @estimate.best.bend),
-    )
+  // Nothing is left to roll only once the plate has reached its target, everywhere that the
+  // planner's span can reach. The 50 is what the top roll's last micrometer can be worth.
+  spec flat = (planner.choose_span(@plate.order) + 1) / 2 + 20
+  claim if result is :done | :overbent(_) {
+    every point in flat..@plate.bends.size - flat { @plate.curve_at(point) >= target - 50 }
   }
 
+  // The point that's called overbent really is, and no other is tighter.
+  claim if result is :overbent(point) {
+    0 <= point <= @plate.order.length
+      and @plate.curve_at(point) > target
+      and every bend in @plate.bends { bend <= @plate.bends[point] }
+  }
+
+  // A proposal is never idle: a pass bends some point further, and a reading settles a doubt.
+  claim if result is :roll(pass) {
+    pass.rolls.span == planner.choose_span(@plate.order)
+      and any point in flat..@plate.bends.size - flat { @plate.bends[point] < pass.rolls.bend() }
+  }
+
+  claim if result is :gauge(point) {
+    0 <= point <= @plate.order.length and @estimate.verdict(@plate.bends[point]) is :unmeasured
+  }
+
+  proof readings_carry_over(self)
   proof plate.force_is_bounded(@plate, planner.propose(@plate.order, @estimate.springback()).rolls)
 
   planner.advise(@plate.order, @plate.bends, @estimate)

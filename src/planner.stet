@@ -18,7 +18,7 @@ pub fn Proposal.aim(self) -> Curvature { @rolls.bend() - @springback }
 pub fn propose(order: Order, springback: Springback) -> Proposal {
   // Rule 4. The 50 is what the top roll's last micrometer can be worth.
   claim order.target() - 50 <= result.rolls.bend() - springback <= order.target()
-  claim result.springback == springback
+  claim result.springback == springback and result.rolls.span == choose_span(order)
   claim result.max_force == worst_force(order, result.rolls.span)
 
   span = choose_span(order)
@@ -31,7 +31,11 @@ pub fn propose(order: Order, springback: Springback) -> Proposal {
 
 // A narrow span leaves short flats but takes more force. This is the narrowest that's safe for
 // any steel of the grade, or else the widest, which a weaker plate may get through.
-fn choose_span(order: Order) -> Span {
+pub fn choose_span(order: Order) -> Span {
+  claim result == 1_200 or worst_force(order, result) <= 8_000
+  claim result % 10 == 0
+  claim every span in 400..result by 10 { worst_force(order, span) > 8_000 }
+
   for span in min_span..max_span by span_step {
     if worst_force(order, span) <= force_limit { return span }
   }
@@ -51,6 +55,30 @@ pub type Advice =
 
 pub fn advise(order: Order, bends: [Curvature], known: Estimate) -> Advice {
   require bends.size == order.length + 1
+
+  spec next = propose(order, known.springback())
+  spec margin = rolls.end_margin(next.rolls.span)
+  claim match result {
+    :roll(pass) => {
+      pass == next and any point in margin..bends.size - margin { bends[point] < next.rolls.bend() }
+    }
+    :gauge(point) => 0 <= point < bends.size and known.verdict(bends[point]) is :unmeasured
+    :done => every bend in bends { known.verdict(bend) is :within_target }
+    :overbent(point) => {
+      0 <= point < bends.size
+        and known.verdict(bends[point]) is :past_target
+        and every bend in bends { bend <= bends[point] }
+    }
+  }
+
+  // It only stops when each point in reach has had the next pass's bend, and the readings show
+  // that no deeper pass is called for there.
+  claim if result is :done | :overbent(_) {
+    every point in margin..bends.size - margin {
+      bends[point] >= next.rolls.bend()
+        and (next.rolls.bend() <= known.best.bend or known.verdict(bends[point]) is :past_target)
+    }
+  }
 
   proposal = propose(order, known.springback())
   slackest = slackest_point(bends, rolls.end_margin(proposal.rolls.span))

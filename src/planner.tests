@@ -90,6 +90,33 @@ test "a kink is reported, and its reading doesn't spoil the rest of the plate" {
   expect 499_950 <= work.plate.curve_at(621) <= 500_000
 }
 
+test "a point is overbent from the first micrometer that leaves it past the target" {
+  var work = Job(can, Steel(420, 2))
+  _ = follow_advice(edit work)
+  finish = propose(can, work.estimate.springback()).rolls
+  var depth = finish.depth
+  while work.plate.curve_at(work.position) <= 500_000 {
+    expect work.advice() == :done
+    depth += 0.001
+    work.make(:depth(depth))
+    work.make(:depth(0))
+    _ = work.gauge(work.position)
+  }
+
+  expect work.advice() == :overbent(work.position)
+}
+
+test "done says nothing of the ends that the proposed span can't reach, even if they're curved" {
+  var work = Job(Order { ..can, thickness: 60 }, Steel(420, 2))
+  work.make(:pass(600, 9))
+  _ = follow_advice(edit work)
+  expect work.advice() == :done
+
+  reach = choose_span(work.plate.order) / 2 + 20
+  expect shape.flats(work.plate.curves()).lead == 320 and 320 < reach
+  expect work.plate.curve_at(reach - 1) < 200_000 and work.plate.curve_at(reach) >= 499_950
+}
+
 test "after any work by hand, the advice ends and overbends nothing" (
   moves: List<Move>,
   metal: Steel,

@@ -1,0 +1,34 @@
+// The reasoning behind the claims in job.stet.
+part of job
+
+// What the gauge's readings show about any other bend of the same plate.
+proof fn readings_carry_over(job: Job) {
+  spec sheet = job.plate
+  spec best = job.estimate.best
+
+  claim every bend: Curvature {
+    if bend <= best.bend {
+      bend - best.springback() <= sheet.curve_after(bend) <= best.curve
+    } else {
+      best.curve <= sheet.curve_after(bend) <= bend - best.springback()
+    }
+  } by {
+    steel.tighter_bend(
+      sheet.steel,
+      sheet.order.thickness,
+      min(bend, best.bend),
+      max(bend, best.bend),
+    )
+  }
+
+  claim every bend: Curvature {
+    if job.estimate.verdict(bend) is :past_target { sheet.curve_after(bend) > sheet.order.target() }
+  } by {
+    steel.tighter_bend(
+      sheet.steel,
+      sheet.order.thickness,
+      min(job.estimate.overbend else 0, bend),
+      bend,
+    )
+  }
+}
