@@ -168,12 +168,28 @@ pub spec fn Job.has_rolled(
   last: Int,
 ) -> Bool {
   bend = 8_000_000 * depth.units / (span * span)
-  @plate.order == before.plate.order
-    and @plate.steel == before.plate.steel
+  @has_same_plate(before)
     and @estimate == before.estimate
     and every point, was in before.plate.bends {
       @plate.bends[point] == if first <= point <= last { max(was, bend) } else { was }
     }
+}
+
+// Whether `advice` says to make this move.
+pub spec fn proposes(advice: Advice, move: Move) -> Bool {
+  advice is :roll(pass) and move == :pass(pass.rolls.span, pass.rolls.depth)
+}
+
+pub spec fn Job.has_same_plate(self, other: Job) -> Bool {
+  @plate.order == other.plate.order and @plate.steel == other.plate.steel
+}
+
+// Whether each point that's tighter than the target is just as it was before.
+pub spec fn Job.overbends_nothing(self, before: Job) -> Bool {
+  @has_same_plate(before) and every point in 0..@plate.bends.size {
+    @plate.curve_at(point) * @plate.order.radius <= 1_000_000_000
+      or @plate.bends[point] == before.plate.bends[point]
+  }
 }
 
 pub fn Job.make(edit self, move: Move) {
@@ -181,6 +197,18 @@ pub fn Job.make(edit self, move: Move) {
   claim succeeds == (old self).is_safe(move)
   claim if fails { identical(self, old self) }
   claim if succeeds { @follows(old self, move) }
+
+  // Rule 5. Consoles share the machine, so the proposal may be from any time in this plate's life.
+  claim every planned: Job {
+    if planned.has_same_plate(old self) and proposes(planned.advice(), move) {
+      @overbends_nothing(old self)
+    }
+  }
+
+  // A proposal that quotes a force within the limit isn't refused.
+  claim if (old self).advice() is :roll(pass) and proposes(:roll(pass), move) {
+    succeeds or pass.max_force > 8_000
+  }
 
   match move {
     :depth(depth) => @move_to(@position, rolls_at(@rolls.span, depth))

@@ -39,6 +39,15 @@ pub fn Machine.make(edit self, move: Move) {
     old @job is some(before) and @job is some(after) and after.follows(before, move)
   }
 
+  // Rule 5.
+  claim every planned: Job {
+    if old @job is some(before) and planned.has_same_plate(before) {
+      if job.proposes(planned.advice(), move) {
+        @job is some(after) and after.overbends_nothing(before)
+      }
+    }
+  }
+
   edit current = @job else fail Refusal.no_plate
   if @bearing is :open { fail Refusal.bearing_open }
   current.make(move)
