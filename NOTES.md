@@ -19,6 +19,7 @@ SPEC.md is a brief, so these were decided here.
 
 ## Other rules
 - A plate's yield strength is 355 to 500 MPa, and it keeps 1 to 4% of its stiffness after yield. Both are drawn at LOAD, and are the same all along it.
+- Springback is wholly elastic, and curved plate doesn't yield again until it passes its tightest bend so far.
 - Only the point under the top roll is bent, to the shallow arc 8 × depth / span². The rolls' diameters and the plate's weight are ignored.
 - The rolls only bend one way, so an overbent plate can't be flattened, and repeating a pass adds nothing.
 - Radii, the outline and the gap are those of the middle of the plate's thickness, as it would lie with no load.

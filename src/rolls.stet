@@ -19,6 +19,9 @@ pub type Rolls { pub readonly span: Span, pub readonly depth: Depth }
 
 // Returns none if the plate would be bent tighter than the top roll itself.
 pub fn Rolls.at(span: Span, depth: Depth) -> Rolls? {
+  claim (result is none) == (8_000_000 * depth.units / (span * span) > 1_000_000_000 / 400)
+  claim if result is some(setting) { setting.span == span and setting.depth == depth }
+
   if bend_at(span, depth) <= max_curvature { Rolls { span, depth } } else { none }
 }
 

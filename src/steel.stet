@@ -29,6 +29,7 @@ pub fn Steel.draw(edit rng: random.Rng) -> Steel {
 // The curve that's left in flat plate after it's bent this far and let go.
 pub fn Steel.curve_after(self, thickness: Thickness, bend: Curvature) -> Curvature {
   claim 0 <= bend - result <= max_springback
+  claim result < bend or bend == 0
 
   yielded(@elastic_limit(thickness), bend) * (100 - @hardening) / 100
 }
