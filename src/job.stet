@@ -128,6 +128,54 @@ pub spec fn Job.can_roll(self, span: Span, depth: Depth, first: Int, last: Int) 
     and every point in first..last + 1 { @plate.force(point, setting) <= 8_000 }
 }
 
+// Whether the rolls have this setting over this point at some moment of a move.
+pub spec fn Job.goes_through(self, move: Move, point: Int, setting: Rolls) -> Bool {
+  is_here = point == @position
+  match move {
+    :depth(depth) => {
+      is_here and setting.span == @rolls.span and setting.depth <= max(@rolls.depth, depth)
+    }
+    :span(span) => {
+      is_here and setting.span >= min(@rolls.span, span) and setting.depth == @rolls.depth
+    }
+    :feed(distance) =>
+      setting == @rolls and min(distance, 0) <= point - @position <= max(distance, 0)
+    :pass(span, depth) => {
+      margin = (span + 1) / 2 + 20
+      is_lifting = is_here and setting.span == @rolls.span and setting.depth <= @rolls.depth
+      is_rolling = margin <= point <= @plate.order.length - margin
+        and setting.span == span
+        and setting.depth <= depth
+      is_lifting or setting.depth == 0 or is_rolling
+    }
+  }
+}
+
+// Rule 2, while the rolls travel between settings. `make` only looks at the setting that they end
+// at. `sheet` is the plate at that moment, which the move may already have bent further.
+pub proof fn force_is_limited_partway(
+  job: Job,
+  move: Move,
+  sheet: Plate,
+  point: Int,
+  setting: Rolls,
+) {
+  require job.is_safe(move), job.goes_through(move, point, setting)
+  require sheet.order == job.plate.order, sheet.steel == job.plate.steel
+  require 0 <= point <= sheet.order.length, sheet.bends[point] >= job.plate.bends[point]
+
+  claim sheet.force(point, setting) <= 8_000
+
+  match move {
+    :depth(depth) => eases_from(job.plate, sheet, point, setting, job.rolls.span, depth)
+    :span(span) => eases_from(job.plate, sheet, point, setting, span, job.rolls.depth)
+    :feed(_) => {}
+    :pass(span, depth) => eases_from(job.plate, sheet, point, setting, span, depth)
+  }
+
+  eases_from(job.plate, sheet, point, setting, job.rolls.span, job.rolls.depth)
+}
+
 // What each move does, in the README's terms.
 pub spec fn Job.follows(self, before: Job, move: Move) -> Bool {
   here = before.position

@@ -68,3 +68,25 @@ pub proof fn force_is_bounded(plate: Plate, setting: Rolls) {
     rolls.force_grows(plate.order, setting.span, max(bend - plate.curve_after(tightest), 0), worst)
   }
 }
+
+// A shallower or wider setting never takes more force, on this plate or once it's been bent
+// further.
+pub proof fn force_eases(plate: Plate, later: Plate, point: Int, easy: Rolls, hard: Rolls) {
+  require later.order == plate.order, later.steel == plate.steel
+  require 0 <= point <= plate.order.length, later.bends[point] >= plate.bends[point]
+  require easy.span >= hard.span, easy.depth <= hard.depth
+
+  claim later.force(point, easy) <= plate.force(point, hard)
+
+  rolls.bend_eases(easy, hard)
+  spec thickness = plate.order.thickness
+  spec easy_peak = max(plate.bends[point], easy.bend())
+  spec hard_peak = max(plate.bends[point], hard.bend())
+  spec later_peak = max(later.bends[point], easy.bend())
+  steel.tighter_bend(plate.steel, thickness, easy_peak, hard_peak)
+  steel.tighter_bend(plate.steel, thickness, easy_peak, later_peak)
+  spec less = max(easy.bend() - plate.curve_after(later_peak), 0)
+  spec more = max(hard.bend() - plate.curve_after(hard_peak), 0)
+  rolls.force_grows(plate.order, easy.span, less, more)
+  rolls.wider_takes_less(plate.order, hard.span, easy.span, more)
+}

@@ -66,6 +66,19 @@ pub proof fn force_grows(order: Order, span: Span, less: Curvature, more: Curvat
   quotient_grows(stiffness * less, stiffness * more, 3 * span * curvature_scale)
 }
 
+// Raising the top roll or spreading the bottom ones never tightens the bend.
+pub proof fn bend_eases(easy: Rolls, hard: Rolls) {
+  require easy.span >= hard.span, easy.depth <= hard.depth
+
+  claim easy.bend() <= hard.bend()
+}
+
+pub proof fn wider_takes_less(order: Order, narrow: Span, wide: Span, springback: Curvature) {
+  require narrow <= wide
+
+  claim force(order, wide, springback) <= force(order, narrow, springback)
+}
+
 proof fn quotient_grows(less: Int, more: Int, divisor: Int) {
   require 0 <= less <= more, divisor > 0
 

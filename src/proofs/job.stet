@@ -32,3 +32,15 @@ proof fn readings_carry_over(job: Job) {
     )
   }
 }
+
+// `force_eases`, for a span and a depth that may or may not be harder than `easy`.
+proof fn eases_from(sheet: Plate, later: Plate, point: Int, easy: Rolls, span: Span, depth: Depth) {
+  require later.order == sheet.order, later.steel == sheet.steel
+  require 0 <= point <= sheet.order.length, later.bends[point] >= sheet.bends[point]
+
+  claim if Rolls.at(span, depth) is some(hard) and easy.span >= span and easy.depth <= depth {
+    later.force(point, easy) <= sheet.force(point, hard)
+  } by {
+    plate.force_eases(sheet, later, point, easy, Rolls.at(span, depth) else easy)
+  }
+}
