@@ -16,6 +16,7 @@ SPEC.md is a brief, so these were decided here.
 4. A proposed pass never aims tighter than the target after estimated springback.
 5. Rolling a proposed pass never overbends my plate, whatever its hidden strength.
 6. The end bearing is never open on a plate unless it's supported and the rolls are unloaded.
+7. A plate only comes off past the open bearing, while it's supported.
 
 ## Other rules
 - A plate's yield strength is 355 to 500 MPa, and it keeps 1 to 4% of its stiffness after yield. Both are drawn at LOAD, and are the same all along it.
@@ -29,6 +30,7 @@ SPEC.md is a brief, so these were decided here.
 - The estimate is the springback of the most bent point gauged that wasn't past the target. It starts at none for each plate.
 - A proposal's span is the narrowest multiple of 10 mm that's safe for the strongest steel, or else the widest.
 - A plate is done when one more micrometer of depth would aim past the target. The ends that the proposal's span can't reach may be slacker, even if a narrower pass by hand has curved them.
+- GAUGE works with the bearing open or closed. SUPPORT needs a plate. Asking for the state that the support or the bearing is already in isn't refused for that.
 - LOAD raises the top roll and sets the widest span. UNLOAD frees the support, and leaves the bearing open.
 - A console that disconnects leaves the machine as it was, even under load.
 - A blank line isn't a command, so it ends the connection.

@@ -29,6 +29,8 @@ pub type Job {
 
 // The plate goes in just far enough to lie across the widest span.
 pub fn Job.new(order: Order, metal: Steel) -> Job {
+  claim result.is_fresh(order) and result.plate.steel == metal
+
   Job {
     plate: Plate.flat(order, metal),
     rolls: Rolls.raised(max_span),
@@ -36,11 +38,37 @@ pub fn Job.new(order: Order, metal: Steel) -> Job {
   }
 }
 
+// A flat plate under raised rolls, of which nothing has been learned.
+pub spec fn Job.is_fresh(self, order: Order) -> Bool {
+  @plate.order == order
+    and @stands_at(620, 1_200, 0)
+    and @estimate.best.bend == 0
+    and @estimate.overbend is none
+    and every bend in @plate.bends { bend == 0 }
+}
+
+pub spec fn Job.is_unmoved(self, before: Job) -> Bool {
+  @plate == before.plate and @rolls == before.rolls and @position == before.position
+}
+
+pub spec fn Job.can_gauge(self, point: Int) -> Bool {
+  0 <= point <= @plate.order.length and @plate.force(@position, @rolls) == 0
+}
+
 pub fn Job.force(self) -> Int { @plate.force(@position, @rolls) }
 
 // Measures the permanent curve at a point, which takes a plate that's free to spring back.
 pub fn Job.gauge(edit self, point: Int) -> Reading {
+  claim succeeds == (old self).can_gauge(point)
+  claim if fails { identical(self, old self) }
   claim identical(self, Job { ..old self, estimate: @estimate })
+
+  // The reading is true, and the estimate takes it in.
+  claim if succeeds {
+    result.bend == @plate.bends[point] and result.curve == @plate.curve_at(point)
+  }
+
+  claim if succeeds { @estimate.verdict(result.bend) is not :unmeasured }
 
   if not (0 <= point <= @plate.order.length) { fail Refusal.range }
   if @force() > 0 { fail Refusal.loaded }

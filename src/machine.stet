@@ -1,6 +1,5 @@
 // The machine, which holds one plate at a time. A rolled plate wraps the top roll, so it can only
 // come off sideways, hanging from the overhead support, with the top roll's end bearing open.
-import math { tau }
 import ./estimate { Reading }
 import ./job { Job, Move }
 import ./refusal { Refusal }
@@ -19,15 +18,39 @@ pub type Machine {
   claim if @bearing is :open and @job is some(current) { @support is :on and current.force() == 0 }
   // The support isn't carried over from one plate to the next.
   claim if @job is none { @support is :off }
+  claim every method { is_safe_change(old self, self) }
+
+// What no method may do, including any that's added later.
+spec fn is_safe_change(before: Machine, after: Machine) -> Bool {
+  match (before.job, after.job) {
+    // Rule 7: a plate only comes off past the open bearing, while it hangs from the support.
+    (some(_), none) => before.bearing is :open and before.support is :on
+    (none, some(_)) => before.bearing is :closed and after.bearing is :closed
+    // A plate isn't swapped for another, and nothing moves unless the bearing stays closed.
+    (some(was), some(now)) => {
+      stays_closed = before.bearing is :closed and after.bearing is :closed
+      now.has_same_plate(was) and (now.is_unmoved(was) or stays_closed)
+    }
+    (none, none) => true
+  }
+}
 
 pub fn Machine.new() -> Machine { Machine {} }
 
 pub fn Machine.current(self) -> read Job { @job else fail Refusal.no_plate }
 
 pub fn Machine.load(edit self, order: Order, metal: Steel) {
+  spec fits_its_circle = order.length * 1_000_000_000 <= order.radius * 6_283_185_307
+  claim succeeds == (old @job is none and old @bearing is :closed and fits_its_circle)
+  claim if fails { identical(self, old self) }
+  claim @bearing == old @bearing and @support == old @support
+  claim if succeeds {
+    @job is some(loaded) and loaded.is_fresh(order) and loaded.plate.steel == metal
+  }
+
   if @job is not none { fail Refusal.occupied }
   if @bearing is :open { fail Refusal.bearing_open }
-  if F64(order.length) > tau * F64(order.radius) { fail Refusal.overlap }
+  if order.length > order.circumference() { fail Refusal.overlap }
   @job = Job(order, metal)
 }
 
@@ -54,11 +77,25 @@ pub fn Machine.make(edit self, move: Move) {
 }
 
 pub fn Machine.gauge(edit self, point: Int) -> Reading {
+  claim succeeds == (old @job is some(held) and held.can_gauge(point))
+  claim if fails { identical(self, old self) }
+  claim @bearing == old @bearing and @support == old @support
+  claim if succeeds {
+    old @job is some(before)
+      and @job is some(after)
+      and after.is_unmoved(before)
+      and result.bend == before.plate.bends[point]
+      and result.curve == before.plate.curve_at(point)
+  }
+
   edit current = @job else fail Refusal.no_plate
   current.gauge(point)
 }
 
 pub fn Machine.set_support(edit self, support: Support) {
+  claim succeeds == (old @job is not none and (support is :on or old @bearing is :closed))
+  claim identical(self, if succeeds { Machine { ..old self, support } } else { old self })
+
   if @job is none { fail Refusal.no_plate }
   if support is :off and @bearing is :open { fail Refusal.bearing_open }
   @support = support
@@ -66,6 +103,7 @@ pub fn Machine.set_support(edit self, support: Support) {
 
 pub fn Machine.open_bearing(edit self) {
   claim succeeds == (old @job is some(current) and old @support is :on and current.force() == 0)
+  claim identical(self, if succeeds { Machine { ..old self, bearing: :open } } else { old self })
 
   force = @current().force()
   if @support is :off { fail Refusal.unsupported }
@@ -73,9 +111,17 @@ pub fn Machine.open_bearing(edit self) {
   @bearing = :open
 }
 
-pub fn Machine.close_bearing(edit self) { @bearing = :closed }
+pub fn Machine.close_bearing(edit self) {
+  claim identical(self, Machine { ..old self, bearing: :closed })
+
+  @bearing = :closed
+}
 
 pub fn Machine.unload(edit self) {
+  claim succeeds == (old @job is not none and old @bearing is :open)
+  claim if fails { identical(self, old self) }
+  claim if succeeds { @job is none and @bearing is :open }
+
   if @job is none { fail Refusal.no_plate }
   if @bearing is :closed { fail Refusal.bearing_closed }
   @job = none

@@ -55,4 +55,5 @@ test "a plate comes off past the open bearing, which has to close before the nex
   expect bender == Machine()
   expect bender.open_bearing() fails :no_plate
   expect bender.set_support(:on) fails :no_plate
+  expect bender.unload() fails :no_plate
 }

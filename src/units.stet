@@ -29,6 +29,11 @@ pub fn Order.target(self) -> Curvature {
   curvature_scale / @radius
 }
 
+const tau_in_billionths = 6_283_185_307
+
+// The distance around a circle of the target radius, rounded down.
+pub fn Order.circumference(self) -> Int { @radius * tau_in_billionths / 1_000_000_000 }
+
 pub type Millimeters = Decimal(3)
 
 pub const min_span = 400
