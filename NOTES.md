@@ -17,6 +17,7 @@ SPEC.md is a brief, so these were decided here.
 5. Rolling a proposed pass never overbends my plate, whatever its hidden strength.
 6. The end bearing is never open on a plate unless it's supported and the rolls are unloaded.
 7. A plate only comes off past the open bearing, while it's supported.
+8. PLAN depends only on the order, the bends that were made and the gauge's readings, and never on the hidden steel.
 
 ## Other rules
 - A plate's yield strength is 355 to 500 MPa, and it keeps 1 to 4% of its stiffness after yield. Both are drawn at LOAD, and are the same all along it.

@@ -77,7 +77,8 @@ pub fn Job.gauge(edit self, point: Int) -> Reading {
   reading
 }
 
-// The planner can't see the steel. These claims say what its advice does to the real plate.
+// The planner can't see the steel, and privacy.stet proves that this doesn't show it any. These
+// claims say what its advice means for the real plate.
 pub fn Job.advice(self) -> Advice {
   spec target = @plate.order.target()
 

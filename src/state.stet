@@ -1,5 +1,7 @@
 // The one machine that all consoles share. A command runs on a draft, so if it fails or panics,
 // the machine stays as it was.
+part privacy
+
 import random
 import shared_state { SharedState }
 import ./machine { Machine }
