@@ -32,7 +32,41 @@ fn State.answer(self, query: Query) -> Text {
   }
 }
 
+spec fn accepts(bender: Machine, command: Command) -> Bool {
+  is_closed = bender.bearing is :closed
+  held = bender.job
+    else return command is :close_bearing
+      or (command is :load(order) and is_closed and order.length <= order.circumference())
+
+  match command {
+    :load(_) => false
+    :move(move) => is_closed and held.is_safe(move)
+    :gauge(point) => held.can_gauge(point)
+    :support(support) => is_closed or support is :on
+    :open_bearing => bender.support is :on and held.force() == 0
+    :close_bearing => true
+    :unload => not is_closed
+  }
+}
+
+spec fn has_obeyed(before: Machine, after: Machine, command: Command) -> Bool {
+  match command {
+    :load(order) => after.job is some(now) and now.is_fresh(order)
+    :move(move) => before.job is some(was) and after.job is some(now) and now.follows(was, move)
+    :gauge(_) => before.job is some(was) and after.job is some(now) and now.is_unmoved(was)
+    :support(support) => after.job == before.job and after.support == support
+    :open_bearing => after.job == before.job and after.bearing is :open
+    :close_bearing => after.job == before.job and after.bearing is :closed
+    :unload => after.job is none
+  }
+}
+
 fn State.run(edit self, command: Command) -> Text {
+  // Each command reaches the method that's meant for it, with what was sent.
+  claim if fails { identical(@machine, old @machine) }
+  claim succeeds == accepts(old @machine, command)
+  claim if succeeds { has_obeyed(old @machine, @machine, command) }
+
   match command {
     :load(order) => @machine.load(order, Steel.draw(edit @mill))
     :move(move) => @machine.make(move)
