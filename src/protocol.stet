@@ -33,6 +33,8 @@ type Verb =
   | unload
 
 pub fn parse(line: [u8]) -> Request {
+  claim never panics
+
   text = line.utf8() else fail Refusal.unknown
   lowered = text.lower_ascii()
   words = lowered.words().list()

@@ -25,6 +25,8 @@ pub fn respond(request: Request) -> Text {
 }
 
 fn State.answer(self, query: Query) -> Text {
+  claim never panics
+
   match query {
     :status => replies.status(@machine)
     :outline(spacing) => replies.outline(@machine.current().plate, spacing)
@@ -62,6 +64,8 @@ spec fn has_obeyed(before: Machine, after: Machine, command: Command) -> Bool {
 }
 
 fn State.run(edit self, command: Command) -> Text {
+  claim never panics
+
   // Each command reaches the method that's meant for it, with what was sent.
   claim if fails { identical(@machine, old @machine) }
   claim succeeds == accepts(old @machine, command)
