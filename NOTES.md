@@ -7,6 +7,7 @@ SPEC.md is a brief, so these were decided here.
 - **How big is the machine?** Its sizes and its force limit are this program's choices, made to suit tower sections. README.md lists them.
 - **Who supplies the gauge readings?** The simulated gauge does, at a point that the operator picks. It has no noise.
 - **What makes a pass gentler?** It adds no more bend to the pass before it than that one added to its own.
+- **Is the plate between the rolls a circular arc?** Yes, so a depth bends it to 8 × depth / span². A flat, elastic beam under a point load reaches 12 × depth / span² at its middle, so at a light first press a real machine would read up to half as much force again. For a given bend, the forces agree.
 - **May the end bearing open when there's no plate?** No, since nothing is supported.
 
 ## Rules that must always hold

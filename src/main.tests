@@ -1,6 +1,6 @@
 // These tests run the real main on a simulated network and clock.
 import tasks
-import server/scenarios { checkpoint, send_sigterm, write_bytes }
+import server/scenarios { checkpoint, close, send_sigterm, write_bytes }
 
 with scenarios
 
@@ -199,6 +199,37 @@ test "a plate is unloaded, and the next goes in" {
   })
 }
 
+test "a refused LOAD doesn't change the next plate's steel" {
+  with_server(() => {
+    expect outcome("a", "LOAD 12567 3000 30 2000") == "overlap"
+    for request in [load_can, "PASS 400 10"] { expect outcome("a", request) == "OK" }
+    expect field(send("a", "GAUGE 6283"), "radius") == "3573.5"  // as in README.md
+  })
+}
+
+test "the status line gives each part of the machine's state" {
+  with_server(() => {
+    for request in ["LOAD 3000 2000 40 2500", "FEED 7", "SPAN 1000", "SUPPORT ON"] {
+      expect outcome("a", request) == "OK"
+    }
+
+    // Any steel is still elastic here, so the arc in NOTES.md takes 32 E I depth / span^3.
+    expect send("a", "DEPTH 10")
+      == "OK plate=3000x2000x40 target=2500 position=627 span=1000 depth=10.000 force=717 "
+        + "lead_flat=3000 tail_flat=3000 gap=3000.0 support=on bearing=closed"
+  })
+}
+
+test "a console that's cut off under load leaves the machine as it was" {
+  with_server(() => {
+    expect outcome("a", load_can) == "OK"
+    pressed = send("a", "DEPTH 90")
+    _ = write_bytes("a", "FEED 100", 1s)  // The line is never finished.
+    close("a")
+    expect send("b", "STATUS") == pressed
+  })
+}
+
 test "a line that isn't a command closes the connection, and later lines aren't run" {
   with_server(() => {
     reply = write_bytes("stranger", "HELLO\n{load_can}\n", 1s)
@@ -206,6 +237,14 @@ test "a line that isn't a command closes the connection, and later lines aren't 
     expect reply.is_closed()
     expect outcome("rambler", "x".repeat(300)) == "too_long"
     expect send("a", "STATUS").starts_with("OK plate=none")
+  })
+}
+
+test "a console may be silent for 30 minutes, and no longer" {
+  with_server(() => {
+    expect outcome("a", "STATUS") == "OK"
+    expect not write_bytes("a", "", 29m).is_closed()
+    expect write_bytes("a", "", 2m).is_closed()
   })
 }
 

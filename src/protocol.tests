@@ -1,0 +1,68 @@
+import ./planner { Proposal }
+import ./replies
+import ./rolls { Rolls }
+import ./units { Curvature }
+
+// Writes a request as README.md does.
+fn written(request: Request) -> Text {
+  match request {
+    :query(:status) => "STATUS"
+    :query(:outline(spacing)) => "OUTLINE {spacing}"
+    :query(:plan) => "PLAN"
+    :command(:load(order)) => "LOAD {order.length} {order.width} {order.thickness} {order.radius}"
+    :command(:move(:depth(depth))) => "DEPTH {written_depth(depth)}"
+    :command(:move(:span(span))) => "SPAN {span}"
+    :command(:move(:feed(distance))) => "FEED {distance}"
+    :command(:move(:pass(span, depth))) => "PASS {span} {written_depth(depth)}"
+    :command(:gauge(point)) => "GAUGE {point}"
+    :command(:support(:on)) => "SUPPORT ON"
+    :command(:support(:off)) => "SUPPORT OFF"
+    :command(:open_bearing) => "BEARING OPEN"
+    :command(:close_bearing) => "BEARING CLOSE"
+    :command(:unload) => "UNLOAD"
+  }
+}
+
+fn written_depth(depth: Depth) -> Text {
+  "{depth.units / 1_000}.{(depth.units % 1_000).zero_pad(3)}"
+}
+
+test "every request is read as it was written, in either case" (request: Request) {
+  line = written(request)
+  expect parse(line) == request
+  expect parse(line.lower_ascii()) == request
+}
+
+test "each number is accepted up to both ends of its range, and no further" {
+  (line, least, most) = each(
+    ("LOAD # 3000 30 6000", 2_000, 32_000),
+    ("LOAD 3000 # 30 6000", 100, 4_000),
+    ("LOAD 3000 3000 # 6000", 8, 100),
+    ("LOAD 3000 3000 30 #", 1_000, 10_000),
+    ("DEPTH #", 0, 450),
+    ("SPAN #", 400, 1_200),
+    ("FEED #", -32_000, 32_000),
+    ("PASS # 10", 400, 1_200),
+    ("PASS 1200 #", 0, 450),
+    ("OUTLINE #", 1, 32_000),
+  )
+
+  expect parse(line.replace("#", "{each(least, most)}")) succeeds
+  expect parse(line.replace("#", "{each(least - 1, most + 1)}")) fails :range
+}
+
+// The proofs of rule 5 are about a Proposal and a Move, and a console only sees their text.
+test "the numbers in PLAN's reply ask for just the pass that was proposed" (
+  span: Span,
+  bend: Curvature,
+) {
+  setting = Rolls.bending_up_to(span, bend)
+  reply = replies.advised(:roll(Proposal { rolls: setting, springback: 0, max_force: 1 }))
+  ["OK", "next=pass", span_field, depth_field, ..] =
+    reply.words().list() else panic("that isn't a proposal")
+  line = "PASS {span_field.trim_prefix("span=")} {depth_field.trim_prefix("depth=")}"
+  expect parse(line) == :command(:move(:pass(span, setting.depth)))
+}
+
+expect parse(each("", "  ", "STATUS?")) fails :unknown
+expect parse([0xff]) fails :unknown
