@@ -1,0 +1,158 @@
+// The terms that the claims about a Job are stated in. None of this is run.
+part of job
+
+// A flat plate under raised rolls, of which nothing has been learned.
+pub spec fn Job.is_fresh(self, order: Order) -> Bool {
+  @plate.order == order
+    and @stands_at(620, 1_200, 0)
+    and @estimate.best.bend == 0
+    and @estimate.overbend is none
+    and every bend in @plate.bends { bend == 0 }
+}
+
+pub spec fn Job.is_unmoved(self, before: Job) -> Bool {
+  @plate == before.plate and @rolls == before.rolls and @position == before.position
+}
+
+pub spec fn Job.can_gauge(self, point: Int) -> Bool {
+  0 <= point <= @plate.order.length and @plate.force(@position, @rolls) == 0
+}
+
+// What makes each move safe, in the README's terms.
+pub spec fn Job.is_safe(self, move: Move) -> Bool {
+  match move {
+    :depth(depth) => @can_roll(@rolls.span, depth, @position, @position)
+    :span(span) => @can_roll(span, @rolls.depth, @position, @position)
+    :feed(distance) => {
+      @can_roll(
+        @rolls.span,
+        @rolls.depth,
+        @position + min(distance, 0),
+        @position + max(distance, 0),
+      )
+    }
+    :pass(span, depth) => {
+      margin = (span + 1) / 2 + 20
+      @can_roll(span, depth, margin, @plate.order.length - margin)
+    }
+  }
+}
+
+pub spec fn Job.can_roll(self, span: Span, depth: Depth, first: Int, last: Int) -> Bool {
+  setting = Rolls.at(span, depth) else return false
+  2 * (first - 20) >= span
+    and 2 * (@plate.order.length - last - 20) >= span
+    and every point in first..last + 1 { @plate.force(point, setting) <= 8_000 }
+}
+
+// Whether the rolls have this setting over this point at some moment of a move.
+pub spec fn Job.goes_through(self, move: Move, point: Int, setting: Rolls) -> Bool {
+  is_here = point == @position
+  match move {
+    :depth(depth) => {
+      is_here and setting.span == @rolls.span and setting.depth <= max(@rolls.depth, depth)
+    }
+    :span(span) => {
+      is_here and setting.span >= min(@rolls.span, span) and setting.depth == @rolls.depth
+    }
+    :feed(distance) =>
+      setting == @rolls and min(distance, 0) <= point - @position <= max(distance, 0)
+    :pass(span, depth) => {
+      margin = (span + 1) / 2 + 20
+      is_lifting = is_here and setting.span == @rolls.span and setting.depth <= @rolls.depth
+      is_rolling = margin <= point <= @plate.order.length - margin
+        and setting.span == span
+        and setting.depth <= depth
+      is_lifting or setting.depth == 0 or is_rolling
+    }
+  }
+}
+
+// Rule 2, while the rolls travel between settings. `make` only looks at the setting that they end
+// at. `sheet` is the plate at that moment, which the move may already have bent further.
+pub proof fn force_is_limited_partway(
+  job: Job,
+  move: Move,
+  sheet: Plate,
+  point: Int,
+  setting: Rolls,
+) {
+  require job.is_safe(move), job.goes_through(move, point, setting)
+  require sheet.order == job.plate.order, sheet.steel == job.plate.steel
+  require 0 <= point <= sheet.order.length, sheet.bends[point] >= job.plate.bends[point]
+
+  claim sheet.force(point, setting) <= 8_000
+
+  match move {
+    :depth(depth) => eases_from(job.plate, sheet, point, setting, job.rolls.span, depth)
+    :span(span) => eases_from(job.plate, sheet, point, setting, span, job.rolls.depth)
+    :feed(_) => {}
+    :pass(span, depth) => eases_from(job.plate, sheet, point, setting, span, depth)
+  }
+
+  eases_from(job.plate, sheet, point, setting, job.rolls.span, job.rolls.depth)
+}
+
+// What each move does, in the README's terms.
+pub spec fn Job.follows(self, before: Job, move: Move) -> Bool {
+  here = before.position
+  setting = before.rolls
+  match move {
+    :depth(depth) => {
+      @stands_at(here, setting.span, depth) and @has_rolled(before, setting.span, depth, here, here)
+    }
+    :span(span) => {
+      @stands_at(here, span, setting.depth) and @has_rolled(before, span, setting.depth, here, here)
+    }
+    :feed(distance) => {
+      there = here + distance
+      @stands_at(there, setting.span, setting.depth)
+        and @has_rolled(before, setting.span, setting.depth, min(here, there), max(here, there))
+    }
+    :pass(span, depth) => {
+      first = (span + 1) / 2 + 20
+      last = before.plate.order.length - first
+      far_end = if here - first <= last - here { last } else { first }
+      @stands_at(far_end, span, 0) and @has_rolled(before, span, depth, first, last)
+    }
+  }
+}
+
+pub spec fn Job.stands_at(self, position: Int, span: Span, depth: Depth) -> Bool {
+  @position == position and @rolls.span == span and @rolls.depth == depth
+}
+
+// The points from `first` through `last` have had this setting's bend, and nothing else about the
+// plate or the estimate has changed.
+pub spec fn Job.has_rolled(
+  self,
+  before: Job,
+  span: Span,
+  depth: Depth,
+  first: Int,
+  last: Int,
+) -> Bool {
+  bend = 8_000_000 * depth.units / (span * span)
+  @has_same_plate(before)
+    and @estimate == before.estimate
+    and every point, was in before.plate.bends {
+      @plate.bends[point] == if first <= point <= last { max(was, bend) } else { was }
+    }
+}
+
+// Whether `advice` says to make this move.
+pub spec fn proposes(advice: Advice, move: Move) -> Bool {
+  advice is :roll(pass) and move == :pass(pass.rolls.span, pass.rolls.depth)
+}
+
+pub spec fn Job.has_same_plate(self, other: Job) -> Bool {
+  @plate.order == other.plate.order and @plate.steel == other.plate.steel
+}
+
+// Whether each point that's tighter than the target is just as it was before.
+pub spec fn Job.overbends_nothing(self, before: Job) -> Bool {
+  @has_same_plate(before) and every point in 0..@plate.bends.size {
+    @plate.curve_at(point) * @plate.order.radius <= 1_000_000_000
+      or @plate.bends[point] == before.plate.bends[point]
+  }
+}
