@@ -71,7 +71,7 @@ PLAN's `next` is one of these:
 - `pass`: send PASS with its `span` and `depth`. `aim` is the radius expected after the estimated `springback`.
   `max_force` allows for the strongest steel, so if it's over 8000 the pass may be refused, and then the plate is too much for this machine.
 - `gauge`: send GAUGE with its `point`.
-- `done`: the plate is at its target, apart from its flat ends.
+- `done`: the plate is at its target, apart from the ends that the proposed span can't reach.
 - `overbent`: nothing is left to roll, but `point` was rolled too tight by hand.
 
 A refusal is `ERR name explanation`, and src/refusal.stet lists them. The server hangs up after a line that
@@ -79,19 +79,51 @@ isn't a command (`unknown`) or is over 256 bytes (`too_long`), when it's full (`
 
 ## What's proved
 These hold for every plate and every hidden strength, with force and curve as the simulation works them out.
-The claims are in src/job.stet and src/machine.stet.
+
+**Moves** (src/job.stet and src/job_rules.stet)
 - The plate always reaches at least 20 mm past both bottom rolls.
-- The force is never over 8000 kN, at rest or at any point that a move rolls.
+- The force is never over 8000 kN: at rest, at any point that a move rolls, or while the rolls travel between settings.
 - With a plate in and the bearing closed, a move is refused only if it would break one of those rules, or bend
-  the plate tighter than the top roll's own 400 mm radius. A refused move changes nothing.
+  the plate tighter than the top roll's own 400 mm radius.
+- An accepted DEPTH, SPAN, FEED or PASS leaves the rolls where the table above says. It bends just the points
+  that it rolls, at the setting that was sent.
+
+**The plan** (src/job.stet and src/privacy.stet)
 - A proposed pass never aims tighter than the target after estimated springback.
-- Its bend never leaves the real plate tighter than the target either, or takes more than its `max_force`.
-- A plate that's tighter than the target anywhere is never called done.
+- Rolling it takes no point of the real plate past the target, and no more force than its `max_force`. Overbending
+  is ruled out even if other moves came in between, but not if the plate was changed: the machine can't tell an
+  old plate's proposal from a pass by hand.
+- With the bearing closed, the pass that PLAN proposes is accepted if its `max_force` is 8000 or less.
+- A proposed pass bends some point further, and a proposed reading is of a bend that the estimate can't yet judge.
+- `done` means that no point is tighter than the target, and that every point is within 0.06% of the target radius,
+  apart from half the proposed span plus 20 mm at each end.
+- `overbent` names the tightest point, which really is past the target. No point between those ends is more than 0.06% short of it.
+- PLAN's reply depends only on the order, the bends that were made and the estimate, and the steel gets into the
+  estimate only by GAUGE's readings. That's about PLAN alone. The force, the gap, the outline and a refusal
+  for force all show how the real plate behaves, as they're meant to.
+
+**The machine** (src/machine.stet and src/state.stet)
 - The end bearing opens exactly when the plate is supported and the rolls are unloaded, and both stay so for as
-  long as it's open on that plate.
+  long as it's open on that plate. The rolls count as unloaded exactly when the point under the top roll would keep
+  its shape without it.
+- UNLOAD is accepted exactly when there's a plate and the bearing is open, and a plate comes off in no other way.
+- LOAD is accepted exactly when the machine is empty, the bearing is closed and the plate fits its circle. It
+  starts with a flat plate, and nothing learned.
+- SUPPORT is accepted exactly when there's a plate, except that it can't let go while the bearing is open.
+- GAUGE is accepted exactly when the point is on the plate and the rolls are unloaded. It reads true, and moves nothing.
+- A refused command leaves the machine as it was.
+- No line can panic the parser, and no request can panic the machine or the wording of its reply.
+
+The proofs start from a parsed request, and stop short of what a reply says, except that PLAN's is the same for any
+steel. They take one request at a time, and trust std's `shared_state` for that. They don't cover running out of memory or time.
 
 ## What's only tested
-- The physics. Springback is compared with a beam of thin layers, force with the textbook's, and the outline and gap with trigonometry.
-- That following the plan reaches the target, by ever gentler passes.
-- That each request is parsed into the right move and leaves the rolls where it says, and the wording of the replies.
-- Consoles that act at the same time, and the longest plate on real sockets.
+- The physics. Springback and the size of the force are compared with textbook values, and with a beam of thin
+  layers that's bent and released many times, from elastic to the tightest bend. That beam shares the shallow arc
+  in NOTES.md, which nothing checks. The outline and the gap are compared with trigonometry.
+- That following the plan comes to an end, by ever gentler passes, and that the estimate uses the best reading.
+- That each line is parsed into the right request, and that the numbers in PLAN's reply ask for the pass that was proposed.
+- The wording of the replies, including which refusal is given.
+- Consoles that act at the same time, drop out or fall silent, and the longest plate on real sockets.
+
+Nothing tests the `busy` reply. No rule rests on a check at run time, apart from the refusals themselves.
