@@ -63,6 +63,8 @@ pub proof fn force_is_bounded(plate: Plate, setting: Rolls) {
   } by {
     spec bend = setting.bend()
     spec tightest = max(plate.bends[point], bend)
+
+    // Flat plate springs back no more than the worst steel, and curved plate pushes back less.
     steel.springback_is_bounded(plate.steel, plate.order.thickness, bend, plate.order.target())
     steel.tighter_bend(plate.steel, plate.order.thickness, bend, tightest)
     rolls.force_grows(plate.order, setting.span, max(bend - plate.curve_after(tightest), 0), worst)
