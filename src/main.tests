@@ -101,6 +101,14 @@ test "replies give the outline, the flat ends and the gap" {
   })
 }
 
+test "once long flat ends have crossed, rolling on leaves no gap to weld" {
+  with_server(() => {
+    for request in [load_can, "FEED 3663", "DEPTH 260"] { expect outcome("a", request) == "OK" }
+    expect field(send("a", "FEED 3300"), "gap") == "-2111.7"
+    expect field(send("a", "FEED 300"), "gap") == "-3466.3"
+  })
+}
+
 test "a pass on a narrower span leaves shorter flats" {
   with_server(() => {
     expect outcome("a", load_can) == "OK"
