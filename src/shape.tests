@@ -36,3 +36,49 @@ test "the gap agrees with trigonometry, before and after the ends pass" {
 test "a curl at one end of a long flat isn't an overlap" {
   expect gap(outline(arc(10_000, 0, 0) + arc(5_800, 0, 1_000_000))) > 9_000.0
 }
+
+type StretchLength = Int where 1 <= it <= 8_000
+type Stretch { length: StretchLength, curve: Curvature }
+type Stretches = List<Stretch> where it.size <= 4
+
+fn rolled(stretches: [Stretch]) -> List<Curvature> {
+  stretches.flat_map(stretch => List.filled(stretch.length, stretch.curve))
+}
+
+type LoopRadius = Int where 400 <= it <= 3_000
+type LoopDegrees = Int where 200 <= it <= 800
+
+// An arc between two flats that reach 100 mm past where they cross. Past a full turn, the arc lies
+// over itself.
+fn crossed_loop(radius: LoopRadius, degrees: LoopDegrees) -> List<Curvature> {
+  to_crossing = F64(radius) * (F64(max(360 - degrees, 0)) / 2.0).to_radians().tan()
+  flat = to_crossing.to_int_clamped(0, 32_000) + 100
+  curved = (F64(radius) * F64(degrees).to_radians()).to_int_clamped(0, 64_000)
+  arc(curved + 2 * flat, flat, 1_000_000_000 / radius)
+}
+
+test "a plate that crosses itself has no gap to weld, whatever lies to each side of the loop" (
+  lead: Stretches,
+  radius: LoopRadius,
+  degrees: LoopDegrees,
+  tail: Stretches,
+) {
+  expect gap(outline(rolled(lead) + crossed_loop(radius, degrees) + rolled(tail))) < 0.0
+}
+
+// By Schur's bow lemma, its ends are at least as far apart as the circle would leave them.
+test "a plate that fits its circle and is nowhere tighter always has a gap" (
+  radius: units.Radius,
+  slacker: List<(u16, Stretch)>,
+) {
+  target = 1_000_000_000 / radius
+  var curves = arc(radius * 6_283 / 1_000, 220, target)
+  for (start, stretch) in slacker {
+    first = Int(start) % curves.size
+    for point in first..min(first + stretch.length, curves.size) {
+      curves[point] = min(curves[point], stretch.curve % target)
+    }
+  }
+
+  expect gap(outline(curves)) > 0.0
+}
