@@ -27,7 +27,7 @@ SPEC.md is a brief, so these were decided here.
 - The rolls only bend one way, so an overbent plate can't be flattened, and repeating a pass adds nothing.
 - Radii, the outline and the gap are those of the middle of the plate's thickness, as it would lie with no load.
 - The outline starts at (0, 0), sets off along x and curls toward y.
-- The ends don't collide. They pass each other.
+- The plate doesn't collide with itself. Its ends have passed each other when it wraps more than a full turn around its own centroid, or when it crosses itself anywhere. A crossing less than 1 mm deep may be missed.
 - The rolls are unloaded when their force is 0, which on curved plate comes before depth 0.
 - The estimate is the springback of the most bent point gauged that wasn't past the target. It starts at none for each plate.
 - A proposal's span is the narrowest multiple of 10 mm that's safe for the strongest steel, or else the widest.

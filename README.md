@@ -65,7 +65,7 @@ which may have three decimals. Forces are in kN. A point of the plate is its dis
 
 In the status line, `position` is the point under the top roll, `lead_flat` and `tail_flat` are the flat
 stretches at the ends, and `gap` is the distance between the ends, which is negative once they have passed
-each other.
+each other or the plate has crossed itself.
 
 PLAN's `next` is one of these:
 - `pass`: send PASS with its `span` and `depth`. `aim` is the radius expected after the estimated `springback`.
@@ -121,6 +121,7 @@ steel. They take one request at a time, and trust std's `shared_state` for that.
 - The physics. Springback and the size of the force are compared with textbook values, and with a beam of thin
   layers that's bent and released many times, from elastic to the tightest bend. That beam shares the shallow arc
   in NOTES.md, which nothing checks. The outline and the gap are compared with trigonometry.
+- That the gap is negative on a plate that crosses itself, and never on one that's nowhere tighter than its target.
 - That following the plan comes to an end, by ever gentler passes, and that the estimate uses the best reading.
 - That each line is parsed into the right request, and that the numbers in PLAN's reply ask for the pass that was proposed.
 - The wording of the replies, including which refusal is given.

@@ -31,13 +31,14 @@ pub fn flats(curves: [Curvature]) -> Flats {
   }
 }
 
-// The straight distance between the ends, which is negative once they have passed each other.
+// The straight distance between the ends, which is negative once they have passed each other. A
+// spiral's ends pass without crossing, and long flats can cross without wrapping the centroid.
 pub fn gap(points: [Point]) -> F64 {
   require not points.is_empty()
 
   across = points[points.size - 1].minus(points[0])
   distance = across.x.hypot(across.y)
-  if wrap_angle(points) > tau { -distance } else { distance }
+  if wrap_angle(points) > tau or crosses_itself(points) { -distance } else { distance }
 }
 
 // How far the plate wraps around its own centroid. Its total turn wouldn't do, since flat ends
@@ -49,10 +50,45 @@ fn wrap_angle(points: [Point]) -> F64 {
   for index in 1..points.size {
     from = points[index - 1].minus(center)
     to = points[index].minus(center)
-    angle += (from.x * to.y - from.y * to.x).atan2(from.x * to.x + from.y * to.y)
+    angle += from.cross(to).atan2(from.x * to.x + from.y * to.y)
   }
 
   angle
 }
+
+const chord_length = 50  // Even the tightest curve strays less than 1 mm from such a chord.
+
+type Chord { from: Point, to: Point }
+
+fn crosses_itself(points: [Point]) -> Bool {
+  var chords = List<Chord>()
+  for start in 0..points.size - 1 by chord_length {
+    chord = Chord { from: points[start], to: points[min(start + chord_length, points.size - 1)] }
+    if chords.any(earlier => earlier.crosses(chord)) { return true }
+    chords.push(chord)
+  }
+
+  false
+}
+
+// Chords that only share an end don't cross. Distant ones are ruled out first, since along a flat
+// only rounding would decide which side of each other they're on.
+fn Chord.crosses(self, other: Chord) -> Bool {
+  apart = @middle().minus(other.middle())
+  is_near = apart.x * apart.x + apart.y * apart.y <= F64(chord_length * chord_length)
+  is_near and @separates(other) and other.separates(self)
+}
+
+fn Chord.middle(self) -> Point {
+  Point { x: (@from.x + @to.x) / 2.0, y: (@from.y + @to.y) / 2.0 }
+}
+
+// Whether this chord's line has an end of `other` on each side.
+fn Chord.separates(self, other: Chord) -> Bool {
+  along = @to.minus(@from)
+  along.cross(other.from.minus(@from)) * along.cross(other.to.minus(@from)) < 0.0
+}
+
+fn Point.cross(self, other: Point) -> F64 { @x * other.y - @y * other.x }
 
 fn Point.minus(self, other: Point) -> Point { Point { x: @x - other.x, y: @y - other.y } }

@@ -82,3 +82,9 @@ test "a plate that fits its circle and is nowhere tighter always has a gap" (
 
   expect gap(outline(curves)) > 0.0
 }
+
+test "a long flat doesn't cross itself by rounding, at any slant" {
+  for curved in 10..3_000 by 10 {
+    expect gap(outline(arc(curved, 0, 1_000_000) + arc(12_000, 0, 0))) > 0.0
+  }
+}
