@@ -111,6 +111,7 @@ These hold for every plate and every hidden strength, with force and curve as th
   starts with a flat plate, and nothing learned.
 - SUPPORT is accepted exactly when there's a plate, except that it can't let go while the bearing is open.
 - GAUGE is accepted exactly when the point is on the plate and the rolls are unloaded. It reads true, and moves nothing.
+- Only SUPPORT and UNLOAD move the support, and only BEARING moves the bearing.
 - A refused command leaves the machine as it was.
 - No line can panic the parser, and no request can panic the machine or the wording of its reply.
 

@@ -63,6 +63,12 @@ spec fn has_obeyed(before: Machine, after: Machine, command: Command) -> Bool {
   }
 }
 
+// The support and the bearing only move when they're told to, except that UNLOAD frees the support.
+spec fn has_left_the_rest(before: Machine, after: Machine, command: Command) -> Bool {
+  (after.support == before.support or command is :support(_) | :unload)
+    and (after.bearing == before.bearing or command is :open_bearing | :close_bearing)
+}
+
 fn State.run(edit self, command: Command) -> Text {
   claim never panics
 
@@ -70,6 +76,7 @@ fn State.run(edit self, command: Command) -> Text {
   claim if fails { identical(@machine, old @machine) }
   claim succeeds == accepts(old @machine, command)
   claim if succeeds { has_obeyed(old @machine, @machine, command) }
+  claim has_left_the_rest(old @machine, @machine, command)
 
   match command {
     :load(order) => @machine.load(order, Steel.draw(edit @mill))
