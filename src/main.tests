@@ -155,11 +155,14 @@ test "the first proposal allows for no springback, and a reading deepens the nex
     expect outcome("a", "PLAN") == "no_plate"
     expect outcome("a", load_can) == "OK"
     expect send("a", "PLAN")
-      .starts_with("OK next=pass span=400 depth=10.000 bent_to=2000.0 springback=0.00 aim=2000.0")
+      == "OK next=pass span=400 depth=10.000 bent_to=2000.0 springback=0.00 aim=2000.0 "
+        + "max_force=3671"
     expect outcome("a", "PASS 400 10") == "OK"
     expect send("a", "PLAN") == "OK next=gauge point=6283"
     expect outcome("a", "GAUGE 6283") == "OK"
-    expect field(send("a", "PLAN"), "depth") == "14.403"
+    expect send("a", "PLAN")
+      == "OK next=pass span=400 depth=14.403 bent_to=1388.6 springback=30.57 aim=2000.1 "
+        + "max_force=3671"
   })
 }
 
@@ -212,6 +215,21 @@ test "a refused LOAD doesn't change the next plate's steel" {
     expect outcome("a", "LOAD 12567 3000 30 2000") == "overlap"
     for request in [load_can, "PASS 400 10"] { expect outcome("a", request) == "OK" }
     expect field(send("a", "GAUGE 6283"), "radius") == "3573.5"  // as in README.md
+  })
+}
+
+test "each plate has a steel of its own" {
+  with_server(() => {
+    var radii = Set<Text>()
+    for _ in 0..3 {
+      for request in [load_can, "PASS 400 10"] { expect outcome("a", request) == "OK" }
+      radii.add(field(send("a", "GAUGE 6283"), "radius"))
+      for request in ["SUPPORT ON", "BEARING OPEN", "UNLOAD", "BEARING CLOSE"] {
+        expect outcome("a", request) == "OK"
+      }
+    }
+
+    expect radii.size == 3
   })
 }
 
