@@ -76,6 +76,7 @@ PLAN's `next` is one of these:
 
 A refusal is `ERR name explanation`, and src/refusal.stet lists them. The server hangs up after a line that
 isn't a command (`unknown`) or is over 256 bytes (`too_long`), when it's full (`busy`), and after 30 minutes of silence.
+It also hangs up, with no reply, on a line that takes over 30 seconds to arrive.
 
 ## What's proved
 These hold for every plate and every hidden strength, with force and curve as the simulation works them out.
@@ -126,6 +127,6 @@ steel. They take one request at a time, and trust std's `shared_state` for that.
 - That following the plan comes to an end, by ever gentler passes, and that the estimate uses the best reading.
 - That each line is parsed into the right request, and that the numbers in PLAN's reply ask for the pass that was proposed.
 - The wording of the replies, including which refusal is given.
-- Consoles that act at the same time, drop out or fall silent, and the longest plate on real sockets.
+- Consoles that act at the same time, drop out, fall silent or find the server full, and the longest plate on real sockets.
 
-Nothing tests the `busy` reply. No rule rests on a check at run time, apart from the refusals themselves.
+No rule rests on a check at run time, apart from the refusals themselves.

@@ -274,6 +274,39 @@ test "a console may be silent for 30 minutes, and no longer" {
   })
 }
 
+test "a line has 30 seconds to arrive, and isn't run if it's late" {
+  with_server(() => {
+    expect not write_bytes("a", load_can, 29s).is_closed()
+    expect write_bytes("a", "", 2s).is_closed()
+    expect send("b", "STATUS").starts_with("OK plate=none")
+  })
+}
+
+fn serve_one_console() -> u8 {
+  with Shared = state.new(1) {
+    _ = listener.serve(
+      "127.0.0.1",
+      8090,
+      listener.Options { ..talk.options, max_connections: 1 },
+      _ => {},
+      connection => talk.handle_connection(edit connection),
+      talk.send_goodbye,
+    )
+  }
+
+  0
+}
+
+test "a full server turns a console away, and keeps the one that it has" {
+  scenarios.run(serve_one_console, () => {
+    expect outcome("a", "STATUS") == "OK"
+    reply = write_bytes("b", "{load_can}\n", 10s)
+    expect reply.bytes() == "ERR busy the server is full\n"
+    expect reply.is_closed()
+    expect send("a", "STATUS").starts_with("OK plate=none")
+  })
+}
+
 test "a shutdown doesn't wait for an idle console" {
   with_server(() => {
     expect outcome("a", "STATUS") == "OK"
