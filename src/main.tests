@@ -182,6 +182,21 @@ test "consoles that follow the plan at once close the can, though their proposal
   })
 }
 
+// This is short, so that it's run in many more orders than the whole plan can be.
+test "a stale pass, a reading and the next pass leave the same plate in any order" {
+  with_server(() => {
+    for request in ["LOAD 2000 3000 30 2000", "PASS 400 10", "GAUGE 1000"] {
+      expect outcome("a", request) == "OK"
+    }
+
+    requests = ["PASS 400 10", "GAUGE 1000", "PASS 400 14.403"]
+    outcomes = simulate(only: [], () => tasks.map(requests, line => outcome(line, line)))
+    expect outcomes == ["OK", "OK", "OK"]
+    expect field(send("a", "GAUGE 1000"), "bent_to") == "1388.6"
+    expect field(send("a", "PLAN"), "depth") == "14.596"
+  })
+}
+
 test "consoles that feed at once can't run the plate out between them" {
   with_server(() => {
     expect outcome("a", "LOAD 2000 3000 30 2000") == "OK"
