@@ -2,12 +2,16 @@
 
 ## Open questions
 SPEC.md is a brief, so these were decided here.
+- **Should PASS say which plate it's for?** It doesn't, so a proposal that's sent after another console has changed the plate is taken as a pass by hand. One for a 1000 mm radius rolled a 5000 mm plate to 1234, which can't be undone. The alternative is a plate number in PLAN's reply, which PASS repeats.
+- **Should the bearing wait for depth 0?** It only waits for a force of 0, at the one point under the top roll. After `DEPTH 450` and `DEPTH 380` it opens, though the outline shows the plate almost straight, and `FEED 1` would read 1164 kN. The alternatives are to require depth 0, or to have a press bend all of the plate between the rolls.
+- **Should PLAN work on the ends?** It doesn't, and `done` doesn't look at the gap. A heavy, tight plate can be done with 620 mm flats and a gap of 143 mm, and ends that were half rolled by hand stay slack. The alternatives are narrower passes once the steel is known, or a limit on the gap.
+- **Should PLAN say to raise the top roll?** It doesn't. After rolling by hand it may ask for a reading, which is refused as `loaded` until the operator raises the roll. The alternative is a `next=raise` step.
 - **Is there one machine, or one for each console?** One, which all consoles share. There's no sign-in and no lockout, so whoever can reach the port can drive it.
 - **Does a plate outlive the server?** No. It's a simulation, and nothing is saved.
 - **How big is the machine?** Its sizes and its force limit are this program's choices, made to suit tower sections. README.md lists them.
 - **Who supplies the gauge readings?** The simulated gauge does, at a point that the operator picks. It has no noise.
-- **What makes a pass gentler?** It adds no more bend to the pass before it than that one added to its own.
-- **Is the plate between the rolls a circular arc?** Yes, so a depth bends it to 8 × depth / span². A flat, elastic beam under a point load reaches 12 × depth / span² at its middle, so at a light first press a real machine would read up to half as much force again. For a given bend, the forces agree.
+- **What makes a pass gentler?** It adds no more depth to the pass before it than that one added to its own.
+- **Is the plate between the rolls a circular arc?** Yes, so a depth bends it to 8 × depth / span². A flat, elastic beam under a point load reaches 12 × depth / span² at its middle, so at a light first press a real machine would read up to half as much force again. For a given bend, the forces agree. The formula is also for shallow arcs: at depth 450 and span 1200 it gives a radius of 400, where a true circle's is 625.
 - **May the end bearing open when there's no plate?** No, since nothing is supported.
 
 ## Rules that must always hold
@@ -30,7 +34,7 @@ SPEC.md is a brief, so these were decided here.
 - The plate doesn't collide with itself. Its ends have passed each other when it wraps more than a full turn around its own centroid, or when it crosses itself anywhere. A crossing less than 1 mm deep may be missed.
 - The rolls are unloaded when their force is 0, which on curved plate comes before depth 0.
 - The estimate is the springback of the most bent point gauged that wasn't past the target. It starts at none for each plate.
-- A proposal's span is the narrowest multiple of 10 mm that's safe for the strongest steel, or else the widest.
+- A proposal's span is the narrowest multiple of 10 mm whose `max_force` is within the limit, or else the widest. `max_force` takes the strongest steel to yield right through, so the span can be some 50 mm wider than that steel needs.
 - A plate is done when one more micrometer of depth would aim past the target. The ends that the proposal's span can't reach may be slacker, even if a narrower pass by hand has curved them.
 - GAUGE works with the bearing open or closed. SUPPORT needs a plate. Asking for the state that the support or the bearing is already in isn't refused for that.
 - LOAD raises the top roll and sets the widest span. UNLOAD frees the support, and leaves the bearing open.

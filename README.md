@@ -70,8 +70,8 @@ each other or the plate has crossed itself.
 PLAN's `next` is one of these:
 - `pass`: send PASS with its `span` and `depth`. `aim` is the radius expected after the estimated `springback`.
   `max_force` allows for the strongest steel, so if it's over 8000 the pass may be refused, and then the plate is too much for this machine.
-- `gauge`: send GAUGE with its `point`.
-- `done`: the plate is at its target, apart from the ends that the proposed span can't reach.
+- `gauge`: send GAUGE with its `point`. If the rolls are still pressing the plate, send `DEPTH 0` first.
+- `done`: the plate is at its target, apart from the ends that the proposed span can't reach. Long flats can still leave a wide gap.
 - `overbent`: nothing is left to roll, but `point` was rolled too tight by hand.
 
 A refusal is `ERR name explanation`, and src/refusal.stet lists them. The server hangs up after a line that
@@ -106,7 +106,7 @@ These hold for every plate and every hidden strength, with force and curve as th
 **The machine** (src/machine.stet and src/state.stet)
 - The end bearing opens exactly when the plate is supported and the rolls are unloaded, and both stay so for as
   long as it's open on that plate. The rolls count as unloaded exactly when the point under the top roll would keep
-  its shape without it.
+  its shape without it. The rest of the plate between the rolls isn't looked at.
 - UNLOAD is accepted exactly when there's a plate and the bearing is open, and a plate comes off in no other way.
 - LOAD is accepted exactly when the machine is empty, the bearing is closed and the plate fits its circle. It
   starts with a flat plate, and nothing learned.
@@ -125,6 +125,7 @@ steel. They take one request at a time, and trust std's `shared_state` for that.
   in NOTES.md, which nothing checks. The outline and the gap are compared with trigonometry.
 - That the gap is negative on a plate that crosses itself, and never on one that's nowhere tighter than its target.
 - That following the plan comes to an end, by ever gentler passes, and that the estimate uses the best reading.
+- That `max_force`, and so the proposed span, isn't needlessly large on a few sample plates, and that each plate gets a steel of its own.
 - That each line is parsed into the right request, and that the numbers in PLAN's reply ask for the pass that was proposed.
 - The wording of the replies, including which refusal is given.
 - Consoles that act at the same time, drop out, fall silent or find the server full, and the longest plate on real sockets.
