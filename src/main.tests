@@ -133,6 +133,24 @@ test "the gauge reads a point of an unloaded plate" {
   })
 }
 
+test "the bearing and the gauge wait for depth 0, whatever the force reads" {
+  with_server(() => {
+    for request in [load_can, "DEPTH 450"] { expect outcome("a", request) == "OK" }
+    expect field(send("a", "DEPTH 380"), "force") == "0"
+    expect outcome("a", "BEARING OPEN") == "unsupported"
+    for request in ["SUPPORT ON", "DEPTH 0.001"] {
+      expect outcome("a", request) == "OK"
+      expect send("a", "BEARING OPEN") == "ERR loaded the top roll isn't raised"
+      expect send("a", "GAUGE 620") == "ERR loaded the top roll isn't raised"
+      expect outcome("a", "GAUGE 12567") == "range"
+    }
+
+    expect outcome("a", "DEPTH 0") == "OK"
+    expect send("a", "GAUGE 620") == "OK radius=451.6 bent_to=400.0 springback=11.43"
+    expect field(send("a", "BEARING OPEN"), "bearing") == "open"
+  })
+}
+
 // Sends whatever PLAN proposes, until it says that the plate is done.
 fn follow_plan(console: Str) {
   for _ in 0..30 {
