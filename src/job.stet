@@ -45,6 +45,7 @@ pub fn Job.gauge(edit self, point: Int) -> Reading {
   claim succeeds == (old self).can_gauge(point)
   claim if fails { identical(self, old self) }
   claim identical(self, Job { ..old self, estimate: @estimate })
+  claim if succeeds { @is_free_of_load() }
 
   // The reading is true, and the estimate takes it in.
   claim if succeeds {

@@ -14,6 +14,11 @@ pub spec fn Job.is_unmoved(self, before: Job) -> Bool {
   @plate == before.plate and @rolls == before.rolls and @position == before.position
 }
 
+// Whether the top roll, as it's set, would press no point of the plate.
+pub spec fn Job.is_free_of_load(self) -> Bool {
+  every point in 0..@plate.bends.size { @plate.force(point, @rolls) == 0 }
+}
+
 pub spec fn Job.can_gauge(self, point: Int) -> Bool {
   0 <= point <= @plate.order.length and @plate.force(@position, @rolls) == 0
 }

@@ -15,7 +15,9 @@ pub type Machine {
   pub readonly support: Support = :off,
 }
   // Rule 6, for as long as the bearing stays open.
-  claim if @bearing is :open and @job is some(current) { @support is :on and current.force() == 0 }
+  claim if @bearing is :open and @job is some(current) {
+    @support is :on and current.rolls.depth == 0 and current.is_free_of_load()
+  }
   // The support isn't carried over from one plate to the next.
   claim if @job is none { @support is :off }
   claim every method { is_safe_change(old self, self) }
