@@ -3,7 +3,6 @@
 ## Open questions
 SPEC.md is a brief, so these were decided here.
 - **Should PASS say which plate it's for?** It doesn't, so a proposal that's sent after another console has changed the plate is taken as a pass by hand. One for a 1000 mm radius rolled a 5000 mm plate to 1234, which can't be undone. The alternative is a plate number in PLAN's reply, which PASS repeats.
-- **Should the bearing wait for depth 0?** It only waits for a force of 0, at the one point under the top roll. After `DEPTH 450` and `DEPTH 380` it opens, though the outline shows the plate almost straight, and `FEED 1` would read 1164 kN. The alternatives are to require depth 0, or to have a press bend all of the plate between the rolls.
 - **Should PLAN work on the ends?** It doesn't, and `done` doesn't look at the gap. A heavy, tight plate can be done with 620 mm flats and a gap of 143 mm, and ends that were half rolled by hand stay slack. The alternatives are narrower passes once the steel is known, or a limit on the gap.
 - **Should PLAN say to raise the top roll?** It doesn't. After rolling by hand it may ask for a reading, which is refused as `loaded` until the operator raises the roll. The alternative is a `next=raise` step.
 - **Is there one machine, or one for each console?** One, which all consoles share. There's no sign-in and no lockout, so whoever can reach the port can drive it.
@@ -20,7 +19,7 @@ SPEC.md is a brief, so these were decided here.
 3. A refused move changes nothing, and a safe move isn't refused.
 4. A proposed pass never aims tighter than the target after estimated springback.
 5. Rolling a proposed pass never overbends my plate, whatever its hidden strength.
-6. The end bearing is never open on a plate unless it's supported and the rolls are unloaded.
+6. The end bearing is never open on a plate unless it's supported and the top roll is at depth 0.
 7. A plate only comes off past the open bearing, while it's supported.
 8. PLAN depends only on the order, the bends that were made and the gauge's readings, and never on the hidden steel.
 
@@ -32,7 +31,7 @@ SPEC.md is a brief, so these were decided here.
 - Radii, the outline and the gap are those of the middle of the plate's thickness, as it would lie with no load.
 - The outline starts at (0, 0), sets off along x and curls toward y.
 - The plate doesn't collide with itself. Its ends have passed each other when it wraps more than a full turn around its own centroid, or when it crosses itself anywhere. A crossing less than 1 mm deep may be missed.
-- The rolls are unloaded when their force is 0, which on curved plate comes before depth 0.
+- The rolls are unloaded only at depth 0, though on curved plate `force` reads 0 before that. At any other depth, BEARING OPEN and GAUGE are refused as `loaded`, after their other refusals.
 - The estimate is the springback of the most bent point gauged that wasn't past the target. It starts at none for each plate.
 - A proposal's span is the narrowest multiple of 10 mm whose `max_force` is within the limit, or else the widest. `max_force` takes the strongest steel to yield right through, so the span can be some 50 mm wider than that steel needs.
 - A plate is done when one more micrometer of depth would aim past the target. The ends that the proposal's span can't reach may be slacker, even if a narrower pass by hand has curved them.

@@ -55,11 +55,11 @@ which may have three decimals. Forces are in kN. A point of the plate is its dis
 | `SPAN mm` | Sets the distance between the bottom rolls, 400–1200. Narrower leaves shorter flats, and takes more force. |
 | `FEED mm` | Feeds the plate through the rolls, or back if it's negative. |
 | `PASS span depth` | Raises the top roll, goes to the nearer end, rolls to the other end at that setting, and raises it again. |
-| `GAUGE point` | With the rolls unloaded, gives a point's permanent `radius`, the radius it was `bent_to`, and the percentage of that bend lost to `springback`. |
+| `GAUGE point` | With the top roll at depth 0, gives a point's permanent `radius`, the radius it was `bent_to`, and the percentage of that bend lost to `springback`. |
 | `PLAN` | Proposes the next step, and changes nothing. |
 | `OUTLINE [spacing]` | Gives `OK points=N`, then N lines of `point x y radius`, 100 apart by default. A radius may be `flat`. |
 | `SUPPORT ON`, `SUPPORT OFF` | Takes the plate's weight from overhead, or lets it go. |
-| `BEARING OPEN`, `BEARING CLOSE` | Works the top roll's end bearing. While it's open, nothing can be moved or loaded, and the support can't let go. |
+| `BEARING OPEN`, `BEARING CLOSE` | Works the top roll's end bearing, which only opens with the plate supported and the top roll at depth 0. While it's open, nothing can be moved or loaded, and the support can't let go. |
 | `UNLOAD` | Takes the plate off past the open bearing. |
 | `STATUS` | Gives the status line, which is also the reply to all but GAUGE, PLAN and OUTLINE. |
 
@@ -70,7 +70,7 @@ each other or the plate has crossed itself.
 PLAN's `next` is one of these:
 - `pass`: send PASS with its `span` and `depth`. `aim` is the radius expected after the estimated `springback`.
   `max_force` allows for the strongest steel, so if it's over 8000 the pass may be refused, and then the plate is too much for this machine.
-- `gauge`: send GAUGE with its `point`. If the rolls are still pressing the plate, send `DEPTH 0` first.
+- `gauge`: send GAUGE with its `point`. If the top roll isn't raised, send `DEPTH 0` first.
 - `done`: the plate is at its target, apart from the ends that the proposed span can't reach. Long flats can still leave a wide gap.
 - `overbent`: nothing is left to roll, but `point` was rolled too tight by hand.
 
@@ -104,14 +104,13 @@ These hold for every plate and every hidden strength, with force and curve as th
   for force all show how the real plate behaves, as they're meant to.
 
 **The machine** (src/machine.stet and src/state.stet)
-- The end bearing opens exactly when the plate is supported and the rolls are unloaded, and both stay so for as
-  long as it's open on that plate. The rolls count as unloaded exactly when the point under the top roll would keep
-  its shape without it. The rest of the plate between the rolls isn't looked at.
+- The end bearing opens exactly when the plate is supported and the top roll is at depth 0, where it presses no
+  point of the plate. Both stay so for as long as it's open on that plate.
 - UNLOAD is accepted exactly when there's a plate and the bearing is open, and a plate comes off in no other way.
 - LOAD is accepted exactly when the machine is empty, the bearing is closed and the plate fits its circle. It
   starts with a flat plate, and nothing learned.
 - SUPPORT is accepted exactly when there's a plate, except that it can't let go while the bearing is open.
-- GAUGE is accepted exactly when the point is on the plate and the rolls are unloaded. It reads true, and moves nothing.
+- GAUGE is accepted exactly when the point is on the plate and the top roll is at depth 0. It reads true, and moves nothing.
 - Only SUPPORT and UNLOAD move the support, and only BEARING moves the bearing.
 - A refused command leaves the machine as it was.
 - No line can panic the parser, and no request can panic the machine or the wording of its reply.

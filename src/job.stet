@@ -55,7 +55,7 @@ pub fn Job.gauge(edit self, point: Int) -> Reading {
   claim if succeeds { @estimate.verdict(result.bend) is not :unmeasured }
 
   if not (0 <= point <= @plate.order.length) { fail Refusal.range }
-  if @force() > 0 { fail Refusal.loaded }
+  if not @rolls.is_raised() { fail Refusal.loaded }
   reading = Reading { bend: @plate.bends[point], curve: @plate.curve_at(point) }
   @estimate.learn(reading, @plate.order.target())
   reading

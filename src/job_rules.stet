@@ -20,7 +20,7 @@ pub spec fn Job.is_free_of_load(self) -> Bool {
 }
 
 pub spec fn Job.can_gauge(self, point: Int) -> Bool {
-  0 <= point <= @plate.order.length and @plate.force(@position, @rolls) == 0
+  0 <= point <= @plate.order.length and @rolls.depth == 0
 }
 
 // What makes each move safe, in the README's terms.

@@ -104,12 +104,12 @@ pub fn Machine.set_support(edit self, support: Support) {
 }
 
 pub fn Machine.open_bearing(edit self) {
-  claim succeeds == (old @job is some(current) and old @support is :on and current.force() == 0)
+  claim succeeds == (old @job is some(current) and old @support is :on and current.rolls.depth == 0)
   claim identical(self, if succeeds { Machine { ..old self, bearing: :open } } else { old self })
 
-  force = @current().force()
+  setting = @current().rolls
   if @support is :off { fail Refusal.unsupported }
-  if force > 0 { fail Refusal.loaded }
+  if not setting.is_raised() { fail Refusal.loaded }
   @bearing = :open
 }
 

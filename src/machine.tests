@@ -21,11 +21,14 @@ test "the bearing stays shut on a plate that isn't supported" {
   expect bender.open_bearing() fails :unsupported
 }
 
-test "the rolls are unloaded once the top roll is clear of the curved plate" {
+test "the rolls are unloaded once the top roll is raised, and not once it's clear of the plate" {
   var bender = pressed()
   bender.set_support(:on)
   expect bender.open_bearing() fails :loaded
   bender.make(:depth(60))
+  expect bender.current().force() == 0
+  expect bender.open_bearing() fails :loaded
+  bender.make(:depth(0))
   bender.open_bearing()
   expect bender.bearing is :open
 }

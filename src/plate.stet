@@ -31,7 +31,7 @@ pub fn Plate.curves(self) -> List<Curvature> { @bends.map(bend => @curve_after(b
 pub fn Plate.force(self, point: Int, setting: Rolls) -> Int {
   require 0 <= point <= @order.length
 
-  // Rule 6 takes a force of 0 to mean that the plate would keep its shape without the top roll.
+  // A force of 0 means that this point would keep its shape without the top roll.
   claim result >= 0 and (result == 0) == (setting.bend() <= @curve_at(point))
 
   curve = @curve_after(max(@bends[point], setting.bend()))

@@ -10,7 +10,7 @@ pub table Refusal | explanation: Str {
   force           | "the rolls would exceed their force limit"
   too_tight       | "the plate would be bent tighter than the top roll"
   unsupported     | "the plate isn't supported"
-  loaded          | "the rolls are still pressing the plate"
+  loaded          | "the top roll isn't raised"
   bearing_open    | "the end bearing is open"
   bearing_closed  | "the end bearing is closed"
 }

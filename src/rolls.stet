@@ -27,6 +27,9 @@ pub fn Rolls.at(span: Span, depth: Depth) -> Rolls? {
 
 pub fn Rolls.raised(span: Span) -> Rolls { Rolls { span, depth: 0 } }
 
+// Only raised rolls count as unloaded. A force of 0 speaks for just the point under the top roll.
+pub fn Rolls.is_raised(self) -> Bool { @depth == 0 }
+
 // The deepest setting that bends no tighter than `bend`.
 pub fn Rolls.bending_up_to(span: Span, bend: Curvature) -> Rolls {
   claim result.span == span and bend - 50 <= result.bend() <= bend

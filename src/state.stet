@@ -45,7 +45,7 @@ spec fn accepts(bender: Machine, command: Command) -> Bool {
     :move(move) => is_closed and held.is_safe(move)
     :gauge(point) => held.can_gauge(point)
     :support(support) => is_closed or support is :on
-    :open_bearing => bender.support is :on and held.force() == 0
+    :open_bearing => bender.support is :on and held.rolls.depth == 0
     :close_bearing => true
     :unload => not is_closed
   }
