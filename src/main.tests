@@ -151,6 +151,22 @@ test "the bearing and the gauge wait for depth 0, whatever the force reads" {
   })
 }
 
+// The line that asks for a proposed pass, with each of PASS's arguments that the proposal gives.
+fn pass_line(plan: Str) -> Text {
+  arguments = plan.words().filter_map(word => {
+    (name, value) = word.cut('=')
+    if name is "span" | "depth" | "number" { value } else { none }
+  })
+
+  "PASS {arguments.join(" ")}"
+}
+
+fn change_plate(console: Str, load: Str) {
+  for request in ["SUPPORT ON", "BEARING OPEN", "UNLOAD", "BEARING CLOSE", load] {
+    expect outcome(console, request) == "OK"
+  }
+}
+
 // Sends whatever PLAN proposes, until it says that the plate is done.
 fn follow_plan(console: Str) {
   for _ in 0..30 {
@@ -212,6 +228,23 @@ test "a stale pass, a reading and the next pass leave the same plate in any orde
     expect outcomes == ["OK", "OK", "OK"]
     expect field(send("a", "GAUGE 1000"), "bent_to") == "1388.6"
     expect field(send("a", "PLAN"), "depth") == "14.596"
+  })
+}
+
+test "one plate's proposal is refused on the next plate" {
+  with_server(() => {
+    expect outcome("a", "LOAD 6283 3000 30 1000") == "OK"
+    stale = pass_line(send("a", "PLAN"))
+    change_plate("b", "LOAD 31415 3000 30 5000")
+    untouched = send("b", "STATUS")
+    expect send("a", stale) == "ERR wrong_plate that pass is for another plate"
+    expect stale == "PASS 400 20.000 1"
+    expect send("a", "STATUS") == untouched
+
+    expect send("a", "PLAN")
+      == "OK next=pass span=400 depth=4.000 bent_to=5000.0 springback=0.00 aim=5000.0 "
+        + "max_force=3494 number=2"
+    expect field(send("a", "PASS 400 4.000 2"), "gap") == "30643.7"
   })
 }
 
