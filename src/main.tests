@@ -1,6 +1,7 @@
 // These tests run the real main on a simulated network and clock.
 import tasks
 import server/scenarios { checkpoint, close, send_sigterm, write_bytes }
+import ./units { Radius, Thickness }
 
 with scenarios
 
@@ -245,6 +246,26 @@ test "one plate's proposal is refused on the next plate" {
       == "OK next=pass span=400 depth=4.000 bent_to=5000.0 springback=0.00 aim=5000.0 "
         + "max_force=3494 number=2"
     expect field(send("a", "PASS 400 4.000 2"), "gap") == "30643.7"
+  })
+}
+
+// Narrow plate is never too much for the machine.
+data Strip { thickness: Thickness, radius: Radius }
+type Strips = List<Strip> where 1 <= it.size <= 4
+
+test "of all the proposals so far, only the present plate's roll it" (strips: Strips) {
+  with_server(() => {
+    var stale = List<Text>()
+    for index, strip in strips {
+      load = "LOAD 2000 100 {strip.thickness} {strip.radius}"
+      if index == 0 { expect outcome("b", load) == "OK" } else { change_plate("b", load) }
+
+      proposed = pass_line(send("a", "PLAN"))
+      for line in stale { expect outcome("a", line) == "wrong_plate" }
+      expect send("a", "GAUGE 1000") == "OK radius=flat bent_to=flat springback=0.00"
+      expect outcome("a", proposed) == "OK"
+      stale.push(proposed)
+    }
   })
 }
 

@@ -1,6 +1,6 @@
 // The one machine that all consoles share. A command runs on a draft, so if it fails or panics,
 // the machine stays as it was.
-part privacy
+part plan_rules, privacy
 
 import random
 import shared_state { SharedState }
