@@ -2,7 +2,6 @@
 
 ## Open questions
 SPEC.md is a brief, so these were decided here.
-- **Should PASS say which plate it's for?** It doesn't, so a proposal that's sent after another console has changed the plate is taken as a pass by hand. One for a 1000 mm radius rolled a 5000 mm plate to 1234, which can't be undone. The alternative is a plate number in PLAN's reply, which PASS repeats.
 - **Should PLAN work on the ends?** It doesn't, and `done` doesn't look at the gap. A heavy, tight plate can be done with 620 mm flats and a gap of 143 mm, and ends that were half rolled by hand stay slack. The alternatives are narrower passes once the steel is known, or a limit on the gap.
 - **Should PLAN say to raise the top roll?** It doesn't. After rolling by hand it may ask for a reading, which is refused as `loaded` until the operator raises the roll. The alternative is a `next=raise` step.
 - **Is there one machine, or one for each console?** One, which all consoles share. There's no sign-in and no lockout, so whoever can reach the port can drive it.
@@ -16,12 +15,12 @@ SPEC.md is a brief, so these were decided here.
 ## Rules that must always hold
 1. The plate never leaves the rolls: it always lies across both bottom rolls.
 2. The rolls never bear more than their force limit, even partway through a move.
-3. A refused move changes nothing, and a safe move isn't refused.
+3. A refused move changes nothing, and a safe move isn't refused. A pass that names another plate doesn't count as safe.
 4. A proposed pass never aims tighter than the target after estimated springback.
-5. Rolling a proposed pass never overbends my plate, whatever its hidden strength.
+5. A proposed pass never overbends the plate that it was proposed for, whatever its hidden strength. Sent with its number, it never overbends any plate, whatever other consoles have done since.
 6. The end bearing is never open on a plate unless it's supported and the top roll is at depth 0.
 7. A plate only comes off past the open bearing, while it's supported.
-8. PLAN depends only on the order, the bends that were made and the gauge's readings, and never on the hidden steel.
+8. PLAN depends only on the order, the plate's number, the bends that were made and the gauge's readings, and never on the hidden steel.
 
 ## Other rules
 - A plate's yield strength is 355 to 500 MPa, and it keeps 1 to 4% of its stiffness after yield. Both are drawn at LOAD, and are the same all along it.
@@ -36,6 +35,7 @@ SPEC.md is a brief, so these were decided here.
 - A proposal's span is the narrowest multiple of 10 mm whose `max_force` is within the limit, or else the widest. `max_force` takes the strongest steel to yield right through, so the span can be some 50 mm wider than that steel needs.
 - A plate is done when one more micrometer of depth would aim past the target. The ends that the proposal's span can't reach may be slacker, even if a narrower pass by hand has curved them.
 - GAUGE works with the bearing open or closed. SUPPORT needs a plate. Asking for the state that the support or the bearing is already in isn't refused for that.
+- PASS's number is refused as `range` unless it's a whole number of 1 or more, of any size. Then comes `no_plate`, then `wrong_plate`, and then PASS's other refusals. Only PLAN's `next=pass` reply shows the number.
 - LOAD raises the top roll and sets the widest span. UNLOAD frees the support, and leaves the bearing open.
 - A console that disconnects leaves the machine as it was, even under load.
 - A blank line isn't a command, so it ends the connection.

@@ -8,7 +8,8 @@ and proposes ever gentler passes until the plate reaches its target radius.
     tmp/main --listen 127.0.0.1:7000 --seed 1
 
 `--seed` is optional, and repeats the same plates on every run. All consoles share one machine, there's
-no sign-in, and nothing is saved.
+no sign-in, and nothing is saved. So plate numbers begin again at 1 when the server does, and can't guard
+a pass that was proposed before a restart: after reconnecting, ask PLAN again.
 
 ## Rolling a section
 Connect with any line-based client, such as `nc 127.0.0.1 7000`. Here `>` marks what you send, and `…`
@@ -19,16 +20,16 @@ stands for fields that are left out.
     > FEED -1
     ERR run_out the plate would leave the rolls
     > PLAN
-    OK next=pass span=400 depth=10.000 bent_to=2000.0 springback=0.00 aim=2000.0 max_force=3671
-    > PASS 400 10.000
+    OK next=pass span=400 depth=10.000 bent_to=2000.0 springback=0.00 aim=2000.0 max_force=3671 number=1
+    > PASS 400 10.000 1
     OK … lead_flat=220 tail_flat=220 gap=7035.3 …
     > PLAN
     OK next=gauge point=6283
     > GAUGE 6283
     OK radius=3573.5 bent_to=2000.0 springback=44.03
     > PLAN
-    OK next=pass span=400 depth=14.403 bent_to=1388.6 springback=30.57 aim=2000.1 max_force=3671
-    > PASS 400 14.403
+    OK next=pass span=400 depth=14.403 bent_to=1388.6 springback=30.57 aim=2000.1 max_force=3671 number=1
+    > PASS 400 14.403 1
     OK … gap=251.7 …
 
 Two more rounds of that, at depths of 14.596 and 14.604, close the gap to 2.6 mm.
@@ -50,11 +51,11 @@ which may have three decimals. Forces are in kN. A point of the plate is its dis
 
 | Request | What it does |
 |-|-|
-| `LOAD length width thickness radius` | Puts in a flat plate, 2000–32000 long, 100–4000 wide and 8–100 thick, with a target radius of 1000–10000. It can't be longer than that circle. |
+| `LOAD length width thickness radius` | Puts in a flat plate, 2000–32000 long, 100–4000 wide and 8–100 thick, with a target radius of 1000–10000. It can't be longer than that circle. Each plate that goes in gets the next number, from 1. |
 | `DEPTH mm` | Sets how far the top roll presses down, 0–450. At 0 it just touches flat plate. |
 | `SPAN mm` | Sets the distance between the bottom rolls, 400–1200. Narrower leaves shorter flats, and takes more force. |
 | `FEED mm` | Feeds the plate through the rolls, or back if it's negative. |
-| `PASS span depth` | Raises the top roll, goes to the nearer end, rolls to the other end at that setting, and raises it again. |
+| `PASS span depth [number]` | Raises the top roll, goes to the nearer end, rolls to the other end at that setting, and raises it again. With a number that isn't the present plate's, it's refused as `wrong_plate`. With none, it's a pass by hand, on whatever plate is in. |
 | `GAUGE point` | With the top roll at depth 0, gives a point's permanent `radius`, the radius it was `bent_to`, and the percentage of that bend lost to `springback`. |
 | `PLAN` | Proposes the next step, and changes nothing. |
 | `OUTLINE [spacing]` | Gives `OK points=N`, then N lines of `point x y radius`, 100 apart by default. A radius may be `flat`. |
@@ -68,7 +69,8 @@ stretches at the ends, and `gap` is the distance between the ends, which is nega
 each other or the plate has crossed itself.
 
 PLAN's `next` is one of these:
-- `pass`: send PASS with its `span` and `depth`. `aim` is the radius expected after the estimated `springback`.
+- `pass`: send PASS with its `span`, `depth` and `number`. Always send the number, since another console may have
+  changed the plate, and the pass could ruin the new one. `aim` is the radius expected after the estimated `springback`.
   `max_force` allows for the strongest steel, so if it's over 8000 the pass may be refused, and then the plate is too much for this machine.
 - `gauge`: send GAUGE with its `point`. If the top roll isn't raised, send `DEPTH 0` first.
 - `done`: the plate is at its target, apart from the ends that the proposed span can't reach. Long flats can still leave a wide gap.
@@ -86,20 +88,21 @@ These hold for every plate and every hidden strength, with force and curve as th
 - The force is never over 8000 kN: at rest, at any point that a move rolls, or while the rolls travel between settings.
 - With a plate in and the bearing closed, a move is refused only if it would break one of those rules, or bend
   the plate tighter than the top roll's own 400 mm radius.
+- A PASS with the present plate's number follows the same rules as one without. With any other, it's refused.
 - An accepted DEPTH, SPAN, FEED or PASS leaves the rolls where the table above says. It bends just the points
   that it rolls, at the setting that was sent.
 
-**The plan** (src/job.stet and src/privacy.stet)
+**The plan** (src/job.stet, src/plan_rules.stet and src/privacy.stet)
 - A proposed pass never aims tighter than the target after estimated springback.
-- Rolling it takes no point of the real plate past the target, and no more force than its `max_force`. Overbending
-  is ruled out even if other moves came in between, but not if the plate was changed: the machine can't tell an
-  old plate's proposal from a pass by hand.
+- Rolling it takes no point of the real plate past the target, and no more force than its `max_force`.
+- Sent with its number, it overbends no plate, whatever commands came in between, as long as the server wasn't
+  restarted. Without the number, that only holds until the plate is changed.
 - With the bearing closed, the pass that PLAN proposes is accepted if its `max_force` is 8000 or less.
 - A proposed pass bends some point further, and a proposed reading is of a bend that the estimate can't yet judge.
 - `done` means that no point is tighter than the target, and that every point is within 0.06% of the target radius,
   apart from half the proposed span plus 20 mm at each end.
 - `overbent` names the tightest point, which really is past the target. No point between those ends is more than 0.06% short of it.
-- PLAN's reply depends only on the order, the bends that were made and the estimate, and the steel gets into the
+- PLAN's reply depends only on the order, the plate's number, the bends that were made and the estimate, and the steel gets into the
   estimate only by GAUGE's readings. That's about PLAN alone. The force, the gap, the outline and a refusal
   for force all show how the real plate behaves, as they're meant to.
 
@@ -108,12 +111,13 @@ These hold for every plate and every hidden strength, with force and curve as th
   point of the plate. Both stay so for as long as it's open on that plate.
 - UNLOAD is accepted exactly when there's a plate and the bearing is open, and a plate comes off in no other way.
 - LOAD is accepted exactly when the machine is empty, the bearing is closed and the plate fits its circle. It
-  starts with a flat plate, and nothing learned.
+  starts with a flat plate, and nothing learned. The plate gets the next number, and nothing else uses one.
 - SUPPORT is accepted exactly when there's a plate, except that it can't let go while the bearing is open.
 - GAUGE is accepted exactly when the point is on the plate and the top roll is at depth 0. It reads true, and moves nothing.
 - Only SUPPORT and UNLOAD move the support, and only BEARING moves the bearing.
 - A refused command leaves the machine as it was.
-- No line can panic the parser, and no request can panic the machine or the wording of its reply.
+- No line can panic the parser, and no request can panic the machine or the wording of its reply, until
+  the plate numbers run out after some 2^56 plates.
 
 The proofs start from a parsed request, and stop short of what a reply says, except that PLAN's is the same for any
 steel. They take one request at a time, and trust std's `shared_state` for that. They don't cover running out of memory or time.
@@ -125,7 +129,7 @@ steel. They take one request at a time, and trust std's `shared_state` for that.
 - That the gap is negative on a plate that crosses itself, and never on one that's nowhere tighter than its target.
 - That following the plan comes to an end, by ever gentler passes, and that the estimate uses the best reading.
 - That `max_force`, and so the proposed span, isn't needlessly large on a few sample plates, and that each plate gets a steel of its own.
-- That each line is parsed into the right request, and that the numbers in PLAN's reply ask for the pass that was proposed.
+- That each line is parsed into the right request, and that the numbers in PLAN's reply ask for the pass that was proposed, on its plate.
 - The wording of the replies, including which refusal is given.
 - Consoles that act at the same time, drop out, fall silent or find the server full, and the longest plate on real sockets.
 

@@ -4,15 +4,17 @@ import ./estimate { Reading }
 import ./job { Job, Move }
 import ./refusal { Refusal }
 import ./steel { Steel }
-import ./units { Order }
+import ./units { Depth, Order, PlateCount, PlateNumber, Span }
 
 pub type Bearing = closed | open
 pub type Support = off | on
 
+// `plates_loaded` is also the number of the plate that's in the machine, if there is one.
 pub type Machine {
   pub readonly job: Job? = none,
   pub readonly bearing: Bearing = :closed,
   pub readonly support: Support = :off,
+  pub readonly plates_loaded: PlateCount = 0,
 }
   // Rule 6, for as long as the bearing stays open.
   claim if @bearing is :open and @job is some(current) {
@@ -20,7 +22,12 @@ pub type Machine {
   }
   // The support isn't carried over from one plate to the next.
   claim if @job is none { @support is :off }
+  claim if @job is not none { @plates_loaded >= 1 }
   claim every method { is_safe_change(old self, self) }
+  // Each plate gets the next number, and nothing else uses one.
+  claim every method {
+    @plates_loaded == old @plates_loaded + if old @job is none and @job is not none { 1 } else { 0 }
+  }
 
 // What no method may do, including any that's added later.
 spec fn is_safe_change(before: Machine, after: Machine) -> Bool {
@@ -53,8 +60,12 @@ pub fn Machine.load(edit self, order: Order, metal: Steel) {
   if @job is not none { fail Refusal.occupied }
   if @bearing is :open { fail Refusal.bearing_open }
   if order.length > order.circumference() { fail Refusal.overlap }
+  @plates_loaded = PlateCount.of(@plates_loaded + 1) else out_of_plate_numbers()
   @job = Job(order, metal)
 }
+
+// At a million plates a second, this would take over 2000 years.
+pub fn out_of_plate_numbers() -> never { panic("every plate number has been used") }
 
 pub fn Machine.make(edit self, move: Move) {
   claim if fails { identical(self, old self) }
@@ -76,6 +87,13 @@ pub fn Machine.make(edit self, move: Move) {
   edit current = @job else fail Refusal.no_plate
   if @bearing is :open { fail Refusal.bearing_open }
   current.make(move)
+}
+
+// Makes a pass only if it's meant for the plate that's in the machine.
+pub fn Machine.make_numbered_pass(edit self, span: Span, depth: Depth, number: PlateNumber) {
+  if @job is none { fail Refusal.no_plate }
+  if number != @plates_loaded { fail Refusal.wrong_plate }
+  @make(:pass(span, depth))
 }
 
 pub fn Machine.gauge(edit self, point: Int) -> Reading {

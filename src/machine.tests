@@ -55,7 +55,7 @@ test "a plate comes off past the open bearing, which has to close before the nex
   bender.unload()
   expect bender.load(can, Steel(420, 2)) fails :bearing_open
   bender.close_bearing()
-  expect bender == Machine()
+  expect bender == Machine { plates_loaded: 1 }
   expect bender.open_bearing() fails :no_plate
   expect bender.set_support(:on) fails :no_plate
   expect bender.unload() fails :no_plate

@@ -34,6 +34,9 @@ fn number(word: Str) -> F64 { word.to_float() else panic("that isn't a number") 
 
 const load_can = "LOAD 12566 3000 30 2000"
 
+const first_proposal = "OK next=pass span=400 depth=10.000 bent_to=2000.0 springback=0.00 "
+  + "aim=2000.0 max_force=3671 number=1"
+
 test "consoles share one machine" {
   with_server(() => {
     expect send("a", "STATUS").starts_with("OK plate=none")
@@ -175,7 +178,7 @@ fn follow_plan(console: Str) {
     match field(plan, "next") {
       "pass" => {
         expect number(field(plan, "aim")) >= 2000.0
-        expect outcome(console, "PASS {field(plan, "span")} {field(plan, "depth")}") == "OK"
+        expect outcome(console, pass_line(plan)) == "OK"
       }
       "gauge" => expect outcome(console, "GAUGE {field(plan, "point")}") == "OK"
       else => break
@@ -189,15 +192,13 @@ test "the first proposal allows for no springback, and a reading deepens the nex
   with_server(() => {
     expect outcome("a", "PLAN") == "no_plate"
     expect outcome("a", load_can) == "OK"
-    expect send("a", "PLAN")
-      == "OK next=pass span=400 depth=10.000 bent_to=2000.0 springback=0.00 aim=2000.0 "
-        + "max_force=3671"
+    expect send("a", "PLAN") == first_proposal
     expect outcome("a", "PASS 400 10") == "OK"
     expect send("a", "PLAN") == "OK next=gauge point=6283"
     expect outcome("a", "GAUGE 6283") == "OK"
     expect send("a", "PLAN")
       == "OK next=pass span=400 depth=14.403 bent_to=1388.6 springback=30.57 aim=2000.1 "
-        + "max_force=3671"
+        + "max_force=3671 number=1"
   })
 }
 
@@ -246,6 +247,67 @@ test "one plate's proposal is refused on the next plate" {
       == "OK next=pass span=400 depth=4.000 bent_to=5000.0 springback=0.00 aim=5000.0 "
         + "max_force=3494 number=2"
     expect field(send("a", "PASS 400 4.000 2"), "gap") == "30643.7"
+  })
+}
+
+test "with the plate's number, a pass does what it does without" {
+  with_server(() => {
+    expect outcome("a", load_can) == "OK"
+    expect send("a", each("PASS 400 10.000 1", "PASS 400 10.000"))
+      == "OK plate=12566x3000x30 target=2000 position=12346 span=400 depth=0.000 force=0 "
+        + "lead_flat=220 tail_flat=220 gap=7035.3 support=off bearing=closed"
+    follow_plan("a")
+    expect field(send("a", "STATUS"), "gap") == "2.6"
+  })
+}
+
+test "each accepted LOAD takes the next number, even for the same order" {
+  with_server(() => {
+    expect outcome("a", "LOAD 12567 3000 30 2000") == "overlap"
+    expect outcome("a", load_can) == "OK"
+    expect outcome("a", load_can) == "occupied"
+    expect field(send("a", "PLAN"), "number") == "1"
+    change_plate("a", load_can)
+    expect field(send("a", "PLAN"), "number") == "2"
+    for other in ["1", "3", "9223372036854775807", "18446744073709551618"] {
+      expect outcome("a", "PASS 400 10 {other}") == "wrong_plate"
+    }
+
+    expect outcome("a", "PASS 400 10") == "OK"
+  })
+}
+
+test "a wrong number is refused after range and no_plate, and before the rest" {
+  with_server(() => {
+    expect outcome("a", "PASS 400 10 1") == "no_plate"
+    for word in ["0", "-1", "x"] { expect outcome("a", "PASS 400 10 {word}") == "range" }
+    expect outcome("a", "PASS 400 10 1 1") == "usage"
+
+    expect outcome("a", load_can) == "OK"
+    expect outcome("a", "PASS 400 60 2") == "wrong_plate"
+    expect outcome("a", "PASS 400 60 1") == "too_tight"
+    for request in ["SUPPORT ON", "BEARING OPEN"] { expect outcome("a", request) == "OK" }
+    expect outcome("a", "PASS 400 10 2") == "wrong_plate"
+    expect outcome("a", "PASS 400 10 1") == "bearing_open"
+    expect outcome("a", "UNLOAD") == "OK"
+    for number in [1, 2] { expect outcome("a", "PASS 400 10 {number}") == "no_plate" }
+  })
+}
+
+test "a pass that races a change of plate never rolls the new one" {
+  with_server(() => {
+    expect outcome("a", "LOAD 2000 3000 30 1000") == "OK"
+    proposed = pass_line(send("a", "PLAN"))
+    for request in ["SUPPORT ON", "BEARING OPEN"] { expect outcome("b", request) == "OK" }
+
+    scripts: List<List<Text>> = [[proposed], ["UNLOAD", "BEARING CLOSE", "LOAD 2000 3000 30 5000"]]
+    outcomes = simulate(only: [], () => {
+      tasks.map(scripts, lines => lines.map(line => outcome(lines[0], line)))
+    })
+
+    expect outcomes[0][0] is "bearing_open" | "no_plate" | "wrong_plate"
+    expect outcomes[1] == ["OK", "OK", "OK"]
+    expect field(send("a", "STATUS"), "gap") == "2000.0"
   })
 }
 

@@ -2,16 +2,26 @@
 // this code. `stet prove` proves it.
 part of state
 
+import ./units { PlateNumber }
+
 // Rule 5. `meanwhile` is whatever the consoles do between PLAN and the pass, on any plates.
 pub fn stale_pass_overbends_nothing(edit state: State, meanwhile: [Command]) -> ProofOnly<Bool>
     fails nothing {
   claim result
 
-  planned = state.machine.job else return proof_only(true)
+  planned = copy (state.machine.job else return proof_only(true))
   :roll(pass) = planned.advice() else return proof_only(true)
-  proposed = Command.move(:pass(pass.rolls.span, pass.rolls.depth))
+  number = PlateNumber.of(state.machine.plates_loaded) else return proof_only(false)
+  proposed = Command.numbered_pass(pass.rolls.span, pass.rolls.depth, number)
 
   for command in meanwhile {
+    // The number never comes round again, so whichever plate has it is the one that was planned
+    // for.
+    invariant state.machine.plates_loaded >= number
+    invariant if state.machine.plates_loaded == number and state.machine.job is some(held) {
+      planned.has_same_plate(held)
+    }
+
     _ = state.run(command) catch _ { continue }
   }
 

@@ -2,7 +2,9 @@
 import ./job { Move }
 import ./machine { Support }
 import ./refusal { Refusal }
-import ./units { Depth, Feed, Length, Millimeters, Order, Radius, Spacing, Span, Thickness, Width }
+import ./units {
+  Depth, Feed, Length, Millimeters, Order, PlateNumber, Radius, Spacing, Span, Thickness, Width,
+}
 
 const default_spacing = 100
 
@@ -12,6 +14,7 @@ pub type Query = status | outline(Spacing) | plan
 pub type Command =
   | load(Order)
   | move(Move)
+  | numbered_pass(span: Span, depth: Depth, number: PlateNumber)
   | gauge(Int)
   | support(Support)
   | open_bearing
@@ -52,6 +55,9 @@ pub fn parse(line: [u8]) -> Request {
     (:span, [span]) => :command(:move(:span(parse_span(span))))
     (:feed, [distance]) => :command(:move(:feed(in_range(Feed.of(parse_whole(distance))))))
     (:pass, [span, depth]) => :command(:move(:pass(parse_span(span), parse_depth(depth))))
+    (:pass, [span, depth, number]) => {
+      :command(:numbered_pass(parse_span(span), parse_depth(depth), parse_plate_number(number)))
+    }
     (:gauge, [point]) => :command(:gauge(parse_whole(point)))
     (:support, ["on"]) => :command(:support(:on))
     (:support, ["off"]) => :command(:support(:off))
@@ -74,6 +80,10 @@ fn parse_order(length: Str, width: Str, thickness: Str, radius: Str) -> Order {
 fn parse_span(word: Str) -> Span { in_range(Span.of(parse_whole(word))) }
 
 fn parse_depth(word: Str) -> Depth { in_range(Depth.of(in_range(Millimeters.read(word)))) }
+
+fn parse_plate_number(word: Str) -> PlateNumber {
+  in_range(PlateNumber.of(in_range(word.trim_prefix("+").bytes.parse_size_clamped())))
+}
 
 fn parse_whole(word: Str) -> Int { in_range(word.to_int()) }
 

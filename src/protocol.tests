@@ -14,6 +14,7 @@ fn written(request: Request) -> Text {
     :command(:move(:span(span))) => "SPAN {span}"
     :command(:move(:feed(distance))) => "FEED {distance}"
     :command(:move(:pass(span, depth))) => "PASS {span} {written_depth(depth)}"
+    :command(:numbered_pass(span, depth, number)) => "PASS {span} {written_depth(depth)} {number}"
     :command(:gauge(point)) => "GAUGE {point}"
     :command(:support(:on)) => "SUPPORT ON"
     :command(:support(:off)) => "SUPPORT OFF"
@@ -55,14 +56,20 @@ test "each number is accepted up to both ends of its range, and no further" {
 test "the numbers in PLAN's reply ask for just the pass that was proposed" (
   span: Span,
   bend: Curvature,
+  number: PlateNumber,
 ) {
   setting = Rolls.bending_up_to(span, bend)
-  reply = replies.advised(:roll(Proposal { rolls: setting, springback: 0, max_force: 1 }))
-  ["OK", "next=pass", span_field, depth_field, ..] =
+  reply = replies.advised(:roll(Proposal { rolls: setting, springback: 0, max_force: 1 }), number)
+  ["OK", "next=pass", span_field, depth_field, .., number_field] =
     reply.words().list() else panic("that isn't a proposal")
   line = "PASS {span_field.trim_prefix("span=")} {depth_field.trim_prefix("depth=")}"
   expect parse(line) == :command(:move(:pass(span, setting.depth)))
+  numbered = "{line} {number_field.trim_prefix("number=")}"
+  expect parse(numbered) == :command(:numbered_pass(span, setting.depth, number))
 }
+
+expect parse("PASS 400 10 {each("+7", "007")}") == :command(:numbered_pass(400, 10, 7))
+expect parse("PASS 400 10 {each("+", "++1", "+0", "1.0", "-99999999999999999999")}") fails :range
 
 expect parse(each("", "  ", "STATUS?")) fails :unknown
 expect parse([0xff]) fails :unknown

@@ -6,6 +6,7 @@ pub table Refusal | explanation: Str {
   occupied        | "there's already a plate in the machine"
   overlap         | "the plate is longer than a circle of that radius"
   no_plate        | "there's no plate in the machine"
+  wrong_plate     | "that pass is for another plate"
   run_out         | "the plate would leave the rolls"
   force           | "the rolls would exceed their force limit"
   too_tight       | "the plate would be bent tighter than the top roll"

@@ -46,9 +46,9 @@ pub fn gauged(reading: Reading) -> Text {
   "OK radius={radius(reading.curve)} bent_to={radius(reading.bend)} springback={springback}"
 }
 
-pub fn advised(advice: Advice) -> Text {
+pub fn advised(advice: Advice, plate_number: Int) -> Text {
   match advice {
-    :roll(proposal) => proposed(proposal)
+    :roll(proposal) => "{proposed(proposal)} number={plate_number}"
     :gauge(point) => "OK next=gauge point={point}"
     :done => "OK next=done"
     :overbent(point) => "OK next=overbent point={point}"

@@ -30,7 +30,7 @@ fn State.answer(self, query: Query) -> Text {
   match query {
     :status => replies.status(@machine)
     :outline(spacing) => replies.outline(@machine.current().plate, spacing)
-    :plan => replies.advised(@machine.current().advice())
+    :plan => replies.advised(@machine.current().advice(), @machine.plates_loaded)
   }
 }
 
@@ -43,6 +43,9 @@ spec fn accepts(bender: Machine, command: Command) -> Bool {
   match command {
     :load(_) => false
     :move(move) => is_closed and held.is_safe(move)
+    :numbered_pass(span, depth, number) => {
+      number == bender.plates_loaded and is_closed and held.is_safe(:pass(span, depth))
+    }
     :gauge(point) => held.can_gauge(point)
     :support(support) => is_closed or support is :on
     :open_bearing => bender.support is :on and held.rolls.depth == 0
@@ -55,6 +58,9 @@ spec fn has_obeyed(before: Machine, after: Machine, command: Command) -> Bool {
   match command {
     :load(order) => after.job is some(now) and now.is_fresh(order)
     :move(move) => before.job is some(was) and after.job is some(now) and now.follows(was, move)
+    :numbered_pass(span, depth, _) => {
+      before.job is some(was) and after.job is some(now) and now.follows(was, :pass(span, depth))
+    }
     :gauge(_) => before.job is some(was) and after.job is some(now) and now.is_unmoved(was)
     :support(support) => after.job == before.job and after.support == support
     :open_bearing => after.job == before.job and after.bearing is :open
@@ -70,7 +76,7 @@ spec fn has_left_the_rest(before: Machine, after: Machine, command: Command) -> 
 }
 
 fn State.run(edit self, command: Command) -> Text {
-  claim never panics
+  claim never panics except [machine.out_of_plate_numbers]
 
   // Each command reaches the method that's meant for it, with what was sent.
   claim if fails { identical(@machine, old @machine) }
@@ -81,6 +87,7 @@ fn State.run(edit self, command: Command) -> Text {
   match command {
     :load(order) => @machine.load(order, Steel.draw(edit @mill))
     :move(move) => @machine.make(move)
+    :numbered_pass(span, depth, number) => @machine.make_numbered_pass(span, depth, number)
     :gauge(point) => return replies.gauged(@machine.gauge(point))
     :support(support) => @machine.set_support(support)
     :open_bearing => @machine.open_bearing()

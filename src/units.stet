@@ -43,3 +43,8 @@ pub type Span = Int where min_span <= it <= max_span
 pub type Depth = Millimeters where 0 <= it <= 450
 pub type Feed = Int where -max_length <= it <= max_length
 pub type Spacing = Int where 1 <= it <= max_length
+
+// Plates are numbered from 1. A console may send any such number, and those that are too large for
+// a Size are read as the largest, which the count of plates never reaches.
+pub type PlateNumber = Size where it >= 1
+pub type PlateCount = Size where it < Size.largest()

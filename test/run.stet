@@ -44,7 +44,12 @@ fn roll_until_the_ends_meet(console: net.Conn) {
   for _ in 0..40 {
     plan = ask(console, "PLAN")
     match field(plan, "next") {
-      "pass" => _ = ask(console, "PASS {field(plan, "span")} {field(plan, "depth")}")
+      "pass" => {
+        _ = ask(
+          console,
+          "PASS {field(plan, "span")} {field(plan, "depth")} {field(plan, "number")}",
+        )
+      }
       "gauge" => _ = ask(console, "GAUGE {field(plan, "point")}")
       else => break
     }
