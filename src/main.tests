@@ -202,6 +202,23 @@ test "the first proposal allows for no springback, and a reading deepens the nex
   })
 }
 
+test "PLAN has the top roll raised before it asks for a reading" {
+  with_server(() => {
+    for request in [load_can, "SPAN 400", "FEED -400", "DEPTH 10"] {
+      expect outcome("a", request) == "OK"
+    }
+
+    expect send("a", "PLAN") == first_proposal
+    expect outcome("a", "FEED 12126") == "OK"
+    expect send("a", "PLAN") == "OK next=raise"
+    expect field(send("a", "DEPTH 1"), "force") == "0"
+    expect send("a", "PLAN") == "OK next=raise"
+    expect outcome("a", "DEPTH 0") == "OK"
+    expect send("a", "PLAN") == "OK next=gauge point=6283"
+    expect send("a", "GAUGE 6283") == "OK radius=3573.5 bent_to=2000.0 springback=44.03"
+  })
+}
+
 test "a plate that was rolled too tight by hand is reported as overbent" {
   with_server(() => {
     for request in [load_can, "PASS 400 15", "GAUGE 6283"] { expect outcome("a", request) == "OK" }
