@@ -29,3 +29,19 @@ pub fn stale_pass_overbends_nothing(edit state: State, meanwhile: [Command]) -> 
   _ = state.run(proposed) catch _ { "" }
   proof_only(state.machine.job is some(after) and after.overbends_nothing(before))
 }
+
+// Rule 9: the machine accepts the step that PLAN asks for. A pass may be too much for it, but only
+// if the proposal says so, or if the bearing has to be closed first.
+pub proof fn advice_is_accepted(bender: Machine) {
+  claim if bender.job is some(held) {
+    match held.advice() {
+      :roll(pass) => {
+        accepts(bender, :move(:pass(pass.rolls.span, pass.rolls.depth)))
+          or pass.max_force > 8_000
+          or bender.bearing is :open
+      }
+      :gauge(point) => accepts(bender, :gauge(point))
+      :done | :overbent(_) => true
+    }
+  }
+}

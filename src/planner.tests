@@ -1,7 +1,7 @@
 import ./job { Job, Move }
 import ./shape
 import ./steel { Steel }
-import ./units { Radius, Thickness, Width }
+import ./units { Depth, Radius, Thickness, Width }
 
 const can = Order { length: 12_566, width: 3_000, thickness: 30, radius: 2_000 }
 
@@ -127,10 +127,25 @@ test "after any work by hand, the advice ends and overbends nothing" (
     _ = work.gauge(1_000) catch :loaded { continue }
   }
 
-  work.make(:depth(0))
   before = work.plate.curves()
   _ = follow_advice(edit work)
   after = work.plate.curves()
   expect every point, curve in after { curve <= max(before[point], 500_000) }
   expect (work.advice() is :done) == before.all(curve => curve <= 500_000)
+}
+
+// Drawn moves seldom roll the whole plate, which is what leads straight to a reading.
+test "the advice ends wherever the top roll was left after rolling it all by hand" (
+  rolled: Depth,
+  left: Depth,
+  metal: Steel,
+) {
+  var work = Job(Order { ..can, length: 2_000 }, metal)
+  moves: List<Move> = [:span(400), :feed(-400), :depth(rolled), :feed(1_560), :depth(left)]
+  for move in moves {
+    work.make(move) catch :too_tight { continue }
+  }
+
+  _ = follow_advice(edit work)
+  expect work.advice() is :done | :overbent(_)
 }
