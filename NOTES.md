@@ -3,7 +3,6 @@
 ## Open questions
 SPEC.md is a brief, so these were decided here.
 - **Should PLAN work on the ends?** It doesn't, and `done` doesn't look at the gap. A heavy, tight plate can be done with 620 mm flats and a gap of 143 mm, and ends that were half rolled by hand stay slack. The alternatives are narrower passes once the steel is known, or a limit on the gap.
-- **Should PLAN say to raise the top roll?** It doesn't. After rolling by hand it may ask for a reading, which is refused as `loaded` until the operator raises the roll. The alternative is a `next=raise` step.
 - **Is there one machine, or one for each console?** One, which all consoles share. There's no sign-in and no lockout, so whoever can reach the port can drive it.
 - **Does a plate outlive the server?** No. It's a simulation, and nothing is saved.
 - **How big is the machine?** Its sizes and its force limit are this program's choices, made to suit tower sections. README.md lists them.
@@ -20,7 +19,8 @@ SPEC.md is a brief, so these were decided here.
 5. A proposed pass never overbends the plate that it was proposed for, whatever its hidden strength. Sent with its number, it never overbends any plate, whatever other consoles have done since.
 6. The end bearing is never open on a plate unless it's supported and the top roll is at depth 0.
 7. A plate only comes off past the open bearing, while it's supported.
-8. PLAN depends only on the order, the plate's number, the bends that were made and the gauge's readings, and never on the hidden steel.
+8. PLAN depends only on the order, the plate's number, the top roll's depth, the bends that were made and the gauge's readings, and never on the hidden steel.
+9. If nobody moves anything in between, the `DEPTH 0` or the GAUGE that PLAN asks for is accepted.
 
 ## Other rules
 - A plate's yield strength is 355 to 500 MPa, and it keeps 1 to 4% of its stiffness after yield. Both are drawn at LOAD, and are the same all along it.

@@ -72,7 +72,8 @@ PLAN's `next` is one of these:
 - `pass`: send PASS with its `span`, `depth` and `number`. Always send the number, since another console may have
   changed the plate, and the pass could ruin the new one. `aim` is the radius expected after the estimated `springback`.
   `max_force` allows for the strongest steel, so if it's over 8000 the pass may be refused, and then the plate is too much for this machine.
-- `gauge`: send GAUGE with its `point`. If the top roll isn't raised, send `DEPTH 0` first.
+- `gauge`: send GAUGE with its `point`.
+- `raise`: send `DEPTH 0`. A reading is due, and the top roll is down.
 - `done`: the plate is at its target, apart from the ends that the proposed span can't reach. Long flats can still leave a wide gap.
 - `overbent`: nothing is left to roll, but `point` was rolled too tight by hand.
 
@@ -98,13 +99,15 @@ These hold for every plate and every hidden strength, with force and curve as th
 - Sent with its number, it overbends no plate, whatever commands came in between, as long as the server wasn't
   restarted. Without the number, that only holds until the plate is changed.
 - With the bearing closed, the pass that PLAN proposes is accepted if its `max_force` is 8000 or less.
+- If nothing is moved in between, the GAUGE or the `DEPTH 0` that PLAN asks for is accepted.
 - A proposed pass bends some point further, and a proposed reading is of a bend that the estimate can't yet judge.
 - `done` means that no point is tighter than the target, and that every point is within 0.06% of the target radius,
   apart from half the proposed span plus 20 mm at each end.
 - `overbent` names the tightest point, which really is past the target. No point between those ends is more than 0.06% short of it.
-- PLAN's reply depends only on the order, the plate's number, the bends that were made and the estimate, and the steel gets into the
-  estimate only by GAUGE's readings. That's about PLAN alone. The force, the gap, the outline and a refusal
-  for force all show how the real plate behaves, as they're meant to.
+- PLAN says `raise` only when the top roll is down, and in place of a reading. Its other answers don't depend on the depth.
+- PLAN's reply depends only on the order, the plate's number, the top roll's depth, the bends that were made and the
+  estimate, and the steel gets into the estimate only by GAUGE's readings. That's about PLAN alone. The force, the
+  gap, the outline and a refusal for force all show how the real plate behaves, as they're meant to.
 
 **The machine** (src/machine.stet and src/state.stet)
 - The end bearing opens exactly when the plate is supported and the top roll is at depth 0, where it presses no

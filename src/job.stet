@@ -106,10 +106,12 @@ pub fn Job.advice(self) -> Advice {
     0 <= point <= @plate.order.length and @estimate.verdict(@plate.bends[point]) is :unmeasured
   }
 
+  claim if result is :raise { @rolls.depth > 0 }
+
   proof readings_carry_over(self)
   proof plate.force_is_bounded(@plate, planner.propose(@plate.order, @estimate.springback()).rolls)
 
-  planner.advise(@plate.order, @plate.bends, @estimate)
+  planner.advise(@plate.order, @plate.bends, @estimate, @rolls)
 }
 
 pub type Move = depth(Depth) | span(Span) | feed(Feed) | pass(span: Span, depth: Depth)

@@ -181,6 +181,7 @@ fn follow_plan(console: Str) {
         expect outcome(console, pass_line(plan)) == "OK"
       }
       "gauge" => expect outcome(console, "GAUGE {field(plan, "point")}") == "OK"
+      "raise" => expect outcome(console, "DEPTH 0") == "OK"
       else => break
     }
   }
@@ -224,6 +225,8 @@ test "a plate that was rolled too tight by hand is reported as overbent" {
     for request in [load_can, "PASS 400 15", "GAUGE 6283"] { expect outcome("a", request) == "OK" }
     expect send("a", "PLAN") == "OK next=overbent point=220"
     expect number(field(send("a", "STATUS"), "gap")) < 0.0
+    expect outcome("a", "DEPTH 1") == "OK"
+    expect send("a", "PLAN") == "OK next=overbent point=220"
   })
 }
 
@@ -275,6 +278,8 @@ test "with the plate's number, a pass does what it does without" {
         + "lead_flat=220 tail_flat=220 gap=7035.3 support=off bearing=closed"
     follow_plan("a")
     expect field(send("a", "STATUS"), "gap") == "2.6"
+    expect outcome("a", "DEPTH 1") == "OK"
+    expect send("a", "PLAN") == "OK next=done"
   })
 }
 

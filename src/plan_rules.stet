@@ -41,6 +41,7 @@ pub proof fn advice_is_accepted(bender: Machine) {
           or bender.bearing is :open
       }
       :gauge(point) => accepts(bender, :gauge(point))
+      :raise => accepts(bender, :move(:depth(0)))
       :done | :overbent(_) => true
     }
   }

@@ -1,5 +1,6 @@
 // Chooses what to do next. It's given only what a real controller would know, which is the order,
-// the bends that it has made and the gauge's readings. It never sees the plate's steel.
+// the bends that it has made, the gauge's readings and the rolls' setting. It never sees the
+// plate's steel.
 import ./estimate { Estimate }
 import ./rolls { force_limit, Rolls }
 import ./steel
@@ -50,10 +51,11 @@ fn worst_force(order: Order, span: Span) -> Int {
 pub type Advice =
   | roll(Proposal)
   | gauge(point: Int)  // No pass would add anything until this point has been measured.
+  | raise  // A reading is due, but the gauge would refuse it until the top roll is at depth 0.
   | done
   | overbent(point: Int)  // Nothing is left to roll, but this point is tighter than the target.
 
-pub fn advise(order: Order, bends: [Curvature], known: Estimate) -> Advice {
+pub fn advise(order: Order, bends: [Curvature], known: Estimate, setting: Rolls) -> Advice {
   require bends.size == order.length + 1
 
   spec next = propose(order, known.springback())
@@ -63,6 +65,7 @@ pub fn advise(order: Order, bends: [Curvature], known: Estimate) -> Advice {
       pass == next and any point in margin..bends.size - margin { bends[point] < next.rolls.bend() }
     }
     :gauge(point) => 0 <= point < bends.size and known.verdict(bends[point]) is :unmeasured
+    :raise => any bend in bends { known.verdict(bend) is :unmeasured }
     :done => every bend in bends { known.verdict(bend) is :within_target }
     :overbent(point) => {
       0 <= point < bends.size
@@ -83,14 +86,18 @@ pub fn advise(order: Order, bends: [Curvature], known: Estimate) -> Advice {
   proposal = propose(order, known.springback())
   slackest = slackest_point(bends, rolls.end_margin(proposal.rolls.span))
   if bends[slackest] < proposal.rolls.bend() { return :roll(proposal) }
-  if known.verdict(bends[slackest]) is :unmeasured { return :gauge(slackest) }
+  if known.verdict(bends[slackest]) is :unmeasured { return ask_for_reading(slackest, setting) }
 
   tightest = bends.find_max_by(bend => bend) else panic("a plate has points")
   match known.verdict(bends[tightest]) {
-    :unmeasured => :gauge(tightest)
+    :unmeasured => ask_for_reading(tightest, setting)
     :within_target => :done
     :past_target => :overbent(tightest)
   }
+}
+
+fn ask_for_reading(point: Int, setting: Rolls) -> Advice {
+  if setting.is_raised() { :gauge(point) } else { :raise }
 }
 
 // The least bent point that's at least `margin` from each end. The middle wins a tie.

@@ -15,6 +15,7 @@ fn follow_advice(edit work: Job) -> List<Int> {
         depths.push(proposal.rolls.depth.units)
       }
       :gauge(point) => _ = work.gauge(point)
+      :raise => work.make(:depth(0))
       :done | :overbent(_) => return depths
     }
   }

@@ -1,11 +1,11 @@
-// Rule 8: PLAN depends only on the order, the plate's number, the bends that were made and the
-// gauge's readings. Nothing calls this code. `stet prove` proves it.
+// Rule 8: PLAN depends only on the order, the plate's number, the top roll's depth, the bends that
+// were made and the gauge's readings. Nothing calls this code. `stet prove` proves it.
 part of state
 
 import ./refusal { Refusal }
 
-// Whether a real controller would know the same of both. Their steel may differ, and so may the
-// steel of the plates to come.
+// Whether a real controller would know the same of both plates. Their steel may differ, and so may
+// the steel of the plates to come.
 spec fn looks_the_same(a: State, b: State) -> Bool {
   match (a.machine.job, b.machine.job) {
     (some(one), some(other)) => {
@@ -28,7 +28,19 @@ fn plan_reply(state: State) -> Outcome {
 pub proof fn plan_ignores_the_steel(a: State, b: State) {
   require looks_the_same(a, b)
 
-  claim plan_reply(a) == plan_reply(b)
+  claim if a.machine.job?.rolls.depth == b.machine.job?.rolls.depth {
+    plan_reply(a) == plan_reply(b)
+  }
+
+  // The depth only decides whether the top roll is raised before a reading.
+  claim plan_reply(a) == plan_reply(b) or is_one_raise_behind(a, b) or is_one_raise_behind(b, a)
+}
+
+spec fn is_one_raise_behind(a: State, b: State) -> Bool {
+  a.machine.job is some(one)
+    and b.machine.job is some(other)
+    and one.advice() is :raise
+    and other.advice() is :gauge(_)
 }
 
 // The steel can't get into the estimate either, except by a reading. Two machines that have been

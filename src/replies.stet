@@ -50,6 +50,7 @@ pub fn advised(advice: Advice, plate_number: Int) -> Text {
   match advice {
     :roll(proposal) => "{proposed(proposal)} number={plate_number}"
     :gauge(point) => "OK next=gauge point={point}"
+    :raise => "OK next=raise"
     :done => "OK next=done"
     :overbent(point) => "OK next=overbent point={point}"
   }
