@@ -1,15 +1,7 @@
 # Notes
 
 ## Open questions
-SPEC.md is a brief, so these were decided here.
-- **Should PLAN work on the ends?** It doesn't, and `done` doesn't look at the gap. A heavy, tight plate can be done with 620 mm flats and a gap of 143 mm, and ends that were half rolled by hand stay slack. The alternatives are narrower passes once the steel is known, or a limit on the gap.
-- **Is there one machine, or one for each console?** One, which all consoles share. There's no sign-in and no lockout, so whoever can reach the port can drive it.
-- **Does a plate outlive the server?** No. It's a simulation, and nothing is saved.
-- **How big is the machine?** Its sizes and its force limit are this program's choices, made to suit tower sections. README.md lists them.
-- **Who supplies the gauge readings?** The simulated gauge does, at a point that the operator picks. It has no noise.
-- **What makes a pass gentler?** It adds no more depth to the pass before it than that one added to its own.
-- **Is the plate between the rolls a circular arc?** Yes, so a depth bends it to 8 × depth / span². A flat, elastic beam under a point load reaches 12 × depth / span² at its middle, so at a light first press a real machine would read up to half as much force again. For a given bend, the forces agree. The formula is also for shallow arcs: at depth 450 and span 1200 it gives a radius of 400, where a true circle's is 625.
-- **May the end bearing open when there's no plate?** No, since nothing is supported.
+None.
 
 ## Rules that must always hold
 1. The plate never leaves the rolls: it always lies across both bottom rolls.
@@ -23,9 +15,14 @@ SPEC.md is a brief, so these were decided here.
 9. If nobody moves anything in between, the `DEPTH 0` or the GAUGE that PLAN asks for is accepted.
 
 ## Other rules
+- There's no lockout between consoles, so whoever can reach the port can drive the machine.
+- The machine's sizes and its force limit are those in README.md, which were chosen to suit tower sections.
+- The gauge is exact, and reads the point that the operator picks.
+- A pass is gentler if it adds no more depth to the pass before it than that one added to its own.
+- The end bearing doesn't open without a plate, since nothing is supported.
 - A plate's yield strength is 355 to 500 MPa, and it keeps 1 to 4% of its stiffness after yield. Both are drawn at LOAD, and are the same all along it.
 - Springback is wholly elastic, and curved plate doesn't yield again until it passes its tightest bend so far.
-- Only the point under the top roll is bent, to the shallow arc 8 × depth / span². The rolls' diameters and the plate's weight are ignored.
+- Only the point under the top roll is bent, to the shallow arc 8 × depth / span². The rolls' diameters and the plate's weight are ignored. So at a light first press a real machine would read up to half as much force again, and at depth 450 and span 1200 the radius is 400, where a true circle's is 625.
 - The rolls only bend one way, so an overbent plate can't be flattened, and repeating a pass adds nothing.
 - Radii, the outline and the gap are those of the middle of the plate's thickness, as it would lie with no load.
 - The outline starts at (0, 0), sets off along x and curls toward y.
@@ -33,7 +30,7 @@ SPEC.md is a brief, so these were decided here.
 - The rolls are unloaded only at depth 0, though on curved plate `force` reads 0 before that. At any other depth, BEARING OPEN and GAUGE are refused as `loaded`, after their other refusals.
 - The estimate is the springback of the most bent point gauged that wasn't past the target. It starts at none for each plate.
 - A proposal's span is the narrowest multiple of 10 mm whose `max_force` is within the limit, or else the widest. `max_force` takes the strongest steel to yield right through, so the span can be some 50 mm wider than that steel needs.
-- A plate is done when one more micrometer of depth would aim past the target. The ends that the proposal's span can't reach may be slacker, even if a narrower pass by hand has curved them.
+- A plate is done when one more micrometer of depth would aim past the target. For now, `done` ignores the gap, and the ends that the proposal's span can't reach, even if a narrower pass by hand has half curved them. A heavy, tight plate can be done with 620 mm flats and a gap of 143 mm.
 - GAUGE works with the bearing open or closed. SUPPORT needs a plate. Asking for the state that the support or the bearing is already in isn't refused for that.
 - PASS's number is refused as `range` unless it's a whole number of 1 or more, of any size. Then comes `no_plate`, then `wrong_plate`, and then PASS's other refusals. Only PLAN's `next=pass` reply shows the number.
 - LOAD raises the top roll and sets the widest span. UNLOAD frees the support, and leaves the bearing open.
