@@ -4,15 +4,17 @@
 None.
 
 ## Rules that must always hold
-1. The plate never leaves the rolls: it always lies across both bottom rolls.
+1. The plate never leaves the rolls: it always lies across both bottom rolls, even partway through a move.
 2. The rolls never bear more than their force limit, even partway through a move.
-3. A refused move changes nothing, and a safe move isn't refused. A pass that names another plate doesn't count as safe.
-4. A proposed pass never aims tighter than the target after estimated springback.
-5. A proposed pass never overbends the plate that it was proposed for, whatever its hidden strength. Sent with its number, it never overbends any plate, whatever other consoles have done since.
+3. A refused move changes nothing, and a safe move isn't refused. A pass or a pre-bend that names another plate doesn't count as safe.
+4. A proposed pass or pre-bend never aims tighter than the target after estimated springback.
+5. A proposed pass or pre-bend never overbends the plate that it was proposed for, whatever its hidden strength. Sent with its number, it never overbends any plate, whatever other consoles have done since.
 6. The end bearing is never open on a plate unless it's supported and the top roll is at depth 0.
 7. A plate only comes off past the open bearing, while it's supported.
 8. PLAN depends only on the order, the plate's number, the top roll's depth, the bends that were made and the gauge's readings, and never on the hidden steel.
-9. If nobody moves anything in between, the `DEPTH 0` or the GAUGE that PLAN asks for is accepted.
+9. If nobody moves anything in between, the `DEPTH 0` or the GAUGE that PLAN asks for is accepted. With the bearing closed, so is the pre-bend that it proposes.
+10. A pre-bend changes no point outside its stretch, which is `arm` + 20 to 620 mm from its end.
+11. No request can panic.
 
 ## Other rules
 - There's no lockout between consoles, so whoever can reach the port can drive the machine.
@@ -29,10 +31,15 @@ None.
 - The plate doesn't collide with itself. Its ends have passed each other when it wraps more than a full turn around its own centroid, or when it crosses itself anywhere. A crossing less than 1 mm deep may be missed.
 - The rolls are unloaded only at depth 0, though on curved plate `force` reads 0 before that. At any other depth, BEARING OPEN and GAUGE are refused as `loaded`, after their other refusals.
 - The estimate is the springback of the most bent point gauged that wasn't past the target. It starts at none for each plate.
-- A proposal's span is the narrowest multiple of 10 mm whose `max_force` is within the limit, or else the widest. `max_force` takes the strongest steel to yield right through, so the span can be some 50 mm wider than that steel needs.
-- A plate is done when one more micrometer of depth would aim past the target. For now, `done` ignores the gap, and the ends that the proposal's span can't reach, even if a narrower pass by hand has half curved them. A heavy, tight plate can be done with 620 mm flats and a gap of 143 mm.
-- GAUGE works with the bearing open or closed. SUPPORT needs a plate. Asking for the state that the support or the bearing is already in isn't refused for that.
-- PASS's number is refused as `range` unless it's a whole number of 1 or more, of any size. Then comes `no_plate`, then `wrong_plate`, and then PASS's other refusals. Only PLAN's `next=pass` reply shows the number.
+- A proposed pass's span is the narrowest multiple of 10 mm whose `max_force` is within the limit, or else the widest. `max_force` takes the strongest steel to yield right through, so the span can be some 50 mm wider than that steel needs.
+- A pre-bend bends to 2 × depth / (arm × (1200 − arm)), rounded down as a pass's bend is. It takes the force of a pass to that bend at a span of arm × (1200 − arm) / 300, unrounded.
+- The body is rolled when one more micrometer of depth would aim past the target. Only then, and only if no point is overbent or needs a reading, does PLAN see to the ends.
+- A proposed pre-bend's arm is the shortest multiple of 10 mm whose `max_force` is within the limit. Its depth is the deepest that bends no tighter than the pass that PLAN would propose, comparing both bends after they're rounded.
+- An end is due if any point of that pre-bend's stretch has had less than the pre-bend's own bend. The lead goes before the tail, at any depth of the top roll.
+- `done` ignores the gap, and the ends that the proposed arm can't reach, even if a shorter arm by hand has half curved them. A plate that's too heavy for any arm is done once its body is rolled, and can have 620 mm flats and a gap of 153 mm.
+- GAUGE and SEAM work with the bearing open or closed, and SEAM at any depth. Its peak is never `-0.0`. SUPPORT needs a plate. Asking for the state that the support or the bearing is already in isn't refused for that.
+- PASS's number is refused as `range` unless it's a whole number of 1 or more, of any size. Then comes `no_plate`, then `wrong_plate`, and then PASS's other refusals. PREBEND has the same refusals in the same order and words, and an end other than LEAD or TAIL is `usage`. Only PLAN's `next=pass` and `next=prebend` replies show the number.
+- Once the plate numbers have run out, after some 2^56 plates, LOAD is refused as `no_numbers`, after its other refusals.
 - LOAD raises the top roll and sets the widest span. UNLOAD frees the support, and leaves the bearing open.
 - A console that disconnects leaves the machine as it was, even under load.
 - A blank line isn't a command, so it ends the connection.
