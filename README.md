@@ -113,14 +113,14 @@ These hold for every plate and every hidden strength, with force and curve as th
 - The end bearing opens exactly when the plate is supported and the top roll is at depth 0, where it presses no
   point of the plate. Both stay so for as long as it's open on that plate.
 - UNLOAD is accepted exactly when there's a plate and the bearing is open, and a plate comes off in no other way.
-- LOAD is accepted exactly when the machine is empty, the bearing is closed and the plate fits its circle. It
-  starts with a flat plate, and nothing learned. The plate gets the next number, and nothing else uses one.
+- LOAD is accepted exactly when the machine is empty, the bearing is closed, the plate fits its circle and
+  the plate numbers haven't run out, which takes some 2^56 plates. It starts with a flat plate, and nothing learned.
+  The plate gets the next number, and nothing else uses one.
 - SUPPORT is accepted exactly when there's a plate, except that it can't let go while the bearing is open.
 - GAUGE is accepted exactly when the point is on the plate and the top roll is at depth 0. It reads true, and moves nothing.
 - Only SUPPORT and UNLOAD move the support, and only BEARING moves the bearing.
 - A refused command leaves the machine as it was.
-- No line can panic the parser, and no request can panic the machine or the wording of its reply, until
-  the plate numbers run out after some 2^56 plates.
+- No line can panic the parser, and no request can panic the machine or the wording of its reply.
 
 The proofs start from a parsed request, and stop short of what a reply says, except that PLAN's is the same for any
 steel. They take one request at a time, and trust std's `shared_state` for that. They don't cover running out of memory or time.

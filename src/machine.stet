@@ -50,7 +50,9 @@ pub fn Machine.current(self) -> read Job { @job else fail Refusal.no_plate }
 
 pub fn Machine.load(edit self, order: Order, metal: Steel) {
   spec fits_its_circle = order.length * 1_000_000_000 <= order.radius * 6_283_185_307
-  claim succeeds == (old @job is none and old @bearing is :closed and fits_its_circle)
+  spec has_a_number = old @plates_loaded + 1 < Size.largest()
+  claim succeeds
+    == (old @job is none and old @bearing is :closed and fits_its_circle and has_a_number)
   claim if fails { identical(self, old self) }
   claim @bearing == old @bearing and @support == old @support
   claim if succeeds {
@@ -60,12 +62,9 @@ pub fn Machine.load(edit self, order: Order, metal: Steel) {
   if @job is not none { fail Refusal.occupied }
   if @bearing is :open { fail Refusal.bearing_open }
   if order.length > order.circumference() { fail Refusal.overlap }
-  @plates_loaded = PlateCount.of(@plates_loaded + 1) else out_of_plate_numbers()
+  @plates_loaded = PlateCount.of(@plates_loaded + 1) else fail Refusal.no_numbers
   @job = Job(order, metal)
 }
-
-// At a million plates a second, this would take over 2000 years.
-pub fn out_of_plate_numbers() -> never { panic("every plate number has been used") }
 
 pub fn Machine.make(edit self, move: Move) {
   claim if fails { identical(self, old self) }

@@ -1,3 +1,5 @@
+import ./replies
+
 const can = Order { length: 3_000, width: 3_000, thickness: 30, radius: 2_000 }
 
 fn pressed() -> Machine {
@@ -59,4 +61,19 @@ test "a plate comes off past the open bearing, which has to close before the nex
   expect bender.open_bearing() fails :no_plate
   expect bender.set_support(:on) fails :no_plate
   expect bender.unload() fails :no_plate
+}
+
+test "once the last number is used, LOAD is refused, after its other refusals" {
+  var bender = Machine { plates_loaded: Size.largest() - 2 }
+  bender.load(can, Steel(420, 2))
+  expect bender.load(can, Steel(420, 2)) fails :occupied
+  bender.set_support(:on)
+  bender.open_bearing()
+  bender.unload()
+  expect bender.load(can, Steel(420, 2)) fails :bearing_open
+  bender.close_bearing()
+  expect bender.load(Order { ..can, length: 12_567 }, Steel(420, 2)) fails :overlap
+  expect bender.load(can, Steel(420, 2)) fails :no_numbers
+  expect bender == Machine { plates_loaded: Size.largest() - 1 }
+  expect replies.refused(:no_numbers) == "ERR no_numbers the plate numbers have run out"
 }

@@ -5,6 +5,7 @@ pub table Refusal | explanation: Str {
   range           | "a number is malformed or out of range"
   occupied        | "there's already a plate in the machine"
   overlap         | "the plate is longer than a circle of that radius"
+  no_numbers      | "the plate numbers have run out"
   no_plate        | "there's no plate in the machine"
   wrong_plate     | "that pass is for another plate"
   run_out         | "the plate would leave the rolls"

@@ -36,9 +36,10 @@ fn State.answer(self, query: Query) -> Text {
 
 spec fn accepts(bender: Machine, command: Command) -> Bool {
   is_closed = bender.bearing is :closed
+  can_load = is_closed and bender.plates_loaded + 1 < Size.largest()
   held = bender.job
     else return command is :close_bearing
-      or (command is :load(order) and is_closed and order.length <= order.circumference())
+      or (command is :load(order) and can_load and order.length <= order.circumference())
 
   match command {
     :load(_) => false
@@ -76,7 +77,7 @@ spec fn has_left_the_rest(before: Machine, after: Machine, command: Command) -> 
 }
 
 fn State.run(edit self, command: Command) -> Text {
-  claim never panics except [machine.out_of_plate_numbers]
+  claim never panics
 
   // Each command reaches the method that's meant for it, with what was sent.
   claim if fails { identical(@machine, old @machine) }
