@@ -59,10 +59,11 @@ which may have three decimals. Forces are in kN. A point of the plate is its dis
 | `GAUGE point` | With the top roll at depth 0, gives a point's permanent `radius`, the radius it was `bent_to`, and the percentage of that bend lost to `springback`. |
 | `PLAN` | Proposes the next step, and changes nothing. |
 | `OUTLINE [spacing]` | Gives `OK points=N`, then N lines of `point x y radius`, 100 apart by default. A radius may be `flat`. |
+| `SEAM` | Gives `OK peak=P`, and changes nothing. P is how many degrees less the plate turns through than its length would at the target radius, so it may be negative. On a closed can, that's the ridge at the weld. |
 | `SUPPORT ON`, `SUPPORT OFF` | Takes the plate's weight from overhead, or lets it go. |
 | `BEARING OPEN`, `BEARING CLOSE` | Works the top roll's end bearing, which only opens with the plate supported and the top roll at depth 0. While it's open, nothing can be moved or loaded, and the support can't let go. |
 | `UNLOAD` | Takes the plate off past the open bearing. |
-| `STATUS` | Gives the status line, which is also the reply to all but GAUGE, PLAN and OUTLINE. |
+| `STATUS` | Gives the status line, which is also the reply to all but GAUGE, PLAN, OUTLINE and SEAM. |
 
 In the status line, `position` is the point under the top roll, `lead_flat` and `tail_flat` are the flat
 stretches at the ends, and `gap` is the distance between the ends, which is negative once they have passed
@@ -128,7 +129,7 @@ steel. They take one request at a time, and trust std's `shared_state` for that.
 ## What's only tested
 - The physics. Springback and the size of the force are compared with textbook values, and with a beam of thin
   layers that's bent and released many times, from elastic to the tightest bend. That beam shares the shallow arc
-  in NOTES.md, which nothing checks. The outline and the gap are compared with trigonometry.
+  in NOTES.md, which nothing checks. The outline, the gap and the seam's peak are compared with trigonometry.
 - That the gap is negative on a plate that crosses itself, and never on one that's nowhere tighter than its target.
 - That following the plan comes to an end, by ever gentler passes, and that the estimate uses the best reading.
 - That `max_force`, and so the proposed span, isn't needlessly large on a few sample plates, and that each plate gets a steel of its own.

@@ -121,6 +121,33 @@ test "a pass on a narrower span leaves shorter flats" {
   })
 }
 
+test "SEAM needs a plate, changes nothing, and works at any depth and with the bearing open" {
+  with_server(() => {
+    expect outcome("a", "SEAM") == "no_plate"
+    expect outcome("a", "SEAM 1") == "usage"
+    expect outcome("a", load_can) == "OK"
+    expect send("a", "SEAM") == "OK peak=360.0"
+    for request in ["PASS 400 14.604", "DEPTH 1", "DEPTH 0", "SUPPORT ON", "BEARING OPEN"] {
+      before = send("a", request)
+      expect send("a", "seam") == "OK peak=12.6"
+      expect send("a", "STATUS") == before
+    }
+  })
+}
+
+test "the peak goes negative on a plate that's rolled too far, but is never -0.0" {
+  with_server(() => {
+    expect outcome("a", load_can) == "OK"
+    var peaks = List<Text>()
+    for micrometers in 971..=989 {
+      expect outcome("a", "PASS 400 14.{micrometers}") == "OK"
+      peaks.push_unique(field(send("a", "SEAM"), "peak"))
+    }
+
+    expect peaks == ["0.3", "0.2", "0.1", "0.0", "-0.1", "-0.2", "-0.3"]
+  })
+}
+
 test "the gauge reads a point of an unloaded plate" {
   with_server(() => {
     expect outcome("a", "GAUGE 0") == "no_plate"

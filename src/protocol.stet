@@ -9,7 +9,7 @@ import ./units {
 const default_spacing = 100
 
 pub type Request = query(Query) | command(Command)
-pub type Query = status | outline(Spacing) | plan
+pub type Query = status | outline(Spacing) | seam | plan
 
 pub type Command =
   | load(Order)
@@ -24,6 +24,7 @@ pub type Command =
 type Verb =
   | status
   | outline
+  | seam
   | plan
   | load
   | depth
@@ -47,6 +48,7 @@ pub fn parse(line: [u8]) -> Request {
     (:status, []) => :query(:status)
     (:outline, []) => :query(:outline(default_spacing))
     (:outline, [spacing]) => :query(:outline(in_range(Spacing.of(parse_whole(spacing)))))
+    (:seam, []) => :query(:seam)
     (:plan, []) => :query(:plan)
     (:load, [length, width, thickness, radius]) => {
       :command(:load(parse_order(length, width, thickness, radius)))

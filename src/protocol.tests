@@ -8,6 +8,7 @@ fn written(request: Request) -> Text {
   match request {
     :query(:status) => "STATUS"
     :query(:outline(spacing)) => "OUTLINE {spacing}"
+    :query(:seam) => "SEAM"
     :query(:plan) => "PLAN"
     :command(:load(order)) => "LOAD {order.length} {order.width} {order.thickness} {order.radius}"
     :command(:move(:depth(depth))) => "DEPTH {written_depth(depth)}"

@@ -41,6 +41,10 @@ pub fn outline(sheet: Plate, spacing: Spacing) -> Text {
   reply
 }
 
+pub fn seam(sheet: Plate) -> Text {
+  "OK peak={tenths(shape.peak(sheet.curves(), sheet.order.radius))}"
+}
+
 pub fn gauged(reading: Reading) -> Text {
   springback = share(reading.springback(), reading.bend)
   "OK radius={radius(reading.curve)} bent_to={radius(reading.bend)} springback={springback}"
@@ -74,8 +78,8 @@ fn radius(curve: Curvature) -> Text {
   if curve == 0 { "flat" } else { tenths(F64(curvature_scale) / F64(curve)) }
 }
 
-fn tenths(distance: F64) -> Text {
-  text = distance.to_fixed(1)
+fn tenths(amount: F64) -> Text {
+  text = amount.to_fixed(1)
   if text == "-0.0" { "0.0" } else { text }
 }
 

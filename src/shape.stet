@@ -1,6 +1,6 @@
 // The shape that a plate takes when nothing loads it, seen from the end of the rolls.
 import math { tau }
-import ./units { curvature_scale, Curvature }
+import ./units { curvature_scale, Curvature, Radius }
 
 pub data Point { x: F64, y: F64 }
 
@@ -29,6 +29,14 @@ pub fn flats(curves: [Curvature]) -> Flats {
     lead: curves.find_where(curve => curve > 0) else length,
     tail: length - (curves.find_last_where(curve => curve > 0) else 0),
   }
+}
+
+// How many degrees less the plate turns through than its length would at `radius`. On a closed
+// can, that's the ridge at the weld.
+pub fn peak(curves: [Curvature], radius: Radius) -> F64 {
+  wanted = F64(curves.size - 1) / F64(radius)
+  turned = curves.sum(curve => F64(curve)) / F64(curvature_scale)
+  (wanted - turned).to_degrees()
 }
 
 // The straight distance between the ends, which is negative once they have passed each other. A

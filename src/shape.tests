@@ -33,6 +33,15 @@ test "the gap agrees with trigonometry, before and after the ends pass" {
   expect (gap(outline(arc(length, 300, 500_000))) - expected).abs() < 0.001
 }
 
+test "the peak is the angle that the outline leaves between its ends" {
+  curves = arc(12_566, each(60, 220, 620), each(480_000, 500_000, 540_000))
+  points = outline(curves)
+  tail = points[12_566].minus(points[12_565])
+  short_of_a_circle = tau - 12_566.0 / 2_000.0
+  ridge = -tail.y.atan2(tail.x) - short_of_a_circle
+  expect (peak(curves, 2_000) - ridge.to_degrees()).abs() < 1e-6
+}
+
 test "a curl at one end of a long flat isn't an overlap" {
   expect gap(outline(arc(10_000, 0, 0) + arc(5_800, 0, 1_000_000))) > 9_000.0
 }

@@ -30,6 +30,7 @@ fn State.answer(self, query: Query) -> Text {
   match query {
     :status => replies.status(@machine)
     :outline(spacing) => replies.outline(@machine.current().plate, spacing)
+    :seam => replies.seam(@machine.current().plate)
     :plan => replies.advised(@machine.current().advice(), @machine.plates_loaded)
   }
 }
