@@ -19,6 +19,8 @@ pub type Job {
   // Rule 1: each end reaches at least 20 mm past its bottom roll.
   claim 2 * (@position - 20) >= @rolls.span
   claim 2 * (@plate.order.length - @position - 20) >= @rolls.span
+  // The top roll is in the middle between moves.
+  claim @rolls.offset == 0
   // Rule 2, for the machine at rest.
   claim @plate.force(@position, @rolls) <= 8_000
   // The estimate rests on a true reading of this plate, from no tighter than the target.
@@ -147,6 +149,8 @@ fn rolls_at(span: Span, depth: Depth) -> Rolls { Rolls.at(span, depth) else fail
 // Rolls all of the plate that these rolls can reach. It starts from the nearer end, so passes go
 // back and forth, and it leaves the top roll raised.
 fn Job.roll_pass(edit self, setting: Rolls) {
+  proved require setting.offset == 0
+
   claim succeeds == (old self).is_safe(:pass(setting.span, setting.depth))
   claim if fails { identical(self, old self) }
   claim if succeeds { @follows(old self, :pass(setting.span, setting.depth)) }
@@ -166,6 +170,8 @@ fn Job.roll_pass(edit self, setting: Rolls) {
 
 // Every move goes through here. It sets the rolls, and rolls each point on the way to `position`.
 fn Job.move_to(edit self, position: Int, setting: Rolls) {
+  proved require setting.offset == 0
+
   spec from = min(old @position, position)
   spec through = max(old @position, position)
 

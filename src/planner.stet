@@ -20,32 +20,28 @@ pub fn propose(order: Order, springback: Springback) -> Proposal {
   // Rule 4. The 50 is what the top roll's last micrometer can be worth.
   claim order.target() - 50 <= result.rolls.bend() - springback <= order.target()
   claim result.springback == springback and result.rolls.span == choose_span(order)
-  claim result.max_force == worst_force(order, result.rolls.span)
+  claim result.max_force == worst_force(order, result.rolls)
 
-  span = choose_span(order)
-  Proposal {
-    rolls: Rolls.bending_up_to(span, order.target() + springback),
-    springback,
-    max_force: worst_force(order, span),
-  }
+  setting = Rolls.bending_up_to(choose_span(order), order.target() + springback)
+  Proposal { rolls: setting, springback, max_force: worst_force(order, setting) }
 }
 
 // A narrow span leaves short flats but takes more force. This is the narrowest that's safe for
 // any steel of the grade, or else the widest, which a weaker plate may get through.
 pub fn choose_span(order: Order) -> Span {
-  claim result == 1_200 or worst_force(order, result) <= 8_000
+  claim result == 1_200 or worst_force(order, Rolls.raised(result)) <= 8_000
   claim result % 10 == 0
-  claim every span in 400..result by 10 { worst_force(order, span) > 8_000 }
+  claim every span in 400..result by 10 { worst_force(order, Rolls.raised(span)) > 8_000 }
 
   for span in min_span..max_span by span_step {
-    if worst_force(order, span) <= force_limit { return span }
+    if worst_force(order, Rolls.raised(span)) <= force_limit { return span }
   }
 
   max_span
 }
 
-fn worst_force(order: Order, span: Span) -> Int {
-  rolls.force(order, span, steel.worst_springback(order.thickness, order.target()))
+fn worst_force(order: Order, setting: Rolls) -> Int {
+  rolls.force(order, setting.beam_span(), steel.worst_springback(order.thickness, order.target()))
 }
 
 pub type Advice =

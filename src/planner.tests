@@ -26,7 +26,7 @@ fn follow_advice(edit work: Job) -> List<Int> {
 fn expect_gentle_finish(order: Order, metal: Steel) {
   var work = Job(order, metal)
   depths = follow_advice(edit work) catch :force {
-    expect worst_force(order, max_span) > force_limit
+    expect worst_force(order, Rolls.raised(max_span)) > force_limit
     return
   }
 

@@ -38,7 +38,7 @@ pub fn Plate.force(self, point: Int, setting: Rolls) -> Int {
 
   // Where the plate is already curved more than the rolls ask, the top roll is clear of it.
   if curve >= setting.bend() { return 0 }
-  rolls.force(@order, setting.span, setting.bend() - curve)
+  rolls.force(@order, setting.beam_span(), setting.bend() - curve)
 }
 
 // Bends each point from `first` through `last`.
@@ -59,7 +59,7 @@ pub proof fn force_is_bounded(plate: Plate, setting: Rolls) {
 
   spec worst = steel.worst_springback(plate.order.thickness, plate.order.target())
   claim every point in 0..plate.bends.size {
-    plate.force(point, setting) <= rolls.force(plate.order, setting.span, worst)
+    plate.force(point, setting) <= rolls.force(plate.order, setting.beam_span(), worst)
   } by {
     spec bend = setting.bend()
     spec tightest = max(plate.bends[point], bend)
@@ -67,7 +67,12 @@ pub proof fn force_is_bounded(plate: Plate, setting: Rolls) {
     // Flat plate springs back no more than the worst steel, and curved plate pushes back less.
     steel.springback_is_bounded(plate.steel, plate.order.thickness, bend, plate.order.target())
     steel.tighter_bend(plate.steel, plate.order.thickness, bend, tightest)
-    rolls.force_grows(plate.order, setting.span, max(bend - plate.curve_after(tightest), 0), worst)
+    rolls.force_grows(
+      plate.order,
+      setting.beam_span(),
+      max(bend - plate.curve_after(tightest), 0),
+      worst,
+    )
   }
 }
 
@@ -76,7 +81,7 @@ pub proof fn force_is_bounded(plate: Plate, setting: Rolls) {
 pub proof fn force_eases(plate: Plate, later: Plate, point: Int, easy: Rolls, hard: Rolls) {
   require later.order == plate.order, later.steel == plate.steel
   require 0 <= point <= plate.order.length, later.bends[point] >= plate.bends[point]
-  require easy.span >= hard.span, easy.depth <= hard.depth
+  require easy.span >= hard.span, easy.depth <= hard.depth, easy.offset == hard.offset
 
   claim later.force(point, easy) <= plate.force(point, hard)
 
@@ -89,6 +94,6 @@ pub proof fn force_eases(plate: Plate, later: Plate, point: Int, easy: Rolls, ha
   steel.tighter_bend(plate.steel, thickness, easy_peak, later_peak)
   spec less = max(easy.bend() - plate.curve_after(later_peak), 0)
   spec more = max(hard.bend() - plate.curve_after(hard_peak), 0)
-  rolls.force_grows(plate.order, easy.span, less, more)
-  rolls.wider_takes_less(plate.order, hard.span, easy.span, more)
+  rolls.force_grows(plate.order, easy.beam_span(), less, more)
+  rolls.wider_takes_less(plate.order, hard.beam_span(), easy.beam_span(), more)
 }

@@ -1,5 +1,5 @@
 import ./steel { Hardening, Strength }
-import ./units { Depth, Span, Thickness, Width }
+import ./units { Arm, Depth, End, Span, Thickness, Width }
 
 fn flat_plate() -> Plate {
   Plate.flat(Order { length: 2_000, width: 3_000, thickness: 40, radius: 2_000 }, Steel(420, 2))
@@ -86,13 +86,13 @@ fn Beam.stiffness(self) -> F64 {
   @layer_area() * @layers.sum(layer => 210_000.0 * layer.height * layer.height)
 }
 
-// Presses the beam and lets it go, and returns the force in kN. Each bottom roll bears half of it,
-// at half the span from the top roll.
-fn Beam.press(edit self, span: F64, depth: F64) -> F64 {
-  curvature = 8.0 * depth / (span * span)
+// Presses the beam and lets it go, and returns the force in kN. The bottom rolls are `lead` and
+// `tail` from the top roll, and each bears the moment over its own distance.
+fn Beam.press(edit self, lead: F64, tail: F64, depth: F64) -> F64 {
+  curvature = 2.0 * depth / (lead * tail)
   if curvature <= @curvature { return 0.0 }
   @bend_to(curvature)
-  force = 2.0 * @moment() / (span / 2.0) / 1_000.0
+  force = (@moment() / lead + @moment() / tail) / 1_000.0
   @bend_to(@curvature - @moment() / @stiffness())
   expect (@moment() / @stiffness()).abs() < 1e-12  // No layer yielded on the way back.
   force
@@ -101,11 +101,12 @@ fn Beam.press(edit self, span: F64, depth: F64) -> F64 {
 fn expect_beams_force(order: Order, strength: Strength, hardening: Hardening, settings: [Rolls]) {
   var plate = Plate.flat(order, Steel(strength, hardening)), beam = Beam(order, strength, hardening)
   for setting in settings {
-    span = F64(setting.span)
-    expected = beam.press(span, F64(setting.depth.units) / 1_000.0)
+    lead = F64(setting.span) / 2.0 + F64(setting.offset)
+    tail = F64(setting.span) - lead
+    expected = beam.press(lead, tail, F64(setting.depth.units) / 1_000.0)
 
     // The code rounds a curvature five times, by up to a billionth, and then rounds up to a kN.
-    rounding = 4.0 * beam.stiffness() * 5e-9 / span / 1_000.0
+    rounding = beam.stiffness() * 5e-9 * (1.0 / lead + 1.0 / tail) / 1_000.0
     expect -rounding <= F64(plate.force(0, setting)) - expected <= rounding + 1.0
     plate.press(0, 0, setting.bend())
     expect (F64(plate.curve_at(0)) - beam.curvature * 1e9).abs() < 5.0
@@ -121,6 +122,22 @@ test "the force agrees with a beam of layers, after any bends" (
 ) {
   order = Order { length: 2_000, width, thickness, radius: 2_000 }
   settings = presses.map(((span, bend)) => Rolls.bending_up_to(span, bend))
+  expect_beams_force(order, strength, hardening, settings)
+}
+
+test "it does with the top roll moved toward either end" (
+  width: Width,
+  thickness: Thickness,
+  strength: Strength,
+  hardening: Hardening,
+  presses: List<(End, Arm, Curvature)>,
+) {
+  order = Order { length: 2_000, width, thickness, radius: 2_000 }
+  settings = presses.map(((end, arm, bend)) => {
+    depth = units.Millimeters.units(bend * arm * (1_200 - arm) / 2_000_000)
+    Rolls.toward(end, arm, depth) else panic("too tight")
+  })
+
   expect_beams_force(order, strength, hardening, settings)
 }
 

@@ -44,6 +44,14 @@ pub type Depth = Millimeters where 0 <= it <= 450
 pub type Feed = Int where -max_length <= it <= max_length
 pub type Spacing = Int where 1 <= it <= max_length
 
+// For a pre-bend, the top roll moves toward the bottom roll that's nearer one end of the plate.
+// The arm is the distance that's left between them, at the widest span.
+pub const min_arm = 40
+pub const max_arm = max_span / 2
+
+pub type End = lead | tail
+pub type Arm = Int where min_arm <= it <= max_arm
+
 // Plates are numbered from 1. A console may send any such number, and those that are too large for
 // a Size are read as the largest, which the count of plates never reaches.
 pub type PlateNumber = Size where it >= 1
