@@ -56,6 +56,7 @@ which may have three decimals. Forces are in kN. A point of the plate is its dis
 | `SPAN mm` | Sets the distance between the bottom rolls, 400–1200. Narrower leaves shorter flats, and takes more force. |
 | `FEED mm` | Feeds the plate through the rolls, or back if it's negative. |
 | `PASS span depth [number]` | Raises the top roll, goes to the nearer end, rolls to the other end at that setting, and raises it again. With a number that isn't the present plate's, it's refused as `wrong_plate`. With none, it's a pass by hand, on whatever plate is in. |
+| `PREBEND end arm depth [number]` | Curves the `LEAD` or `TAIL` end, with the top roll `arm` (40–600) from the bottom roll nearer that end, at a span of 1200. It raises the top roll, goes to that end, and rolls the points that are `arm` + 20 to 620 from it. It leaves the top roll raised and back in the middle, the span at 1200, and the position 620 from that end. A shorter arm leaves a shorter flat, and takes more force. `depth`, `number` and the refusals are as for PASS. |
 | `GAUGE point` | With the top roll at depth 0, gives a point's permanent `radius`, the radius it was `bent_to`, and the percentage of that bend lost to `springback`. |
 | `PLAN` | Proposes the next step, and changes nothing. |
 | `OUTLINE [spacing]` | Gives `OK points=N`, then N lines of `point x y radius`, 100 apart by default. A radius may be `flat`. |

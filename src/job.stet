@@ -7,7 +7,7 @@ import ./plate { Plate }
 import ./refusal { Refusal }
 import ./rolls { force_limit, Rolls }
 import ./steel { Steel }
-import ./units { max_span, Curvature, Depth, Feed, Order, Span }
+import ./units { max_span, Arm, Curvature, Depth, End, Feed, Order, Span }
 
 // `position` is the point of the plate that's under the top roll.
 pub type Job {
@@ -116,7 +116,12 @@ pub fn Job.advice(self) -> Advice {
   planner.advise(@plate.order, @plate.bends, @estimate, @rolls)
 }
 
-pub type Move = depth(Depth) | span(Span) | feed(Feed) | pass(span: Span, depth: Depth)
+pub type Move =
+  | depth(Depth)
+  | span(Span)
+  | feed(Feed)
+  | pass(span: Span, depth: Depth)
+  | prebend(end: End, arm: Arm, depth: Depth)
 
 pub fn Job.make(edit self, move: Move) {
   // Rules 1 to 3: a move is made exactly when it's safe all the way.
@@ -141,6 +146,7 @@ pub fn Job.make(edit self, move: Move) {
     :span(span) => @move_to(@position, rolls_at(span, @rolls.depth))
     :feed(distance) => @move_to(@position + distance, @rolls)
     :pass(span, depth) => @roll_pass(rolls_at(span, depth))
+    :prebend(end, arm, depth) => @prebend(end, arm, depth)
   }
 }
 
@@ -168,7 +174,25 @@ fn Job.roll_pass(edit self, setting: Rolls) {
   self = trial
 }
 
-// Every move goes through here. It sets the rolls, and rolls each point on the way to `position`.
+// Rolls one end with the top roll moved toward it, and leaves that raised and back in the middle.
+fn Job.prebend(edit self, end: End, arm: Arm, depth: Depth) {
+  claim succeeds == (old self).is_safe(:prebend(end, arm, depth))
+  claim if fails { identical(self, old self) }
+  claim if succeeds { @follows(old self, :prebend(end, arm, depth)) }
+
+  setting = Rolls.toward(end, arm, depth) else fail Refusal.too_tight
+  stretch = rolls.prebend_stretch(@plate.order.length, end, arm)
+  start = if end is :lead { stretch.last } else { stretch.first }
+
+  // As for a pass, the span only widens once the plate is at the start. It finishes there too.
+  var trial = copy self
+  trial.move_to(start, Rolls.raised(@rolls.span))
+  trial.move_to(start, Rolls.raised(max_span))
+  roll(edit trial.plate, setting, stretch.first, stretch.last)
+  self = trial
+}
+
+// Sets the rolls, and rolls each point on the way to `position`.
 fn Job.move_to(edit self, position: Int, setting: Rolls) {
   proved require setting.offset == 0
 
@@ -182,18 +206,20 @@ fn Job.move_to(edit self, position: Int, setting: Rolls) {
     @has_rolled(old self, setting.span, setting.depth, from, through)
   }
 
-  length = @plate.order.length
-  if not (setting.hold(length, @position) and setting.hold(length, position)) {
-    fail Refusal.run_out
-  }
-
-  first = min(@position, position)
-  last = max(@position, position)
-  for point in first..last + 1 {
-    if @plate.force(point, setting) > force_limit { fail Refusal.force }
-  }
-
-  @plate.press(first, last, setting.bend())
+  roll(edit @plate, setting, min(@position, position), max(@position, position))
   @position = position
   @rolls = setting
+}
+
+// Every move goes through here. It rolls each point from `first` through `last`, or else none.
+fn roll(edit sheet: Plate, setting: Rolls, first: Int, last: Int) {
+  require first <= last
+
+  length = sheet.order.length
+  if not (setting.hold(length, first) and setting.hold(length, last)) { fail Refusal.run_out }
+  for point in first..last + 1 {
+    if sheet.force(point, setting) > force_limit { fail Refusal.force }
+  }
+
+  sheet.press(first, last, setting.bend())
 }

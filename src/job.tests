@@ -68,3 +68,35 @@ test "a pass that's refused doesn't even go to its start" {
   expect job.make(:pass(400, 51)) fails :too_tight
   expect job == job_of(70)
 }
+
+test "a pre-bend curves just its stretch, from wherever the plate and the rolls are" (
+  moves: List<Move>,
+  end: End,
+  arm: Arm,
+) {
+  var job = job_of(8)
+  for move in moves {
+    job.make(move) catch _ { continue }
+  }
+
+  before = copy job.plate.bends
+  job.make(:prebend(end, arm, 58))
+  expect job.position == (if end is :lead { 620 } else { 2_380 })
+    and job.rolls == Rolls.raised(1_200)
+  bend = 116_000_000_000 / (arm * (1_200 - arm))
+  for point, was in before {
+    distance = if end is :lead { point } else { 3_000 - point }
+    expect job.plate.bends[point] == if arm + 20 <= distance <= 620 { max(was, bend) } else { was }
+  }
+}
+
+test "a pre-bend that's refused doesn't even go to its start" {
+  var job = job_of(70)
+  moves: List<Move> = [:feed(500), :depth(40)]
+  for move in moves { job.make(move) }
+
+  before = copy job
+  expect job.make(:prebend(each(End.all), 40, 10)) fails :force
+  expect job.make(:prebend(each(End.all), 40, 59)) fails :too_tight
+  expect job == before
+}

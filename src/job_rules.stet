@@ -40,7 +40,21 @@ pub spec fn Job.is_safe(self, move: Move) -> Bool {
       margin = (span + 1) / 2 + 20
       @can_roll(span, depth, margin, @plate.order.length - margin)
     }
+    :prebend(end, arm, depth) => {
+      Rolls.toward(end, arm, depth) is some(setting) and every point in 0..@plate.bends.size {
+        if @is_in_stretch(end, arm, point) { @plate.force(point, setting) <= 8_000 }
+      }
+    }
   }
+}
+
+// A point's distance from one end. The same sum gives the point that's at a distance.
+pub spec fn Job.from_end(self, end: End, point: Int) -> Int {
+  if end is :lead { point } else { @plate.order.length - point }
+}
+
+pub spec fn Job.is_in_stretch(self, end: End, arm: Int, point: Int) -> Bool {
+  arm + 20 <= @from_end(end, point) <= 620
 }
 
 pub spec fn Job.can_roll(self, span: Span, depth: Depth, first: Int, last: Int) -> Bool {
@@ -52,7 +66,8 @@ pub spec fn Job.can_roll(self, span: Span, depth: Depth, first: Int, last: Int) 
 
 // Whether the rolls have this setting over this point at some moment of a move.
 pub spec fn Job.goes_through(self, move: Move, point: Int, setting: Rolls) -> Bool {
-  is_here = point == @position
+  is_here = point == @position and setting.offset == 0
+  is_lifting = is_here and setting.span == @rolls.span and setting.depth <= @rolls.depth
   match move {
     :depth(depth) => {
       is_here and setting.span == @rolls.span and setting.depth <= max(@rolls.depth, depth)
@@ -64,13 +79,35 @@ pub spec fn Job.goes_through(self, move: Move, point: Int, setting: Rolls) -> Bo
       setting == @rolls and min(distance, 0) <= point - @position <= max(distance, 0)
     :pass(span, depth) => {
       margin = (span + 1) / 2 + 20
-      is_lifting = is_here and setting.span == @rolls.span and setting.depth <= @rolls.depth
       is_rolling = margin <= point <= @plate.order.length - margin
         and setting.span == span
+        and setting.offset == 0
         and setting.depth <= depth
       is_lifting or setting.depth == 0 or is_rolling
     }
+    :prebend(end, arm, depth) => {
+      start = @from_end(end, 620)
+      is_traveling = setting == Rolls.raised(@rolls.span)
+        and min(@position, start) <= point <= max(@position, start)
+      is_widening = setting == Rolls.raised(setting.span) and point == start
+
+      // On its way out and back, the raised top roll is at each longer arm.
+      arm_now = if end is :lead { 600 + setting.offset } else { 600 - setting.offset }
+      is_at_the_end =
+        setting.span == 1_200 and arm <= arm_now and @is_in_stretch(end, arm_now, point)
+      is_rolling = is_at_the_end and setting.depth <= if arm_now == arm { depth } else { 0 }
+      is_lifting or is_traveling or is_widening or is_rolling
+    }
   }
+}
+
+// Rule 1, at each moment of a pre-bend. The bottom rolls are half the span from its middle.
+pub proof fn prebend_stays_in_the_rolls(job: Job, move: Move, point: Int, setting: Rolls) {
+  require move is :prebend(_, _, _), job.goes_through(move, point, setting)
+
+  spec middle = point - setting.offset
+  claim 2 * (middle - 20) >= setting.span
+  claim 2 * (job.plate.order.length - middle - 20) >= setting.span
 }
 
 // Rule 2, while the rolls travel between settings. `make` only looks at the setting that they end
@@ -93,6 +130,13 @@ pub proof fn force_is_limited_partway(
     :span(span) => eases_from(job.plate, sheet, point, setting, span, job.rolls.depth)
     :feed(_) => {}
     :pass(span, depth) => eases_from(job.plate, sheet, point, setting, span, depth)
+    :prebend(end, arm, depth) => {
+      if Rolls.toward(end, arm, depth) is some(hard)
+          and setting.is_toward(end, arm)
+          and setting.depth <= depth {
+        plate.force_eases(job.plate, sheet, point, setting, hard)
+      }
+    }
   }
 
   eases_from(job.plate, sheet, point, setting, job.rolls.span, job.rolls.depth)
@@ -119,6 +163,17 @@ pub spec fn Job.follows(self, before: Job, move: Move) -> Bool {
       last = before.plate.order.length - first
       far_end = if here - first <= last - here { last } else { first }
       @stands_at(far_end, span, 0) and @has_rolled(before, span, depth, first, last)
+    }
+    // Rule 10.
+    :prebend(end, arm, depth) => {
+      bend = 2_000_000 * depth.units / (arm * (1_200 - arm))
+      @stands_at(before.from_end(end, 620), 1_200, 0)
+        and @has_same_plate(before)
+        and @estimate == before.estimate
+        and every point, was in before.plate.bends {
+          @plate.bends[point]
+            == if before.is_in_stretch(end, arm, point) { max(was, bend) } else { was }
+        }
     }
   }
 }

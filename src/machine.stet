@@ -4,7 +4,7 @@ import ./estimate { Reading }
 import ./job { Job, Move }
 import ./refusal { Refusal }
 import ./steel { Steel }
-import ./units { Depth, Order, PlateCount, PlateNumber, Span }
+import ./units { Order, PlateCount, PlateNumber }
 
 pub type Bearing = closed | open
 pub type Support = off | on
@@ -88,11 +88,11 @@ pub fn Machine.make(edit self, move: Move) {
   current.make(move)
 }
 
-// Makes a pass only if it's meant for the plate that's in the machine.
-pub fn Machine.make_numbered_pass(edit self, span: Span, depth: Depth, number: PlateNumber) {
+// Makes a move only if it's meant for the plate that's in the machine.
+pub fn Machine.make_numbered(edit self, move: Move, number: PlateNumber) {
   if @job is none { fail Refusal.no_plate }
   if number != @plates_loaded { fail Refusal.wrong_plate }
-  @make(:pass(span, depth))
+  @make(move)
 }
 
 pub fn Machine.gauge(edit self, point: Int) -> Reading {

@@ -3,7 +3,8 @@ import ./job { Move }
 import ./machine { Support }
 import ./refusal { Refusal }
 import ./units {
-  Depth, Feed, Length, Millimeters, Order, PlateNumber, Radius, Spacing, Span, Thickness, Width,
+  Arm, Depth, End, Feed, Length, Millimeters, Order, PlateNumber, Radius, Spacing, Span, Thickness,
+  Width,
 }
 
 const default_spacing = 100
@@ -15,6 +16,7 @@ pub type Command =
   | load(Order)
   | move(Move)
   | numbered_pass(span: Span, depth: Depth, number: PlateNumber)
+  | numbered_prebend(end: End, arm: Arm, depth: Depth, number: PlateNumber)
   | gauge(Int)
   | support(Support)
   | open_bearing
@@ -31,6 +33,7 @@ type Verb =
   | span
   | feed
   | pass
+  | prebend
   | gauge
   | support
   | bearing
@@ -60,6 +63,19 @@ pub fn parse(line: [u8]) -> Request {
     (:pass, [span, depth, number]) => {
       :command(:numbered_pass(parse_span(span), parse_depth(depth), parse_plate_number(number)))
     }
+    (:prebend, [end, arm, depth]) => {
+      :command(:move(:prebend(parse_end(end), parse_arm(arm), parse_depth(depth))))
+    }
+    (:prebend, [end, arm, depth, number]) => {
+      :command(
+        :numbered_prebend(
+          parse_end(end),
+          parse_arm(arm),
+          parse_depth(depth),
+          parse_plate_number(number),
+        )
+      )
+    }
     (:gauge, [point]) => :command(:gauge(parse_whole(point)))
     (:support, ["on"]) => :command(:support(:on))
     (:support, ["off"]) => :command(:support(:off))
@@ -80,6 +96,10 @@ fn parse_order(length: Str, width: Str, thickness: Str, radius: Str) -> Order {
 }
 
 fn parse_span(word: Str) -> Span { in_range(Span.of(parse_whole(word))) }
+
+fn parse_end(word: Str) -> End { End.from_name(word) else fail Refusal.usage }
+
+fn parse_arm(word: Str) -> Arm { in_range(Arm.of(parse_whole(word))) }
 
 fn parse_depth(word: Str) -> Depth { in_range(Depth.of(in_range(Millimeters.read(word)))) }
 

@@ -16,6 +16,9 @@ fn written(request: Request) -> Text {
     :command(:move(:feed(distance))) => "FEED {distance}"
     :command(:move(:pass(span, depth))) => "PASS {span} {written_depth(depth)}"
     :command(:numbered_pass(span, depth, number)) => "PASS {span} {written_depth(depth)} {number}"
+    :command(:move(:prebend(end, arm, depth))) => written_prebend(end, arm, depth)
+    :command(:numbered_prebend(end, arm, depth, number)) =>
+      "{written_prebend(end, arm, depth)} {number}"
     :command(:gauge(point)) => "GAUGE {point}"
     :command(:support(:on)) => "SUPPORT ON"
     :command(:support(:off)) => "SUPPORT OFF"
@@ -23,6 +26,10 @@ fn written(request: Request) -> Text {
     :command(:close_bearing) => "BEARING CLOSE"
     :command(:unload) => "UNLOAD"
   }
+}
+
+fn written_prebend(end: End, arm: Arm, depth: Depth) -> Text {
+  "PREBEND {if end is :lead { "LEAD" } else { "TAIL" }} {arm} {written_depth(depth)}"
 }
 
 fn written_depth(depth: Depth) -> Text {
@@ -46,6 +53,8 @@ test "each number is accepted up to both ends of its range, and no further" {
     ("FEED #", -32_000, 32_000),
     ("PASS # 10", 400, 1_200),
     ("PASS 1200 #", 0, 450),
+    ("PREBEND LEAD # 10", 40, 600),
+    ("PREBEND TAIL 600 # 1", 0, 450),
     ("OUTLINE #", 1, 32_000),
   )
 

@@ -81,6 +81,19 @@ fn bend_at(span: Span, offset: Offset, depth: Depth) -> Int {
 // How near the middle of the span may come to an end of the plate. A pass leaves that much flat.
 pub fn end_margin(span: Span) -> Int { span.ceil_div(2) + grip }
 
+pub data Stretch { first: Int, last: Int }
+
+// The points that a pre-bend rolls. It goes from as near to the end as its arm allows, as far as a
+// pass at the widest span would leave flat.
+pub fn prebend_stretch(length: Length, end: End, arm: Arm) -> Stretch {
+  near = arm + grip
+  far = end_margin(max_span)
+  match end {
+    :lead => Stretch { first: near, last: far }
+    :tail => Stretch { first: length - far, last: length - near }
+  }
+}
+
 // Whether the rolls hold a plate whose leading end is `position` past the top roll.
 pub fn Rolls.hold(self, length: Length, position: Int) -> Bool {
   end_margin(@span) <= position - @offset <= length - end_margin(@span)

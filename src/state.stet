@@ -48,6 +48,9 @@ spec fn accepts(bender: Machine, command: Command) -> Bool {
     :numbered_pass(span, depth, number) => {
       number == bender.plates_loaded and is_closed and held.is_safe(:pass(span, depth))
     }
+    :numbered_prebend(end, arm, depth, number) => {
+      number == bender.plates_loaded and is_closed and held.is_safe(:prebend(end, arm, depth))
+    }
     :gauge(point) => held.can_gauge(point)
     :support(support) => is_closed or support is :on
     :open_bearing => bender.support is :on and held.rolls.depth == 0
@@ -62,6 +65,11 @@ spec fn has_obeyed(before: Machine, after: Machine, command: Command) -> Bool {
     :move(move) => before.job is some(was) and after.job is some(now) and now.follows(was, move)
     :numbered_pass(span, depth, _) => {
       before.job is some(was) and after.job is some(now) and now.follows(was, :pass(span, depth))
+    }
+    :numbered_prebend(end, arm, depth, _) => {
+      before.job is some(was)
+        and after.job is some(now)
+        and now.follows(was, :prebend(end, arm, depth))
     }
     :gauge(_) => before.job is some(was) and after.job is some(now) and now.is_unmoved(was)
     :support(support) => after.job == before.job and after.support == support
@@ -89,7 +97,10 @@ fn State.run(edit self, command: Command) -> Text {
   match command {
     :load(order) => @machine.load(order, Steel.draw(edit @mill))
     :move(move) => @machine.make(move)
-    :numbered_pass(span, depth, number) => @machine.make_numbered_pass(span, depth, number)
+    :numbered_pass(span, depth, number) => @machine.make_numbered(:pass(span, depth), number)
+    :numbered_prebend(end, arm, depth, number) => {
+      @machine.make_numbered(:prebend(end, arm, depth), number)
+    }
     :gauge(point) => return replies.gauged(@machine.gauge(point))
     :support(support) => @machine.set_support(support)
     :open_bearing => @machine.open_bearing()

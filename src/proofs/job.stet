@@ -38,7 +38,8 @@ proof fn eases_from(sheet: Plate, later: Plate, point: Int, easy: Rolls, span: S
   require later.order == sheet.order, later.steel == sheet.steel
   require 0 <= point <= sheet.order.length, later.bends[point] >= sheet.bends[point]
 
-  claim if Rolls.at(span, depth) is some(hard) and easy.span >= span and easy.depth <= depth {
+  spec is_easier = easy.span >= span and easy.depth <= depth and easy.offset == 0
+  claim if Rolls.at(span, depth) is some(hard) and is_easier {
     later.force(point, easy) <= sheet.force(point, hard)
   } by {
     plate.force_eases(sheet, later, point, easy, Rolls.at(span, depth) else easy)
