@@ -251,14 +251,14 @@ test "PREBEND has PASS's refusals, in PASS's order" {
   })
 }
 
-// The line that asks for a proposed pass, with each of PASS's arguments that the proposal gives.
-fn pass_line(plan: Str) -> Text {
+// The line that asks for a proposed pass or pre-bend, with each argument that the proposal gives.
+fn proposed_line(plan: Str) -> Text {
   arguments = plan.words().filter_map(word => {
     (name, value) = word.cut('=')
-    if name is "span" | "depth" | "number" { value } else { none }
+    if name is "span" | "end" | "arm" | "depth" | "number" { value } else { none }
   })
 
-  "PASS {arguments.join(" ")}"
+  "{field(plan, "next").upper_ascii()} {arguments.join(" ")}"
 }
 
 fn change_plate(console: Str, load: Str) {
@@ -269,20 +269,33 @@ fn change_plate(console: Str, load: Str) {
 
 // Sends whatever PLAN proposes, until it says that the plate is done.
 fn follow_plan(console: Str) {
+  roll_body(console)
+  for _ in 0..2 {
+    plan = send(console, "PLAN")
+    if field(plan, "next") != "prebend" { break }
+    expect number(field(plan, "aim")) >= 2000.0
+    expect outcome(console, proposed_line(plan)) == "OK"
+  }
+
+  expect send(console, "PLAN") == "OK next=done"
+}
+
+// Follows PLAN for as long as it asks for a pass or a reading.
+fn roll_body(console: Str, radius: F64 = 2000.0) {
   for _ in 0..30 {
     plan = send(console, "PLAN")
     match field(plan, "next") {
       "pass" => {
-        expect number(field(plan, "aim")) >= 2000.0
-        expect outcome(console, pass_line(plan)) == "OK"
+        expect number(field(plan, "aim")) >= radius
+        expect outcome(console, proposed_line(plan)) == "OK"
       }
       "gauge" => expect outcome(console, "GAUGE {field(plan, "point")}") == "OK"
       "raise" => expect outcome(console, "DEPTH 0") == "OK"
-      else => break
+      else => return
     }
   }
 
-  expect send(console, "PLAN") == "OK next=done"
+  panic("the passes never end")
 }
 
 test "the first proposal allows for no springback, and a reading deepens the next" {
@@ -326,6 +339,96 @@ test "a plate that was rolled too tight by hand is reported as overbent" {
   })
 }
 
+fn can_prebend(end: Str) -> Text {
+  "OK next=prebend end={end} arm=50 depth=20.993 bent_to=1369.5 springback=31.53 aim=2000.1 "
+    + "max_force=7660 number=1"
+}
+
+test "once the body is rolled, PLAN has each end pre-bent, and the seam comes out rounder" {
+  with_server(() => {
+    expect outcome("a", load_can) == "OK"
+    if each(false, true) {
+      for request in ["PREBEND LEAD 50 14.375", "GAUGE 70"] { expect outcome("a", request) == "OK" }
+      roll_body("a")
+    } else {
+      for depth in ["10.000", "14.403", "14.596", "14.604"] {
+        expect proposed_line(send("a", "PLAN")) == "PASS 400 {depth} 1"
+        for request in ["PASS 400 {depth} 1", "GAUGE 6283"] { expect outcome("a", request) == "OK" }
+      }
+
+      expect field(send("a", "STATUS"), "gap") == "2.6"
+      expect send("a", "SEAM") == "OK peak=12.6"
+    }
+
+    expect send("a", "PLAN") == can_prebend("lead")
+    expect send("a", "PREBEND LEAD 50 20.993 1")
+      == "OK plate=12566x3000x30 target=2000 position=620 span=1200 depth=0.000 force=0 "
+        + "lead_flat=70 tail_flat=220 gap=10.9 support=off bearing=closed"
+    expect send("a", "PLAN") == can_prebend("tail")
+    bent = send("a", "prebend tail 50 20.993 1")
+    expect_fields(bent, "position=11946 lead_flat=70 tail_flat=70 gap=0.9")
+    expect send("a", "PLAN") == "OK next=done"
+    for request in ["STATUS", "SUPPORT ON", "BEARING OPEN"] {
+      expect outcome("a", request) == "OK"
+      expect send("a", "SEAM") == "OK peak=4.0"
+    }
+  })
+}
+
+test "an end that's a micrometer short is due at any depth, and one that's too tight is overbent" {
+  with_server(() => {
+    expect outcome("a", load_can) == "OK"
+    roll_body("a")
+    for request in ["PREBEND LEAD 50 20.992", "PREBEND TAIL 50 20.993", "DEPTH 1"] {
+      expect outcome("a", request) == "OK"
+    }
+
+    expect send("a", "PLAN") == can_prebend("lead")
+    expect outcome("a", "PREBEND LEAD 50 20.993 1") == "OK"
+    expect send("a", "PLAN") == "OK next=done"
+    expect outcome("a", "PREBEND LEAD 50 22") == "OK"
+    expect send("a", "PLAN") == "OK next=gauge point=70"
+    expect send("a", "GAUGE 70") == "OK radius=1873.7 bent_to=1306.8 springback=30.26"
+    expect send("a", "PLAN") == "OK next=overbent point=70"
+  })
+}
+
+test "an overbent plate gets no pre-bend" {
+  with_server(() => {
+    expect outcome("a", "LOAD 2000 1000 20 1000") == "OK"
+    expect outcome("a", "PREBEND LEAD 40 58.001") == "too_tight"
+    expect_fields(send("a", "PREBEND LEAD 40 58"), "lead_flat=60 tail_flat=1380")
+    expect send("a", "GAUGE 60") == "OK radius=474.1 bent_to=400.0 springback=15.63"
+    roll_body("a", radius: 1000.0)
+    expect send("a", "PLAN") == "OK next=overbent point=60"
+    expect send("a", "SEAM") == "OK peak=-19.7"
+  })
+}
+
+test "thick plate gets a longer arm" {
+  with_server(() => {
+    expect outcome("a", "LOAD 14137 3000 60 2250") == "OK"
+    roll_body("a", radius: 2250.0)
+    expect send("a", "SEAM") == "OK peak=20.9"
+    expect send("a", "PLAN")
+      == "OK next=prebend end=lead arm=250 depth=67.260 bent_to=1765.5 springback=21.53 "
+        + "aim=2250.0 max_force=7883 number=1"
+    follow_plan("a")
+    expect_fields(send("a", "STATUS"), "lead_flat=270 tail_flat=270 gap=2.8")
+    expect send("a", "SEAM") == "OK peak=13.7"
+  })
+}
+
+test "plate that's too heavy for any arm is done once its body is rolled" {
+  with_server(() => {
+    expect outcome("a", "LOAD 6283 3000 70 1000") == "OK"
+    roll_body("a", radius: 1000.0)
+    expect send("a", "PLAN") == "OK next=done"
+    expect_fields(send("a", "STATUS"), "lead_flat=620 tail_flat=620 gap=152.7")
+    expect send("a", "SEAM") == "OK peak=71.0"
+  })
+}
+
 test "consoles that follow the plan at once close the can, though their proposals go stale" {
   with_server(() => {
     expect outcome("a", load_can) == "OK"
@@ -352,7 +455,7 @@ test "a stale pass, a reading and the next pass leave the same plate in any orde
 test "one plate's proposal is refused on the next plate" {
   with_server(() => {
     expect outcome("a", "LOAD 6283 3000 30 1000") == "OK"
-    stale = pass_line(send("a", "PLAN"))
+    stale = proposed_line(send("a", "PLAN"))
     change_plate("b", "LOAD 31415 3000 30 5000")
     untouched = send("b", "STATUS")
     expect send("a", stale) == "ERR wrong_plate that pass is for another plate"
@@ -372,8 +475,9 @@ test "with the plate's number, a pass does what it does without" {
     expect send("a", each("PASS 400 10.000 1", "PASS 400 10.000"))
       == "OK plate=12566x3000x30 target=2000 position=12346 span=400 depth=0.000 force=0 "
         + "lead_flat=220 tail_flat=220 gap=7035.3 support=off bearing=closed"
-    follow_plan("a")
+    roll_body("a")
     expect field(send("a", "STATUS"), "gap") == "2.6"
+    follow_plan("a")
     expect outcome("a", "DEPTH 1") == "OK"
     expect send("a", "PLAN") == "OK next=done"
   })
@@ -415,7 +519,7 @@ test "a wrong number is refused after range and no_plate, and before the rest" {
 test "a pass that races a change of plate never rolls the new one" {
   with_server(() => {
     expect outcome("a", "LOAD 2000 3000 30 1000") == "OK"
-    proposed = pass_line(send("a", "PLAN"))
+    proposed = proposed_line(send("a", "PLAN"))
     for request in ["SUPPORT ON", "BEARING OPEN"] { expect outcome("b", request) == "OK" }
 
     scripts: List<List<Text>> = [[proposed], ["UNLOAD", "BEARING CLOSE", "LOAD 2000 3000 30 5000"]]
@@ -440,7 +544,7 @@ test "of all the proposals so far, only the present plate's roll it" (strips: St
       load = "LOAD 2000 100 {strip.thickness} {strip.radius}"
       if index == 0 { expect outcome("b", load) == "OK" } else { change_plate("b", load) }
 
-      proposed = pass_line(send("a", "PLAN"))
+      proposed = proposed_line(send("a", "PLAN"))
       for line in stale { expect outcome("a", line) == "wrong_plate" }
       expect send("a", "GAUGE 1000") == "OK radius=flat bent_to=flat springback=0.00"
       expect outcome("a", proposed) == "OK"

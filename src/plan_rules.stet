@@ -40,6 +40,9 @@ pub proof fn advice_is_accepted(bender: Machine) {
           or pass.max_force > 8_000
           or bender.bearing is :open
       }
+      :prebend(end, arm, proposal) => {
+        accepts(bender, :move(:prebend(end, arm, proposal.rolls.depth))) or bender.bearing is :open
+      }
       :gauge(point) => accepts(bender, :gauge(point))
       :raise => accepts(bender, :move(:depth(0)))
       :done | :overbent(_) => true

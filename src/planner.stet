@@ -4,14 +4,17 @@
 import ./estimate { Estimate }
 import ./rolls { force_limit, Rolls }
 import ./steel
-import ./units { max_span, min_span, Curvature, Order, Span, Springback }
+import ./units {
+  max_arm, max_span, min_arm, min_span, Arm, Curvature, End, Order, Span, Springback,
+}
 
 const span_step = 10
+const arm_step = 10
 
-// A pass, the springback that it allows for, and the most force that it could take.
+// A pass or a pre-bend, the springback that it allows for, and the most force that it could take.
 pub data Proposal { rolls: Rolls, springback: Springback, max_force: Int }
 
-// The curve that the pass is expected to leave.
+// The curve that it's expected to leave.
 pub fn Proposal.aim(self) -> Curvature { @rolls.bend() - @springback }
 
 // Bends past the target by the estimated springback. The estimate is never too high, so each pass
@@ -40,12 +43,31 @@ pub fn choose_span(order: Order) -> Span {
   max_span
 }
 
+// A short arm leaves a short flat but takes more force. This is the shortest that's safe for any
+// steel of the grade, if there is one. Both ends take the same force.
+pub fn choose_arm(order: Order) -> Arm? {
+  claim if result is some(arm) {
+    arm % 10 == 0 and worst_force(order, Rolls.raised_toward(:lead, arm)) <= 8_000
+  }
+
+  claim every arm in 40..(result else 610) by 10 {
+    worst_force(order, Rolls.raised_toward(:lead, arm)) > 8_000
+  }
+
+  for arm in min_arm..max_arm + 1 by arm_step {
+    if worst_force(order, Rolls.raised_toward(:lead, arm)) <= force_limit { return arm }
+  }
+
+  none
+}
+
 fn worst_force(order: Order, setting: Rolls) -> Int {
   rolls.force(order, setting.beam_span(), steel.worst_springback(order.thickness, order.target()))
 }
 
 pub type Advice =
   | roll(Proposal)
+  | prebend(end: End, arm: Arm, proposal: Proposal)  // The body is rolled, but this end is due.
   | gauge(point: Int)  // No pass would add anything until this point has been measured.
   | raise  // A reading is due, but the gauge would refuse it until the top roll is at depth 0.
   | done
@@ -62,7 +84,10 @@ pub fn advise(order: Order, bends: [Curvature], known: Estimate, setting: Rolls)
     }
     :gauge(point) => 0 <= point < bends.size and known.verdict(bends[point]) is :unmeasured
     :raise => any bend in bends { known.verdict(bend) is :unmeasured }
-    :done => every bend in bends { known.verdict(bend) is :within_target }
+    :prebend(_, _, _) | :done => {
+      result == see_to_ends(order, bends, next)
+        and every bend in bends { known.verdict(bend) is :within_target }
+    }
     :overbent(point) => {
       0 <= point < bends.size
         and known.verdict(bends[point]) is :past_target
@@ -70,9 +95,9 @@ pub fn advise(order: Order, bends: [Curvature], known: Estimate, setting: Rolls)
     }
   }
 
-  // It only stops when each point in reach has had the next pass's bend, and the readings show
-  // that no deeper pass is called for there.
-  claim if result is :done | :overbent(_) {
+  // It only leaves the body when each point in reach has had the next pass's bend, and the readings
+  // show that no deeper pass is called for there.
+  claim if result is :prebend(_, _, _) | :done | :overbent(_) {
     every point in margin..bends.size - margin {
       bends[point] >= next.rolls.bend()
         and (next.rolls.bend() <= known.best.bend or known.verdict(bends[point]) is :past_target)
@@ -87,9 +112,29 @@ pub fn advise(order: Order, bends: [Curvature], known: Estimate, setting: Rolls)
   tightest = bends.find_max_by(bend => bend) else panic("a plate has points")
   match known.verdict(bends[tightest]) {
     :unmeasured => ask_for_reading(tightest, setting)
-    :within_target => :done
+    :within_target => see_to_ends(order, bends, proposal)
     :past_target => :overbent(tightest)
   }
+}
+
+// Brings each end up to the bend that `pass` has given the body.
+fn see_to_ends(order: Order, bends: [Curvature], pass: Proposal) -> Advice {
+  require bends.size == order.length + 1
+
+  arm = choose_arm(order) else return :done
+  advise_prebend(order, bends, pass, :lead, arm)
+    else advise_prebend(order, bends, pass, :tail, arm)
+    else :done
+}
+
+// Returns none if that end isn't due.
+fn advise_prebend(order: Order, bends: [Curvature], pass: Proposal, end: End, arm: Arm) -> Advice? {
+  require bends.size == order.length + 1
+
+  setting = Rolls.prebending_up_to(end, arm, pass.rolls.bend())
+  stretch = rolls.prebend_stretch(order.length, end, arm)
+  if bends[stretch.first..stretch.last + 1].all(bend => bend >= setting.bend()) { return none }
+  :prebend(end, arm, Proposal { ..pass, rolls: setting, max_force: worst_force(order, setting) })
 }
 
 fn ask_for_reading(point: Int, setting: Rolls) -> Advice {

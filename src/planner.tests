@@ -7,6 +7,19 @@ const can = Order { length: 12_566, width: 3_000, thickness: 30, radius: 2_000 }
 
 // Takes the advice until there's nothing left to do, and returns each pass's depth in micrometers.
 fn follow_advice(edit work: Job) -> List<Int> {
+  depths = roll_body(edit work)
+  for due in End.all {
+    if work.advice() is :prebend(end, arm, proposal) and end == due {
+      work.make(:prebend(end, arm, proposal.rolls.depth))
+    }
+  }
+
+  expect work.advice() is :done | :overbent(_)
+  depths
+}
+
+// The same, as far as the first pre-bend.
+fn roll_body(edit work: Job) -> List<Int> {
   var depths = List<Int>()
   for _ in 0..200 {
     match work.advice() {
@@ -16,7 +29,7 @@ fn follow_advice(edit work: Job) -> List<Int> {
       }
       :gauge(point) => _ = work.gauge(point)
       :raise => work.make(:depth(0))
-      :done | :overbent(_) => return depths
+      :prebend(_, _, _) | :done | :overbent(_) => return depths
     }
   }
 
@@ -32,6 +45,11 @@ fn expect_gentle_finish(order: Order, metal: Steel) {
 
   expect work.advice() == :done
   expect order.target() - 50 <= work.plate.curve_at(order.length / 2) <= order.target()
+  reach = (choose_arm(order) else 600) + 20
+  for curve in work.plate.curves()[reach..=order.length - reach] {
+    expect 1.0 <= 1e9 / F64(curve) / F64(order.radius) + 1e-12 <= 1.001
+  }
+
   var last_step = depths[0]
   for pass in 1..depths.size {
     step = depths[pass] - depths[pass - 1]
@@ -42,9 +60,13 @@ fn expect_gentle_finish(order: Order, metal: Steel) {
 
 test "a tower can closes to a weldable gap in a few passes" {
   var work = Job(can, Steel(each(355, 500), each(1, 4)))
-  expect follow_advice(edit work).size <= 6
+  expect roll_body(edit work).size <= 6
   expect 0.0 < shape.gap(shape.outline(work.plate.curves())) < 4.0
   expect shape.flats(work.plate.curves()) == shape.Flats { lead: 220, tail: 220 }
+
+  expect follow_advice(edit work).is_empty()
+  expect 0.0 < shape.gap(shape.outline(work.plate.curves())) < 2.0
+  expect shape.flats(work.plate.curves()) == shape.Flats { lead: 70, tail: 70 }
 }
 
 test "ever gentler passes reach the target" (
@@ -94,6 +116,7 @@ test "a kink is reported, and its reading doesn't spoil the rest of the plate" {
 test "a point is overbent from the first micrometer that leaves it past the target" {
   var work = Job(can, Steel(420, 2))
   _ = follow_advice(edit work)
+  work.make(:span(400))
   finish = propose(can, work.estimate.springback()).rolls
   var depth = finish.depth
   while work.plate.curve_at(work.position) <= 500_000 {
@@ -107,15 +130,30 @@ test "a point is overbent from the first micrometer that leaves it past the targ
   expect work.advice() == :overbent(work.position)
 }
 
-test "done says nothing of the ends that the proposed span can't reach, even if they're curved" {
+test "done says nothing of the ends that the proposed arm can't reach, even if they're curved" {
   var work = Job(Order { ..can, thickness: 60 }, Steel(420, 2))
-  work.make(:pass(600, 9))
+  work.make(:prebend(:lead, 180, 18.36))
   _ = follow_advice(edit work)
   expect work.advice() == :done
 
-  reach = choose_span(work.plate.order) / 2 + 20
-  expect shape.flats(work.plate.curves()).lead == 320 and 320 < reach
+  reach = (choose_arm(work.plate.order) else panic("no arm is safe")) + 20
+  expect shape.flats(work.plate.curves()).lead == 200 and 200 < reach
   expect work.plate.curve_at(reach - 1) < 200_000 and work.plate.curve_at(reach) >= 499_950
+}
+
+test "an end is due for its outermost point alone, and for none beyond it" {
+  var work = Job(can, Steel(420, 2))
+  _ = roll_body(edit work)
+  :prebend(_, 50, proposal) = work.advice() else panic("no pre-bend was proposed")
+  (end, point) = each((End.lead, 70), (End.tail, 12_496))
+  var bends = List.filled(can.length + 1, proposal.rolls.bend())
+  for body in 220..=12_346 { bends[body] = work.plate.bends[body] }
+
+  bends[69] = 0
+  bends[12_497] = 0
+  expect advise(can, bends, work.estimate, work.rolls) == :done
+  bends[point] -= 1
+  expect advise(can, bends, work.estimate, work.rolls) is :prebend(due, 50, _) and due == end
 }
 
 test "after any work by hand, the advice ends and overbends nothing" (

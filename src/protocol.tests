@@ -78,6 +78,22 @@ test "the numbers in PLAN's reply ask for just the pass that was proposed" (
   expect parse(numbered) == :command(:numbered_pass(span, setting.depth, number))
 }
 
+test "they ask for just the pre-bend that was proposed, too" (
+  end: End,
+  arm: Arm,
+  bend: Curvature,
+  number: PlateNumber,
+) {
+  setting = Rolls.prebending_up_to(end, arm, bend)
+  proposal = Proposal { rolls: setting, springback: 0, max_force: 1 }
+  reply = replies.advised(:prebend(end, arm, proposal), number)
+  ["OK", "next=prebend", end_field, arm_field, depth_field, .., number_field] =
+    reply.words().list() else panic("that isn't a proposal")
+  line = "PREBEND {end_field.trim_prefix("end=")} {arm_field.trim_prefix("arm=")} "
+    + "{depth_field.trim_prefix("depth=")} {number_field.trim_prefix("number=")}"
+  expect parse(line) == :command(:numbered_prebend(end, arm, setting.depth, number))
+}
+
 expect parse("PASS 400 10 {each("+7", "007")}") == :command(:numbered_pass(400, 10, 7))
 expect parse("PASS 400 10 {each("+", "++1", "+0", "1.0", "-99999999999999999999")}") fails :range
 

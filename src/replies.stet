@@ -52,7 +52,10 @@ pub fn gauged(reading: Reading) -> Text {
 
 pub fn advised(advice: Advice, plate_number: Int) -> Text {
   match advice {
-    :roll(proposal) => "{proposed(proposal)} number={plate_number}"
+    :roll(pass) => "OK next=pass span={pass.rolls.span} {proposed(pass, plate_number)}"
+    :prebend(end, arm, proposal) => {
+      "OK next=prebend end={end.name} arm={arm} {proposed(proposal, plate_number)}"
+    }
     :gauge(point) => "OK next=gauge point={point}"
     :raise => "OK next=raise"
     :done => "OK next=done"
@@ -60,12 +63,12 @@ pub fn advised(advice: Advice, plate_number: Int) -> Text {
   }
 }
 
-fn proposed(proposal: Proposal) -> Text {
+fn proposed(proposal: Proposal, plate_number: Int) -> Text {
   setting = proposal.rolls
   [
-    "OK next=pass span={setting.span} depth={setting.depth} bent_to={radius(setting.bend())}",
+    "depth={setting.depth} bent_to={radius(setting.bend())}",
     "springback={share(proposal.springback, setting.bend())} aim={radius(proposal.aim())}",
-    "max_force={proposal.max_force}",
+    "max_force={proposal.max_force} number={plate_number}",
   ].join(" ")
 }
 

@@ -62,6 +62,10 @@ fn offset_toward(end: End, arm: Arm) -> Offset {
 
 pub fn Rolls.raised(span: Span) -> Rolls { Rolls { span, depth: 0 } }
 
+pub fn Rolls.raised_toward(end: End, arm: Arm) -> Rolls {
+  Rolls { span: max_span, depth: 0, offset: offset_toward(end, arm) }
+}
+
 // Only raised rolls count as unloaded. A force of 0 speaks for just the point under the top roll.
 pub fn Rolls.is_raised(self) -> Bool { @depth == 0 }
 
@@ -70,6 +74,16 @@ pub fn Rolls.bending_up_to(span: Span, bend: Curvature) -> Rolls {
   claim result.span == span and bend - 50 <= result.bend() <= bend
 
   Rolls { span, depth: Millimeters.units(bend * span * span / arc_factor) }
+}
+
+// The deepest pre-bend that's no tighter than `bend`, once its own bend is rounded down.
+pub fn Rolls.prebending_up_to(end: End, arm: Arm, bend: Curvature) -> Rolls {
+  claim Rolls.toward(end, arm, result.depth) == result
+  claim bend - 43 <= result.bend() <= bend
+  claim 2_000_000 * (result.depth.units + 1) / (arm * (1_200 - arm)) > bend
+
+  micrometers = ((bend + 1) * 4 * arm * (max_span - arm) - 1) / arc_factor
+  Rolls { ..Rolls.raised_toward(end, arm), depth: Millimeters.units(micrometers) }
 }
 
 pub fn Rolls.bend(self) -> Curvature { bend_at(@span, @offset, @depth) }
@@ -160,6 +174,10 @@ expect Rolls.toward(each(End.all), 50, 14.375)?.bend() == 500_000
 expect Rolls.toward(each(End.all), 40, 58)?.bend() == max_curvature
 expect Rolls.toward(each(End.all), 40, 58.001) is none
 expect Rolls.toward(each(End.all), 600, 450) == Rolls.at(1_200, 450)
+
+// 20.992 bends to 730,156.5, and that's rounded down.
+expect Rolls.prebending_up_to(:lead, 50, 730_156).depth == 20.992
+expect Rolls.prebending_up_to(:lead, 50, 730_155).depth == 20.991
 
 test "a top roll that's moved toward one end may come nearer to it, and less near to the other" {
   (end, first, last) = each((End.lead, 70, 830), (End.tail, 1_170, 1_930))

@@ -81,7 +81,7 @@ test "a plate that fits its circle and is nowhere tighter always has a gap" (
   slacker: List<(u16, Stretch)>,
 ) {
   target = 1_000_000_000 / radius
-  var curves = arc(radius * 6_283 / 1_000, 220, target)
+  var curves = arc(radius * 6_283 / 1_000, each(60, 220), target)
   for (start, stretch) in slacker {
     first = Int(start) % curves.size
     for point in first..min(first + stretch.length, curves.size) {

@@ -50,6 +50,10 @@ fn roll_until_the_ends_meet(console: net.Conn) {
           "PASS {field(plan, "span")} {field(plan, "depth")} {field(plan, "number")}",
         )
       }
+      "prebend" => {
+        arguments = ["end", "arm", "depth", "number"].map(name => field(plan, name))
+        _ = ask(console, "PREBEND {arguments.join(" ")}")
+      }
       "gauge" => _ = ask(console, "GAUGE {field(plan, "point")}")
       else => break
     }
@@ -58,6 +62,8 @@ fn roll_until_the_ends_meet(console: net.Conn) {
   if ask(console, "PLAN") != "OK next=done" { panic("the plate wasn't finished") }
   gap = field(ask(console, "STATUS"), "gap").to_float() else panic("the gap isn't a number")
   if not (0.0 < gap < 10.0) { panic("the ends don't meet") }
+  peak = field(ask(console, "SEAM"), "peak").to_float() else panic("the peak isn't a number")
+  if not (0.0 < peak < 4.0) { panic("the seam isn't round") }
 }
 
 // All of the consoles ask before any of them reads.
