@@ -2,7 +2,7 @@
 part job_rules, proofs/job
 
 import ./estimate { Estimate, Reading }
-import ./planner { Advice }
+import ./planner { Advice, Proposal }
 import ./plate { Plate }
 import ./refusal { Refusal }
 import ./rolls { force_limit, Rolls }
@@ -68,27 +68,37 @@ pub fn Job.gauge(edit self, point: Int) -> Reading {
 pub fn Job.advice(self) -> Advice {
   spec target = @plate.order.target()
 
-  // Rule 4.
-  claim if result is :roll(pass) { pass.rolls.bend() - @estimate.springback() <= target }
-
-  // Rule 5.
-  claim if result is :roll(pass) { @plate.curve_after(pass.rolls.bend()) <= target }
-
-  // The force that a proposal quotes is never exceeded.
-  claim if result is :roll(pass) {
-    every point in 0..@plate.bends.size { @plate.force(point, pass.rolls) <= pass.max_force }
+  // Rule 4. The top roll's last micrometer can be worth 50 in a pass, and 43 more in a pre-bend.
+  claim if proposal_in(result) is some(next) {
+    next.springback == @estimate.springback()
+      and target - 93 <= next.rolls.bend() - next.springback <= target
   }
 
-  // A plate that's overbent anywhere is never called done.
-  claim if result is :done {
+  // Rule 5.
+  claim if proposal_in(result) is some(next) { @plate.curve_after(next.rolls.bend()) <= target }
+
+  // The force that a proposal quotes is never exceeded.
+  claim if proposal_in(result) is some(next) {
+    every point in 0..@plate.bends.size { @plate.force(point, next.rolls) <= next.max_force }
+  }
+
+  // A plate that's overbent anywhere gets no pre-bend, and is never called done.
+  claim if result is :prebend(_, _, _) | :done {
     every bend in @plate.bends { @plate.curve_after(bend) <= target }
   }
 
-  // Nothing is left to roll only once the plate has reached its target, everywhere that the
+  // No pass is left to roll only once the plate has reached its target, everywhere that the
   // planner's span can reach. The 50 is what the top roll's last micrometer can be worth.
   spec flat = (planner.choose_span(@plate.order) + 1) / 2 + 20
-  claim if result is :done | :overbent(_) {
+  claim if result is :prebend(_, _, _) | :done | :overbent(_) {
     every point in flat..@plate.bends.size - flat { @plate.curve_at(point) >= target - 50 }
+  }
+
+  // A plate that's done is within 0.1% of its radius, everywhere that the planner's arm can reach.
+  claim if result is :done and planner.choose_arm(@plate.order) is some(arm) {
+    every point in arm + 20..@plate.bends.size - arm - 20 {
+      1_001 * @plate.order.radius * @plate.curve_at(point) >= 1_000 * 1_000_000_000
+    }
   }
 
   // The point that's called overbent really is, and no other is tighter.
@@ -104,6 +114,16 @@ pub fn Job.advice(self) -> Advice {
       and any point in flat..@plate.bends.size - flat { @plate.bends[point] < pass.rolls.bend() }
   }
 
+  // So does a pre-bend, which is at the planner's arm and within the force limit.
+  claim if result is :prebend(end, arm, next) {
+    planner.choose_arm(@plate.order) == arm
+      and Rolls.toward(end, arm, next.rolls.depth) == next.rolls
+      and next.max_force <= 8_000
+      and any point in 0..@plate.bends.size {
+        @is_in_stretch(end, arm, point) and @plate.bends[point] < next.rolls.bend()
+      }
+  }
+
   claim if result is :gauge(point) {
     0 <= point <= @plate.order.length and @estimate.verdict(@plate.bends[point]) is :unmeasured
   }
@@ -111,9 +131,10 @@ pub fn Job.advice(self) -> Advice {
   claim if result is :raise { @rolls.depth > 0 }
 
   proof readings_carry_over(self)
-  proof plate.force_is_bounded(@plate, planner.propose(@plate.order, @estimate.springback()).rolls)
-
-  planner.advise(@plate.order, @plate.bends, @estimate, @rolls)
+  proof shortfall_is_slight(@plate.order)
+  advice = planner.advise(@plate.order, @plate.bends, @estimate, @rolls)
+  proof plate.force_is_bounded(@plate, proposal_in(advice)?.rolls else Rolls.raised(max_span))
+  advice
 }
 
 pub type Move =
@@ -137,8 +158,8 @@ pub fn Job.make(edit self, move: Move) {
   }
 
   // A proposal that quotes a force within the limit isn't refused.
-  claim if (old self).advice() is :roll(pass) and proposes(:roll(pass), move) {
-    succeeds or pass.max_force > 8_000
+  claim if proposes((old self).advice(), move) {
+    succeeds or (old self).advice() is :roll(pass) and pass.max_force > 8_000
   }
 
   match move {

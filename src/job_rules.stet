@@ -202,7 +202,18 @@ pub spec fn Job.has_rolled(
 
 // Whether `advice` says to make this move.
 pub spec fn proposes(advice: Advice, move: Move) -> Bool {
-  advice is :roll(pass) and move == :pass(pass.rolls.span, pass.rolls.depth)
+  match advice {
+    :roll(pass) => move == :pass(pass.rolls.span, pass.rolls.depth)
+    :prebend(end, arm, proposal) => move == :prebend(end, arm, proposal.rolls.depth)
+    :gauge(_) | :raise | :done | :overbent(_) => false
+  }
+}
+
+pub spec fn proposal_in(advice: Advice) -> Proposal? {
+  match advice {
+    :roll(proposal) | :prebend(_, _, proposal) => proposal
+    :gauge(_) | :raise | :done | :overbent(_) => none
+  }
 }
 
 pub spec fn Job.has_same_plate(self, other: Job) -> Bool {

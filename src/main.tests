@@ -533,6 +533,37 @@ test "a pass that races a change of plate never rolls the new one" {
   })
 }
 
+test "a pre-bend that races a change of plate never bends the new one" {
+  with_server(() => {
+    expect outcome("a", "LOAD 2000 3000 30 1000") == "OK"
+    roll_body("a", radius: 1000.0)
+    proposed = proposed_line(send("a", "PLAN"))
+    expect proposed.starts_with("PREBEND lead")
+    for request in ["SUPPORT ON", "BEARING OPEN"] { expect outcome("b", request) == "OK" }
+
+    scripts: List<List<Text>> = [[proposed], ["UNLOAD", "BEARING CLOSE", "LOAD 2000 3000 30 5000"]]
+    outcomes = simulate(only: [], () => {
+      tasks.map(scripts, lines => lines.map(line => outcome(lines[0], line)))
+    })
+
+    expect outcomes[0][0] is "bearing_open" | "no_plate" | "wrong_plate"
+    expect outcomes[1] == ["OK", "OK", "OK"]
+    expect outcome("a", proposed) == "wrong_plate"
+    expect field(send("a", "STATUS"), "gap") == "2000.0"
+  })
+}
+
+test "both pre-bends and a stale pass finish the plate in any order" {
+  with_server(() => {
+    expect outcome("a", "LOAD 2000 3000 30 2000") == "OK"
+    roll_body("a")
+    requests = ["PREBEND LEAD 50 20.993 1", "PREBEND TAIL 50 20.993 1", "PASS 400 14.604 1"]
+    outcomes = simulate(only: [], () => tasks.map(requests, line => outcome(line, line)))
+    expect outcomes == ["OK", "OK", "OK"]
+    expect send("a", "PLAN") == "OK next=done"
+  })
+}
+
 // Narrow plate is never too much for the machine.
 data Strip { thickness: Thickness, radius: Radius }
 type Strips = List<Strip> where 1 <= it.size <= 4

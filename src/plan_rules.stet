@@ -4,15 +4,18 @@ part of state
 
 import ./units { PlateNumber }
 
-// Rule 5. `meanwhile` is whatever the consoles do between PLAN and the pass, on any plates.
-pub fn stale_pass_overbends_nothing(edit state: State, meanwhile: [Command]) -> ProofOnly<Bool>
+// Rule 5. `meanwhile` is whatever the consoles do between PLAN and its move, on any plates.
+pub fn stale_move_overbends_nothing(edit state: State, meanwhile: [Command]) -> ProofOnly<Bool>
     fails nothing {
   claim result
 
   planned = copy (state.machine.job else return proof_only(true))
-  :roll(pass) = planned.advice() else return proof_only(true)
   number = PlateNumber.of(state.machine.plates_loaded) else return proof_only(false)
-  proposed = Command.numbered_pass(pass.rolls.span, pass.rolls.depth, number)
+  proposed = match planned.advice() {
+    :roll(pass) => Command.numbered_pass(pass.rolls.span, pass.rolls.depth, number)
+    :prebend(end, arm, next) => Command.numbered_prebend(end, arm, next.rolls.depth, number)
+    :gauge(_) | :raise | :done | :overbent(_) => return proof_only(true)
+  }
 
   for command in meanwhile {
     // The number never comes round again, so whichever plate has it is the one that was planned
@@ -31,7 +34,7 @@ pub fn stale_pass_overbends_nothing(edit state: State, meanwhile: [Command]) -> 
 }
 
 // Rule 9: the machine accepts the step that PLAN asks for. A pass may be too much for it, but only
-// if the proposal says so, or if the bearing has to be closed first.
+// if the proposal says so. A pass or a pre-bend needs the bearing to be closed.
 pub proof fn advice_is_accepted(bender: Machine) {
   claim if bender.job is some(held) {
     match held.advice() {

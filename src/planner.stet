@@ -121,10 +121,36 @@ pub fn advise(order: Order, bends: [Curvature], known: Estimate, setting: Rolls)
 fn see_to_ends(order: Order, bends: [Curvature], pass: Proposal) -> Advice {
   require bends.size == order.length + 1
 
+  spec bend = pass.rolls.bend()
+  claim match (result, choose_arm(order)) {
+    (:prebend(end, arm, proposal), some(shortest)) => {
+      arm == shortest
+        and proposal.rolls == Rolls.prebending_up_to(end, arm, bend)
+        and proposal.springback == pass.springback
+        and proposal.max_force == worst_force(order, proposal.rolls)
+        and is_due(bends, end, arm, proposal.rolls.bend())
+        and (end is :lead or not is_due(bends, :lead, arm, proposal.rolls.bend()))
+    }
+    (:done, some(arm)) => {
+      not is_due(bends, :lead, arm, Rolls.prebending_up_to(:lead, arm, bend).bend())
+        and not is_due(bends, :tail, arm, Rolls.prebending_up_to(:tail, arm, bend).bend())
+    }
+    (:done, none) => true
+    else => false
+  }
+
   arm = choose_arm(order) else return :done
   advise_prebend(order, bends, pass, :lead, arm)
     else advise_prebend(order, bends, pass, :tail, arm)
     else :done
+}
+
+// Whether any point from `arm` + 20 to 620 mm from that end has had less than this bend.
+spec fn is_due(bends: [Curvature], end: End, arm: Arm, bend: Curvature) -> Bool {
+  any point in 0..bends.size {
+    distance = if end is :lead { point } else { bends.size - 1 - point }
+    arm + 20 <= distance <= 620 and bends[point] < bend
+  }
 }
 
 // Returns none if that end isn't due.

@@ -138,6 +138,7 @@ pub proof fn force_grows(order: Order, span: BeamSpan, less: Curvature, more: Cu
 
   // The prover manages without these steps, but only after a long search.
   stiffness = 210 * (order.width * order.thickness * order.thickness * order.thickness)
+  mul_monotonic(less, more, stiffness)
   quotient_grows(stiffness * less, stiffness * more, 10_000_000 * span)
 }
 

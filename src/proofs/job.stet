@@ -33,6 +33,13 @@ proof fn readings_carry_over(job: Job) {
   }
 }
 
+// What two roundings of the depth can cost is under 0.1% of even the slightest target.
+proof fn shortfall_is_slight(order: Order) {
+  claim every curve: Curvature {
+    if curve >= order.target() - 93 { 1_001 * order.radius * curve >= 1_000 * 1_000_000_000 }
+  }
+}
+
 // `force_eases`, for a span and a depth that may or may not be harder than `easy`.
 proof fn eases_from(sheet: Plate, later: Plate, point: Int, easy: Rolls, span: Span, depth: Depth) {
   require later.order == sheet.order, later.steel == sheet.steel
