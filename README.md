@@ -2,14 +2,15 @@
 
 A simulated three-roll bender that curves plate into wind tower sections. Operator consoles drive it
 over TCP. Each plate has a hidden strength, so the machine learns its springback from gauge readings,
-and proposes ever gentler passes until the plate reaches its target radius.
+and proposes ever gentler passes until the plate reaches its target radius. Then it pre-bends the ends, so
+that the seam comes out round.
 
     stet build
     tmp/main --listen 127.0.0.1:7000 --seed 1
 
 `--seed` is optional, and repeats the same plates on every run. All consoles share one machine, there's
 no sign-in, and nothing is saved. So plate numbers begin again at 1 when the server does, and can't guard
-a pass that was proposed before a restart: after reconnecting, ask PLAN again.
+a move that was proposed before a restart: after reconnecting, ask PLAN again.
 
 ## Rolling a section
 Connect with any line-based client, such as `nc 127.0.0.1 7000`. Here `>` marks what you send, and `…`
@@ -32,14 +33,27 @@ stands for fields that are left out.
     > PASS 400 14.403 1
     OK … gap=251.7 …
 
-Two more rounds of that, at depths of 14.596 and 14.604, close the gap to 2.6 mm.
+Two more rounds of that, at depths of 14.596 and 14.604, close the gap to 2.6 mm. But the flat ends would
+still meet in a ridge, so PLAN has each one pre-bent.
 
+    > SEAM
+    OK peak=12.6
+    > PLAN
+    OK next=prebend end=lead arm=50 depth=20.993 bent_to=1369.5 springback=31.53 aim=2000.1 max_force=7660 number=1
+    > PREBEND LEAD 50 20.993 1
+    OK … lead_flat=70 tail_flat=220 gap=10.9 …
+    > PLAN
+    OK next=prebend end=tail arm=50 depth=20.993 …
+    > PREBEND TAIL 50 20.993 1
+    OK … lead_flat=70 tail_flat=70 gap=0.9 …
+    > SEAM
+    OK peak=4.0
     > PLAN
     OK next=done
     > BEARING OPEN
     ERR unsupported the plate isn't supported
     > SUPPORT ON
-    OK … gap=2.6 support=on bearing=closed
+    OK … gap=0.9 support=on bearing=closed
     > BEARING OPEN
     OK … support=on bearing=open
     > UNLOAD
@@ -74,10 +88,13 @@ PLAN's `next` is one of these:
 - `pass`: send PASS with its `span`, `depth` and `number`. Always send the number, since another console may have
   changed the plate, and the pass could ruin the new one. `aim` is the radius expected after the estimated `springback`.
   `max_force` allows for the strongest steel, so if it's over 8000 the pass may be refused, and then the plate is too much for this machine.
+- `prebend`: send PREBEND with its `end`, `arm`, `depth` and `number`. The body is rolled, and that end isn't yet. The other
+  fields are a pass's, and `max_force` is never over 8000.
 - `gauge`: send GAUGE with its `point`.
 - `raise`: send `DEPTH 0`. A reading is due, and the top roll is down.
-- `done`: the plate is at its target, apart from the ends that the proposed span can't reach. Long flats can still leave a wide gap.
-- `overbent`: nothing is left to roll, but `point` was rolled too tight by hand.
+- `done`: the plate is at its target, apart from the ends that the shortest safe arm can't reach. Plate that's too heavy
+  for any arm gets no pre-bend. Long flats can still leave a wide gap.
+- `overbent`: nothing is left to roll, but `point` was rolled too tight by hand. The plate gets no pre-bend.
 
 A refusal is `ERR name explanation`, and src/refusal.stet lists them. The server hangs up after a line that
 isn't a command (`unknown`) or is over 256 bytes (`too_long`), when it's full (`busy`), and after 30 minutes of silence.
@@ -87,25 +104,31 @@ It also hangs up, with no reply, on a line that takes over 30 seconds to arrive.
 These hold for every plate and every hidden strength, with force and curve as the simulation works them out.
 
 **Moves** (src/job.stet and src/job_rules.stet)
-- The plate always reaches at least 20 mm past both bottom rolls.
+- The plate always reaches at least 20 mm past both bottom rolls, even partway through a pre-bend.
 - The force is never over 8000 kN: at rest, at any point that a move rolls, or while the rolls travel between settings.
 - With a plate in and the bearing closed, a move is refused only if it would break one of those rules, or bend
   the plate tighter than the top roll's own 400 mm radius.
-- A PASS with the present plate's number follows the same rules as one without. With any other, it's refused.
-- An accepted DEPTH, SPAN, FEED or PASS leaves the rolls where the table above says. It bends just the points
-  that it rolls, at the setting that was sent.
+- A PASS or a PREBEND with the present plate's number follows the same rules as one without. With any other, it's refused.
+- An accepted DEPTH, SPAN, FEED, PASS or PREBEND leaves the rolls where the table above says. It bends just the
+  points that it rolls, at the setting that was sent.
 
-**The plan** (src/job.stet, src/plan_rules.stet and src/privacy.stet)
-- A proposed pass never aims tighter than the target after estimated springback.
+**The plan** (src/job.stet, src/planner.stet, src/plan_rules.stet and src/privacy.stet)
+- A proposed pass or pre-bend never aims tighter than the target after estimated springback.
 - Rolling it takes no point of the real plate past the target, and no more force than its `max_force`.
 - Sent with its number, it overbends no plate, whatever commands came in between, as long as the server wasn't
   restarted. Without the number, that only holds until the plate is changed.
-- With the bearing closed, the pass that PLAN proposes is accepted if its `max_force` is 8000 or less.
+- With the bearing closed, the pass that PLAN proposes is accepted if its `max_force` is 8000 or less, and the
+  pre-bend that it proposes is always accepted.
+- A pre-bend is only proposed once the body is rolled, and with no point past the target. Its arm is the shortest
+  multiple of 10 whose `max_force` is 8000 or less, and its depth is the deepest that bends no tighter than the
+  pass would. The tail is only proposed when the lead isn't due.
 - If nothing is moved in between, the GAUGE or the `DEPTH 0` that PLAN asks for is accepted.
-- A proposed pass bends some point further, and a proposed reading is of a bend that the estimate can't yet judge.
+- A proposed pass or pre-bend bends some point further, and a proposed reading is of a bend that the estimate can't yet judge.
 - `done` means that no point is tighter than the target, and that every point is within 0.06% of the target radius,
-  apart from half the proposed span plus 20 mm at each end.
-- `overbent` names the tightest point, which really is past the target. No point between those ends is more than 0.06% short of it.
+  apart from half the proposed span plus 20 mm at each end. If any arm is within the limit, it also means that every
+  point is within 0.1%, apart from the shortest such arm plus 20 mm at each end.
+- `overbent` names the tightest point, which really is past the target. No point that the proposed span reaches is
+  more than 0.06% short of it.
 - PLAN says `raise` only when the top roll is down, and in place of a reading. Its other answers don't depend on the depth.
 - PLAN's reply depends only on the order, the plate's number, the top roll's depth, the bends that were made and the
   estimate, and the steel gets into the estimate only by GAUGE's readings. That's about PLAN alone. The force, the
@@ -129,12 +152,13 @@ steel. They take one request at a time, and trust std's `shared_state` for that.
 
 ## What's only tested
 - The physics. Springback and the size of the force are compared with textbook values, and with a beam of thin
-  layers that's bent and released many times, from elastic to the tightest bend. That beam shares the shallow arc
-  in NOTES.md, which nothing checks. The outline, the gap and the seam's peak are compared with trigonometry.
+  layers that's bent and released many times, from elastic to the tightest bend, with the top roll in the middle
+  or toward either end. That beam shares the shallow arc in NOTES.md, which nothing checks.
+  The outline, the gap and the seam's peak are compared with trigonometry.
 - That the gap is negative on a plate that crosses itself, and never on one that's nowhere tighter than its target.
 - That following the plan comes to an end, by ever gentler passes, and that the estimate uses the best reading.
-- That `max_force`, and so the proposed span, isn't needlessly large on a few sample plates, and that each plate gets a steel of its own.
-- That each line is parsed into the right request, and that the numbers in PLAN's reply ask for the pass that was proposed, on its plate.
+- That `max_force`, and so the proposed span or arm, isn't needlessly large on a few sample plates, and that each plate gets a steel of its own.
+- That each line is parsed into the right request, and that the numbers in PLAN's reply ask for the move that was proposed, on its plate.
 - The wording of the replies, including which refusal is given.
 - Consoles that act at the same time, drop out, fall silent or find the server full, and the longest plate on real sockets.
 
