@@ -1,20 +1,23 @@
 # Notes
 
 ## Open questions
-None.
+- **Should a wider TARGET give the plate a new number?** The ticket for TARGET doesn't mention numbers. But a move that was proposed for 2000 would overbend a plate that's now wanted at 2500, which breaks rule 5. So a wider target takes the next number, and the earlier proposals are refused as `wrong_plate`, even those that would have done no harm. The costs are that numbers no longer count plates, and that TARGET has a fifth refusal, `no_numbers`.
 
 ## Rules that must always hold
 1. The plate never leaves the rolls: it always lies across both bottom rolls, even partway through a move.
 2. The rolls never bear more than their force limit, even partway through a move.
-3. A refused move changes nothing, and a safe move isn't refused. A pass or a pre-bend that names another plate doesn't count as safe.
+3. A refused move changes nothing, and a safe move isn't refused. A pass or a pre-bend whose number is another plate's, or is from before the target was widened, doesn't count as safe.
 4. A proposed pass or pre-bend never aims tighter than the target after estimated springback.
-5. A proposed pass or pre-bend never overbends the plate that it was proposed for, whatever its hidden strength. Sent with its number, it never overbends any plate, whatever other consoles have done since.
+5. A proposed pass or pre-bend never bends the plate that it was proposed for past the target that it was proposed for, whatever its hidden strength. Sent with its number, it never bends any plate past its present target, whatever other consoles have done since.
 6. The end bearing is never open on a plate unless it's supported and the top roll is at depth 0.
 7. A plate only comes off past the open bearing, while it's supported.
-8. PLAN depends only on the order, the plate's number, the top roll's depth, the bends that were made and the gauge's readings, and never on the hidden steel.
-9. If nobody moves anything in between, the `DEPTH 0` or the GAUGE that PLAN asks for is accepted. With the bearing closed, so is the pre-bend that it proposes.
+8. PLAN depends only on the order and its changes of target, the plate's number, the top roll's depth, the bends that were made and the gauge's readings, and never on the hidden steel.
+9. If nobody moves anything in between, the `DEPTH 0` or the GAUGE that PLAN asks for is accepted. With the bearing closed, so is the pre-bend that it proposes, unless the target has been widened.
 10. A pre-bend changes no point outside its stretch, which is `arm` + 20 to 620 mm from its end.
 11. No request can panic.
+12. TARGET bends nothing. The plate's curve and steel, the rolls, the position, the support and the bearing are as they were.
+13. A refused TARGET changes nothing, and nor does one for the present radius.
+14. A plate is never longer than the circle of its target radius.
 
 ## Other rules
 - There's no lockout between consoles, so whoever can reach the port can drive the machine.
@@ -30,7 +33,8 @@ None.
 - The outline starts at (0, 0), sets off along x and curls toward y.
 - The plate doesn't collide with itself. Its ends have passed each other when it wraps more than a full turn around its own centroid, or when it crosses itself anywhere. A crossing less than 1 mm deep may be missed.
 - The rolls are unloaded only at depth 0, though on curved plate `force` reads 0 before that. At any other depth, BEARING OPEN and GAUGE are refused as `loaded`, after their other refusals.
-- The estimate is the springback of the most bent point gauged that wasn't past the target. It starts at none for each plate.
+- The estimate is the springback of the most bent point gauged that wasn't past the present target, whatever the target was when it was gauged. It starts at none for each plate.
+- After TARGET, PLAN may ask again for a reading that's past the target, if a tighter one was taken whose radius is in the same whole millimeter.
 - A proposed pass's span is the narrowest multiple of 10 mm whose `max_force` is within the limit, or else the widest. `max_force` takes the strongest steel to yield right through, so the span can be some 50 mm wider than that steel needs.
 - A pre-bend bends to 2 × depth / (arm × (1200 − arm)), rounded down as a pass's bend is. It takes the force of a pass to that bend at a span of arm × (1200 − arm) / 300, unrounded.
 - The body is rolled when one more micrometer of depth would aim past the target. Only then, and only if no point is overbent or needs a reading, does PLAN see to the ends.
@@ -39,7 +43,8 @@ None.
 - `done` ignores the gap, and the ends that the proposed arm can't reach, even if a shorter arm by hand has half curved them. A plate that's too heavy for any arm is done once its body is rolled, and can have 620 mm flats and a gap of 153 mm.
 - GAUGE and SEAM work with the bearing open or closed, and SEAM at any depth. Its peak is never `-0.0`. SUPPORT needs a plate. Asking for the state that the support or the bearing is already in isn't refused for that.
 - PASS's number is refused as `range` unless it's a whole number of 1 or more, of any size. Then comes `no_plate`, then `wrong_plate`, and then PASS's other refusals. PREBEND has the same refusals in the same order and words, and an end other than LEAD or TAIL is `usage`. Only PLAN's `next=pass` and `next=prebend` replies show the number.
-- Once the plate numbers have run out, after some 2^56 plates, LOAD is refused as `no_numbers`, after its other refusals.
+- A wider TARGET gives the plate the next number. A tighter one keeps its number, since what was proposed before only falls short.
+- Once the plate numbers have run out, after some 2^56 of them, LOAD and a wider TARGET are refused as `no_numbers`, after their other refusals.
 - LOAD raises the top roll and sets the widest span. UNLOAD frees the support, and leaves the bearing open.
 - A console that disconnects leaves the machine as it was, even under load.
 - A blank line isn't a command, so it ends the connection.
