@@ -1,23 +1,47 @@
 // What the gauge has taught the controller about one plate.
-import ./units { max_springback, Curvature, Springback }
+import ./units { curvature_scale, max_radius, max_springback, Curvature, Springback }
 
 // The controller knows how far it bent a point, and the gauge says how much of that stayed.
 pub data Reading { bend: Curvature, curve: Curvature } where 0 <= bend - curve <= max_springback
 
 pub fn Reading.springback(self) -> Springback { @bend - @curve }
 
+// The widest target that this reading isn't past. No target tells apart two readings that share it.
+fn Reading.whole_radius(self) -> Int {
+  if @curve == 0 { max_radius } else { min(curvature_scale / @curve, max_radius) }
+}
+
 pub type Estimate {
   // The reading with the tightest bend that didn't go past the target.
   pub readonly best: Reading = Reading { bend: 0, curve: 0 },
   // The slightest bend that did.
   pub readonly overbend: Curvature? = none,
+  // What a new target is judged by. Only the tightest of each whole radius could ever be the best,
+  // so only that is kept, and no amount of gauging makes this longer than 10,000.
+  pub readonly readings: List<Reading> = [],
 }
 
 pub fn Estimate.new() -> Estimate { Estimate {} }
 
+pub fn Estimate.learn(edit self, reading: Reading, target: Curvature) {
+  @judge(reading, target)
+  match @readings.find_where(kept => kept.whole_radius() == reading.whole_radius()) {
+    none => @readings.push(reading)
+    some(at) => if reading.bend > @readings[at].bend { @readings[at] = reading }
+  }
+}
+
+// What the same readings say about another target.
+pub fn Estimate.for_target(self, target: Curvature) -> Estimate {
+  var estimate = Estimate { readings: @readings }
+  for reading in @readings { estimate.judge(reading, target) }
+
+  estimate
+}
+
 // Springback grows with the bend. So a reading from short of the target can only underestimate
 // what's to come, which is safe, and one from past it would lead to more overbending.
-pub fn Estimate.learn(edit self, reading: Reading, target: Curvature) {
+fn Estimate.judge(edit self, reading: Reading, target: Curvature) {
   if reading.curve > target {
     @overbend = min(@overbend else reading.bend, reading.bend)
   } else if reading.bend > @best.bend {

@@ -2,11 +2,12 @@
 // is read. Distances are in millimeters.
 
 pub const max_length = 32_000
+pub const max_radius = 10_000
 
 pub type Length = Int where 2_000 <= it <= max_length
 pub type Width = Int where 100 <= it <= 4_000
 pub type Thickness = Int where 8 <= it <= 100
-pub type Radius = Int where 1_000 <= it <= 10_000
+pub type Radius = Int where 1_000 <= it <= max_radius
 
 // The flat plate, and the radius that it's wanted at.
 pub data Order { length: Length, width: Width, thickness: Thickness, radius: Radius }
