@@ -4,17 +4,17 @@ import ./estimate { Reading }
 import ./job { Job, Move }
 import ./refusal { Refusal }
 import ./steel { Steel }
-import ./units { Order, PlateCount, PlateNumber }
+import ./units { NumberCount, Order, PlateNumber }
 
 pub type Bearing = closed | open
 pub type Support = off | on
 
-// `plates_loaded` is also the number of the plate that's in the machine, if there is one.
+// `numbers_used` is also the number of the plate that's in the machine, if there is one.
 pub type Machine {
   pub readonly job: Job? = none,
   pub readonly bearing: Bearing = :closed,
   pub readonly support: Support = :off,
-  pub readonly plates_loaded: PlateCount = 0,
+  pub readonly numbers_used: NumberCount = 0,
 }
   // Rule 6, for as long as the bearing stays open.
   claim if @bearing is :open and @job is some(current) {
@@ -22,11 +22,11 @@ pub type Machine {
   }
   // The support isn't carried over from one plate to the next.
   claim if @job is none { @support is :off }
-  claim if @job is not none { @plates_loaded >= 1 }
+  claim if @job is not none { @numbers_used >= 1 }
   claim every method { is_safe_change(old self, self) }
   // Each plate gets the next number, and nothing else uses one.
   claim every method {
-    @plates_loaded == old @plates_loaded + if old @job is none and @job is not none { 1 } else { 0 }
+    @numbers_used == old @numbers_used + if old @job is none and @job is not none { 1 } else { 0 }
   }
 
 // What no method may do, including any that's added later.
@@ -50,7 +50,7 @@ pub fn Machine.current(self) -> read Job { @job else fail Refusal.no_plate }
 
 pub fn Machine.load(edit self, order: Order, metal: Steel) {
   spec fits_its_circle = order.length * 1_000_000_000 <= order.radius * 6_283_185_307
-  spec has_a_number = old @plates_loaded + 1 < Size.largest()
+  spec has_a_number = old @numbers_used + 1 < Size.largest()
   claim succeeds
     == (old @job is none and old @bearing is :closed and fits_its_circle and has_a_number)
   claim if fails { identical(self, old self) }
@@ -62,7 +62,7 @@ pub fn Machine.load(edit self, order: Order, metal: Steel) {
   if @job is not none { fail Refusal.occupied }
   if @bearing is :open { fail Refusal.bearing_open }
   if order.length > order.circumference() { fail Refusal.overlap }
-  @plates_loaded = PlateCount.of(@plates_loaded + 1) else fail Refusal.no_numbers
+  @numbers_used = NumberCount.of(@numbers_used + 1) else fail Refusal.no_numbers
   @job = Job(order, metal)
 }
 
@@ -91,7 +91,7 @@ pub fn Machine.make(edit self, move: Move) {
 // Makes a move only if it's meant for the plate that's in the machine.
 pub fn Machine.make_numbered(edit self, move: Move, number: PlateNumber) {
   if @job is none { fail Refusal.no_plate }
-  if number != @plates_loaded { fail Refusal.wrong_plate }
+  if number != @numbers_used { fail Refusal.wrong_plate }
   @make(move)
 }
 

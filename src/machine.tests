@@ -57,14 +57,14 @@ test "a plate comes off past the open bearing, which has to close before the nex
   bender.unload()
   expect bender.load(can, Steel(420, 2)) fails :bearing_open
   bender.close_bearing()
-  expect bender == Machine { plates_loaded: 1 }
+  expect bender == Machine { numbers_used: 1 }
   expect bender.open_bearing() fails :no_plate
   expect bender.set_support(:on) fails :no_plate
   expect bender.unload() fails :no_plate
 }
 
 test "once the last number is used, LOAD is refused, after its other refusals" {
-  var bender = Machine { plates_loaded: Size.largest() - 2 }
+  var bender = Machine { numbers_used: Size.largest() - 2 }
   bender.load(can, Steel(420, 2))
   expect bender.load(can, Steel(420, 2)) fails :occupied
   bender.set_support(:on)
@@ -74,6 +74,6 @@ test "once the last number is used, LOAD is refused, after its other refusals" {
   bender.close_bearing()
   expect bender.load(Order { ..can, length: 12_567 }, Steel(420, 2)) fails :overlap
   expect bender.load(can, Steel(420, 2)) fails :no_numbers
-  expect bender == Machine { plates_loaded: Size.largest() - 1 }
+  expect bender == Machine { numbers_used: Size.largest() - 1 }
   expect replies.refused(:no_numbers) == "ERR no_numbers the plate numbers have run out"
 }

@@ -10,7 +10,7 @@ pub fn stale_move_overbends_nothing(edit state: State, meanwhile: [Command]) -> 
   claim result
 
   planned = copy (state.machine.job else return proof_only(true))
-  number = PlateNumber.of(state.machine.plates_loaded) else return proof_only(false)
+  number = PlateNumber.of(state.machine.numbers_used) else return proof_only(false)
   proposed = match planned.advice() {
     :roll(pass) => Command.numbered_pass(pass.rolls.span, pass.rolls.depth, number)
     :prebend(end, arm, next) => Command.numbered_prebend(end, arm, next.rolls.depth, number)
@@ -20,8 +20,8 @@ pub fn stale_move_overbends_nothing(edit state: State, meanwhile: [Command]) -> 
   for command in meanwhile {
     // The number never comes round again, so whichever plate has it is the one that was planned
     // for.
-    invariant state.machine.plates_loaded >= number
-    invariant if state.machine.plates_loaded == number and state.machine.job is some(held) {
+    invariant state.machine.numbers_used >= number
+    invariant if state.machine.numbers_used == number and state.machine.job is some(held) {
       planned.has_same_plate(held)
     }
 

@@ -10,7 +10,7 @@ spec fn looks_the_same(a: State, b: State) -> Bool {
   match (a.machine.job, b.machine.job) {
     (some(one), some(other)) => {
       one.plate.order == other.plate.order
-        and a.machine.plates_loaded == b.machine.plates_loaded
+        and a.machine.numbers_used == b.machine.numbers_used
         and one.plate.bends == other.plate.bends
         and one.estimate == other.estimate
     }
@@ -58,7 +58,7 @@ pub fn only_readings_teach(edit a: State, edit b: State, command: Command) -> Pr
 
 spec fn was_driven_alike(a: State, b: State) -> Bool {
   looks_the_same(a, b)
-    and a.machine.plates_loaded == b.machine.plates_loaded
+    and a.machine.numbers_used == b.machine.numbers_used
     and a.machine.job?.position == b.machine.job?.position
     and a.machine.job?.rolls == b.machine.job?.rolls
 }

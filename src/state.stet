@@ -31,13 +31,13 @@ fn State.answer(self, query: Query) -> Text {
     :status => replies.status(@machine)
     :outline(spacing) => replies.outline(@machine.current().plate, spacing)
     :seam => replies.seam(@machine.current().plate)
-    :plan => replies.advised(@machine.current().advice(), @machine.plates_loaded)
+    :plan => replies.advised(@machine.current().advice(), @machine.numbers_used)
   }
 }
 
 spec fn accepts(bender: Machine, command: Command) -> Bool {
   is_closed = bender.bearing is :closed
-  can_load = is_closed and bender.plates_loaded + 1 < Size.largest()
+  can_load = is_closed and bender.numbers_used + 1 < Size.largest()
   held = bender.job
     else return command is :close_bearing
       or (command is :load(order) and can_load and order.length <= order.circumference())
@@ -46,10 +46,10 @@ spec fn accepts(bender: Machine, command: Command) -> Bool {
     :load(_) => false
     :move(move) => is_closed and held.is_safe(move)
     :numbered_pass(span, depth, number) => {
-      number == bender.plates_loaded and is_closed and held.is_safe(:pass(span, depth))
+      number == bender.numbers_used and is_closed and held.is_safe(:pass(span, depth))
     }
     :numbered_prebend(end, arm, depth, number) => {
-      number == bender.plates_loaded and is_closed and held.is_safe(:prebend(end, arm, depth))
+      number == bender.numbers_used and is_closed and held.is_safe(:prebend(end, arm, depth))
     }
     :gauge(point) => held.can_gauge(point)
     :support(support) => is_closed or support is :on

@@ -54,6 +54,6 @@ pub type End = lead | tail
 pub type Arm = Int where min_arm <= it <= max_arm
 
 // Plates are numbered from 1. A console may send any such number, and those that are too large for
-// a Size are read as the largest, which the count of plates never reaches.
+// a Size are read as the largest, which the count of numbers never reaches.
 pub type PlateNumber = Size where it >= 1
-pub type PlateCount = Size where it < Size.largest()
+pub type NumberCount = Size where it < Size.largest()
