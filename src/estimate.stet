@@ -32,11 +32,11 @@ pub fn Estimate.learn(edit self, reading: Reading, target: Curvature) {
 }
 
 // What the same readings say about another target.
-pub fn Estimate.for_target(self, target: Curvature) -> Estimate {
-  var estimate = Estimate { readings: @readings }
+pub fn Estimate.for_target(take self, target: Curvature) -> Estimate {
+  var estimate = Estimate()
   for reading in @readings { estimate.judge(reading, target) }
 
-  estimate
+  Estimate { ..estimate, readings: @readings }
 }
 
 // Springback grows with the bend. So a reading from short of the target can only underestimate

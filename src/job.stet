@@ -7,7 +7,7 @@ import ./plate { Plate }
 import ./refusal { Refusal }
 import ./rolls { force_limit, Rolls }
 import ./steel { Steel }
-import ./units { max_span, Arm, Curvature, Depth, End, Feed, Order, Span }
+import ./units { max_span, Arm, Curvature, Depth, End, Feed, Order, Radius, Span }
 
 // `position` is the point of the plate that's under the top roll.
 pub type Job {
@@ -41,6 +41,16 @@ pub fn Job.new(order: Order, metal: Steel) -> Job {
 }
 
 pub fn Job.force(self) -> Int { @plate.force(@position, @rolls) }
+
+pub fn Job.set_target(edit self, radius: Radius) {
+  // Rules 12 and 13.
+  claim @is_retargeted(old self, radius)
+  claim if radius == old @plate.order.radius { identical(self, old self) }
+
+  if radius == @plate.order.radius { return }
+  @plate.set_target(radius)
+  @estimate = @estimate.for_target(@plate.order.target())
+}
 
 // Measures the permanent curve at a point, which takes a plate that's free to spring back.
 pub fn Job.gauge(edit self, point: Int) -> Reading {

@@ -14,6 +14,15 @@ pub spec fn Job.is_unmoved(self, before: Job) -> Bool {
   @plate == before.plate and @rolls == before.rolls and @position == before.position
 }
 
+// The target is `radius`, and the rest of the plate and the rolls are as they were.
+pub spec fn Job.is_retargeted(self, before: Job, radius: Radius) -> Bool {
+  @plate.order == Order { ..before.plate.order, radius }
+    and @plate.steel == before.plate.steel
+    and @plate.bends == before.plate.bends
+    and @rolls == before.rolls
+    and @position == before.position
+}
+
 // Whether the top roll, as it's set, would press no point of the plate.
 pub spec fn Job.is_free_of_load(self) -> Bool {
   every point in 0..@plate.bends.size { @plate.force(point, @rolls) == 0 }

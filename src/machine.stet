@@ -4,7 +4,7 @@ import ./estimate { Reading }
 import ./job { Job, Move }
 import ./refusal { Refusal }
 import ./steel { Steel }
-import ./units { NumberCount, Order, PlateNumber }
+import ./units { NumberCount, Order, PlateNumber, Radius }
 
 pub type Bearing = closed | open
 pub type Support = off | on
@@ -23,11 +23,27 @@ pub type Machine {
   // The support isn't carried over from one plate to the next.
   claim if @job is none { @support is :off }
   claim if @job is not none { @numbers_used >= 1 }
-  claim every method { is_safe_change(old self, self) }
-  // Each plate gets the next number, and nothing else uses one.
-  claim every method {
-    @numbers_used == old @numbers_used + if old @job is none and @job is not none { 1 } else { 0 }
+  // Rule 14.
+  claim if @job is some(current) {
+    fits_circle(current.plate.order.length, current.plate.order.radius)
   }
+  claim every method { is_safe_change(old self, self) }
+  // Each plate gets the next number, and so does each wider target. Nothing else uses one.
+  claim every method {
+    @numbers_used == old @numbers_used + if takes_a_number(old self, self) { 1 } else { 0 }
+  }
+
+pub spec fn fits_circle(length: Int, radius: Int) -> Bool {
+  length * 1_000_000_000 <= radius * 6_283_185_307
+}
+
+spec fn takes_a_number(before: Machine, after: Machine) -> Bool {
+  match (before.job, after.job) {
+    (none, some(_)) => true
+    (some(was), some(now)) => now.plate.order.radius > was.plate.order.radius
+    (_, none) => false
+  }
+}
 
 // What no method may do, including any that's added later.
 spec fn is_safe_change(before: Machine, after: Machine) -> Bool {
@@ -38,7 +54,7 @@ spec fn is_safe_change(before: Machine, after: Machine) -> Bool {
     // A plate isn't swapped for another, and nothing moves unless the bearing stays closed.
     (some(was), some(now)) => {
       stays_closed = before.bearing is :closed and after.bearing is :closed
-      now.has_same_plate(was) and (now.is_unmoved(was) or stays_closed)
+      now.is_retargeted(was, now.plate.order.radius) or (now.has_same_plate(was) and stays_closed)
     }
     (none, none) => true
   }
@@ -49,7 +65,7 @@ pub fn Machine.new() -> Machine { Machine {} }
 pub fn Machine.current(self) -> read Job { @job else fail Refusal.no_plate }
 
 pub fn Machine.load(edit self, order: Order, metal: Steel) {
-  spec fits_its_circle = order.length * 1_000_000_000 <= order.radius * 6_283_185_307
+  spec fits_its_circle = fits_circle(order.length, order.radius)
   spec has_a_number = old @numbers_used + 1 < Size.largest()
   claim succeeds
     == (old @job is none and old @bearing is :closed and fits_its_circle and has_a_number)
@@ -61,9 +77,40 @@ pub fn Machine.load(edit self, order: Order, metal: Steel) {
 
   if @job is not none { fail Refusal.occupied }
   if @bearing is :open { fail Refusal.bearing_open }
-  if order.length > order.circumference() { fail Refusal.overlap }
-  @numbers_used = NumberCount.of(@numbers_used + 1) else fail Refusal.no_numbers
+  refuse_overlap(order)
+  @numbers_used = next_number(@numbers_used)
   @job = Job(order, metal)
+}
+
+pub fn Machine.set_target(edit self, radius: Radius) {
+  spec has_a_number = old @numbers_used + 1 < Size.largest()
+  claim succeeds
+    == (old @job is some(held)
+      and fits_circle(held.plate.order.length, radius)
+      and (radius <= held.plate.order.radius or has_a_number))
+
+  // Rules 12 and 13.
+  claim if fails or old @job?.plate.order.radius == radius { identical(self, old self) }
+  claim @bearing == old @bearing and @support == old @support
+  claim if succeeds {
+    old @job is some(before) and @job is some(after) and after.is_retargeted(before, radius)
+  }
+
+  edit current = @job else fail Refusal.no_plate
+  order = current.plate.order
+  refuse_overlap(Order { ..order, radius })
+
+  // What was proposed for a tighter target could overbend the plate now, so its number is retired.
+  if radius > order.radius { @numbers_used = next_number(@numbers_used) }
+  current.set_target(radius)
+}
+
+fn refuse_overlap(order: Order) {
+  if order.length > order.circumference() { fail Refusal.overlap }
+}
+
+fn next_number(used: NumberCount) -> NumberCount {
+  NumberCount.of(used + 1) else fail Refusal.no_numbers
 }
 
 pub fn Machine.make(edit self, move: Move) {
@@ -88,7 +135,8 @@ pub fn Machine.make(edit self, move: Move) {
   current.make(move)
 }
 
-// Makes a move only if it's meant for the plate that's in the machine.
+// Makes a move only if it's meant for the plate that's in the machine, at a target no tighter than
+// its present one.
 pub fn Machine.make_numbered(edit self, move: Move, number: PlateNumber) {
   if @job is none { fail Refusal.no_plate }
   if number != @numbers_used { fail Refusal.wrong_plate }

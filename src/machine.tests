@@ -77,3 +77,33 @@ test "once the last number is used, LOAD is refused, after its other refusals" {
   expect bender == Machine { numbers_used: Size.largest() - 1 }
   expect replies.refused(:no_numbers) == "ERR no_numbers the plate numbers have run out"
 }
+
+test "a new target bends nothing, under load or with the bearing open" (radius: Radius) {
+  var bender = if each(true, false) { pressed() } else { opened() }
+  before = copy bender
+  bender.set_target(radius)
+
+  (was, now) = (before.current(), bender.current())
+  expect now.plate.order == Order { ..can, radius } and now.plate.curves() == was.plate.curves()
+  expect (now.rolls, now.position, now.force()) == (was.rolls, was.position, was.force())
+  expect (bender.support, bender.bearing) == (before.support, before.bearing)
+}
+
+test "only a wider target takes a new number" {
+  var bender = pressed()
+  for (radius, number) in [(2_000, 1), (1_999, 1), (2_000, 2), (2_000, 2), (2_001, 3), (1_000, 3)] {
+    bender.set_target(radius)
+    expect bender.numbers_used == number
+  }
+}
+
+test "once the last number is used, only a wider target is refused" {
+  var bender = Machine { numbers_used: Size.largest() - 2 }
+  bender.load(can, Steel(420, 2))
+  before = copy bender
+  expect bender.set_target(2_001) fails :no_numbers
+  bender.set_target(2_000)
+  expect bender == before
+  bender.set_target(1_999)
+  expect bender.current().plate.order.radius == 1_999
+}

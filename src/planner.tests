@@ -188,3 +188,31 @@ test "the advice ends wherever the top roll was left after rolling it all by han
   _ = follow_advice(edit work)
   expect work.advice() is :done | :overbent(_)
 }
+
+test "after a change of target at any stage, the advice ends and overbends nothing" (
+  thickness: Thickness,
+  first: Radius,
+  second: Radius,
+  metal: Steel,
+) {
+  var work = Job(Order { length: 2_000, width: 100, thickness, radius: first }, metal)
+  for _ in 0..each(1, 2, 3, 4, 30) { take_advice(edit work) }
+
+  before = work.plate.curves()
+  work.set_target(second)
+  _ = follow_advice(edit work)
+  after = work.plate.curves()
+  expect every point, curve in after { curve == before[point] or curve * second <= 1_000_000_000 }
+  expect (work.advice() is :done) == before.all(curve => curve * second <= 1_000_000_000)
+}
+
+// Takes one step of the advice, if there is one.
+fn take_advice(edit work: Job) {
+  match work.advice() {
+    :roll(proposal) => work.make(:pass(proposal.rolls.span, proposal.rolls.depth))
+    :prebend(end, arm, proposal) => work.make(:prebend(end, arm, proposal.rolls.depth))
+    :gauge(point) => _ = work.gauge(point)
+    :raise => work.make(:depth(0))
+    :done | :overbent(_) => {}
+  }
+}

@@ -1,7 +1,7 @@
 // One plate, with a point at each millimeter from its leading end.
 import ./rolls { Rolls }
 import ./steel { Steel }
-import ./units { Curvature, Order }
+import ./units { Curvature, Order, Radius }
 
 // The rolls only bend one way, so a point's curve follows from the tightest bend that it has had.
 pub type Plate {
@@ -13,6 +13,8 @@ pub type Plate {
 pub fn Plate.flat(order: Order, metal: Steel) -> Plate {
   Plate { order, steel: metal, bends: List.filled(order.length + 1, 0) }
 }
+
+pub fn Plate.set_target(edit self, radius: Radius) { @order.radius = radius }
 
 pub fn Plate.curve_after(self, bend: Curvature) -> Curvature {
   @steel.curve_after(@order.thickness, bend)
