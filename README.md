@@ -66,6 +66,7 @@ which may have three decimals. Forces are in kN. A point of the plate is its dis
 | Request | What it does |
 |-|-|
 | `LOAD length width thickness radius` | Puts in a flat plate, 2000–32000 long, 100–4000 wide and 8–100 thick, with a target radius of 1000–10000. It can't be longer than that circle. Each plate that goes in gets the next number, from 1. |
+| `TARGET radius` | Changes the target radius of the plate that's in, 1000–10000, at any depth and with the bearing open or closed. It bends nothing, and readings still count. The plate can't be longer than the new circle (`overlap`), but may already be tighter than it. A wider target gives the plate the next number, so that moves proposed for the old one are refused: ask PLAN again. |
 | `DEPTH mm` | Sets how far the top roll presses down, 0–450. At 0 it just touches flat plate. |
 | `SPAN mm` | Sets the distance between the bottom rolls, 400–1200. Narrower leaves shorter flats, and takes more force. |
 | `FEED mm` | Feeds the plate through the rolls, or back if it's negative. |

@@ -14,6 +14,7 @@ pub type Query = status | outline(Spacing) | seam | plan
 
 pub type Command =
   | load(Order)
+  | target(Radius)
   | move(Move)
   | numbered_pass(span: Span, depth: Depth, number: PlateNumber)
   | numbered_prebend(end: End, arm: Arm, depth: Depth, number: PlateNumber)
@@ -29,6 +30,7 @@ type Verb =
   | seam
   | plan
   | load
+  | target
   | depth
   | span
   | feed
@@ -56,6 +58,7 @@ pub fn parse(line: [u8]) -> Request {
     (:load, [length, width, thickness, radius]) => {
       :command(:load(parse_order(length, width, thickness, radius)))
     }
+    (:target, [radius]) => :command(:target(parse_radius(radius)))
     (:depth, [depth]) => :command(:move(:depth(parse_depth(depth))))
     (:span, [span]) => :command(:move(:span(parse_span(span))))
     (:feed, [distance]) => :command(:move(:feed(in_range(Feed.of(parse_whole(distance))))))
@@ -91,9 +94,11 @@ fn parse_order(length: Str, width: Str, thickness: Str, radius: Str) -> Order {
     length: in_range(Length.of(parse_whole(length))),
     width: in_range(Width.of(parse_whole(width))),
     thickness: in_range(Thickness.of(parse_whole(thickness))),
-    radius: in_range(Radius.of(parse_whole(radius))),
+    radius: parse_radius(radius),
   }
 }
+
+fn parse_radius(word: Str) -> Radius { in_range(Radius.of(parse_whole(word))) }
 
 fn parse_span(word: Str) -> Span { in_range(Span.of(parse_whole(word))) }
 

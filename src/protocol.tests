@@ -11,6 +11,7 @@ fn written(request: Request) -> Text {
     :query(:seam) => "SEAM"
     :query(:plan) => "PLAN"
     :command(:load(order)) => "LOAD {order.length} {order.width} {order.thickness} {order.radius}"
+    :command(:target(radius)) => "TARGET {radius}"
     :command(:move(:depth(depth))) => "DEPTH {written_depth(depth)}"
     :command(:move(:span(span))) => "SPAN {span}"
     :command(:move(:feed(distance))) => "FEED {distance}"
@@ -48,6 +49,7 @@ test "each number is accepted up to both ends of its range, and no further" {
     ("LOAD 3000 # 30 6000", 100, 4_000),
     ("LOAD 3000 3000 # 6000", 8, 100),
     ("LOAD 3000 3000 30 #", 1_000, 10_000),
+    ("TARGET #", 1_000, 10_000),
     ("DEPTH #", 0, 450),
     ("SPAN #", 400, 1_200),
     ("FEED #", -32_000, 32_000),

@@ -37,13 +37,18 @@ fn State.answer(self, query: Query) -> Text {
 
 spec fn accepts(bender: Machine, command: Command) -> Bool {
   is_closed = bender.bearing is :closed
-  can_load = is_closed and bender.numbers_used + 1 < Size.largest()
+  has_a_number = bender.numbers_used + 1 < Size.largest()
+  can_load = is_closed and has_a_number
   held = bender.job
     else return command is :close_bearing
       or (command is :load(order) and can_load and order.length <= order.circumference())
 
   match command {
     :load(_) => false
+    :target(radius) => {
+      machine.fits_circle(held.plate.order.length, radius)
+        and (radius <= held.plate.order.radius or has_a_number)
+    }
     :move(move) => is_closed and held.is_safe(move)
     :numbered_pass(span, depth, number) => {
       number == bender.numbers_used and is_closed and held.is_safe(:pass(span, depth))
@@ -62,6 +67,9 @@ spec fn accepts(bender: Machine, command: Command) -> Bool {
 spec fn has_obeyed(before: Machine, after: Machine, command: Command) -> Bool {
   match command {
     :load(order) => after.job is some(now) and now.is_fresh(order)
+    :target(radius) => {
+      before.job is some(was) and after.job is some(now) and now.is_retargeted(was, radius)
+    }
     :move(move) => before.job is some(was) and after.job is some(now) and now.follows(was, move)
     :numbered_pass(span, depth, _) => {
       before.job is some(was) and after.job is some(now) and now.follows(was, :pass(span, depth))
@@ -96,6 +104,7 @@ fn State.run(edit self, command: Command) -> Text {
 
   match command {
     :load(order) => @machine.load(order, Steel.draw(edit @mill))
+    :target(radius) => @machine.set_target(radius)
     :move(move) => @machine.make(move)
     :numbered_pass(span, depth, number) => @machine.make_numbered(:pass(span, depth), number)
     :numbered_prebend(end, arm, depth, number) => {
