@@ -26,6 +26,8 @@ pub type Job {
   // The estimate rests on a true reading of this plate, from no tighter than the target.
   claim @estimate.best.curve == @plate.curve_after(@estimate.best.bend)
   claim @estimate.best.curve <= @plate.order.target()
+  // The readings that are kept for a new target are true too.
+  claim every reading in @estimate.readings { reading.curve == @plate.curve_after(reading.bend) }
   // A bend that the estimate knows to be too tight really is.
   claim if @estimate.overbend is some(bend) { @plate.curve_after(bend) > @plate.order.target() }
 
@@ -160,9 +162,10 @@ pub fn Job.make(edit self, move: Move) {
   claim if fails { identical(self, old self) }
   claim if succeeds { @follows(old self, move) }
 
-  // Rule 5. Consoles share the machine, so the proposal may be from any time in this plate's life.
+  // Rule 5. Consoles share the machine, so the proposal may be from any time in this plate's life
+  // when its target was no tighter than it is now.
   claim every planned: Job {
-    if planned.has_same_plate(old self) and proposes(planned.advice(), move) {
+    if planned.can_plan_for(old self) and proposes(planned.advice(), move) {
       @overbends_nothing(old self)
     }
   }
@@ -172,6 +175,7 @@ pub fn Job.make(edit self, move: Move) {
     succeeds or (old self).advice() is :roll(pass) and pass.max_force > 8_000
   }
 
+  proof proposals_carry_over(self)
   match move {
     :depth(depth) => @move_to(@position, rolls_at(@rolls.span, depth))
     :span(span) => @move_to(@position, rolls_at(span, @rolls.depth))

@@ -7,6 +7,7 @@ pub spec fn Job.is_fresh(self, order: Order) -> Bool {
     and @stands_at(620, 1_200, 0)
     and @estimate.best.bend == 0
     and @estimate.overbend is none
+    and @estimate.readings.is_empty()
     and every bend in @plate.bends { bend == 0 }
 }
 
@@ -227,6 +228,14 @@ pub spec fn proposal_in(advice: Advice) -> Proposal? {
 
 pub spec fn Job.has_same_plate(self, other: Job) -> Bool {
   @plate.order == other.plate.order and @plate.steel == other.plate.steel
+}
+
+// Whether `later` is this plate, at the same target or a tighter one.
+pub spec fn Job.can_plan_for(self, later: Job) -> Bool {
+  radius = later.plate.order.radius
+  later.plate.order == Order { ..@plate.order, radius }
+    and later.plate.steel == @plate.steel
+    and radius <= @plate.order.radius
 }
 
 // Whether each point that's tighter than the target is just as it was before.

@@ -123,7 +123,7 @@ pub fn Machine.make(edit self, move: Move) {
 
   // Rule 5.
   claim every planned: Job {
-    if old @job is some(before) and planned.has_same_plate(before) {
+    if old @job is some(before) and planned.can_plan_for(before) {
       if job.proposes(planned.advice(), move) {
         @job is some(after) and after.overbends_nothing(before)
       }

@@ -720,6 +720,61 @@ test "TARGET's refusals come in order, and change nothing" {
   })
 }
 
+test "a pass that was proposed before the target was widened is refused" {
+  with_server(() => {
+    for request in [load_can, "PASS 400 10", "GAUGE 6283"] { expect outcome("a", request) == "OK" }
+    stale = proposed_line(send("a", "PLAN"))
+    expect stale == "PASS 400 14.403 1"  // It would leave a radius of about 2040.
+    if each(false, true) { expect outcome("b", "TARGET 3000") == "OK" }
+    untouched = send("b", "TARGET 2500")
+    expect outcome("a", stale) == "wrong_plate"
+    expect send("a", "STATUS") == untouched
+    follow_plan("a", radius: 2500.0)
+  })
+}
+
+test "so is a pre-bend, even if the target is only back to what it was at LOAD" {
+  with_server(() => {
+    for request in [load_mistyped, "TARGET 2000"] { expect outcome("a", request) == "OK" }
+    roll_body("a")
+    stale = proposed_line(send("a", "PLAN"))
+    expect stale == "PREBEND lead 50 20.993 1"
+    untouched = send("b", "TARGET 2200")
+    expect outcome("a", stale) == "wrong_plate"
+    expect send("a", "STATUS") == untouched
+  })
+}
+
+test "a proposal outlives a tighter target, and no number is used twice" {
+  with_server(() => {
+    expect outcome("a", load_mistyped) == "OK"
+    earlier = proposed_line(send("a", "PLAN"))
+    expect outcome("b", "TARGET 2000") == "OK"
+    expect outcome("a", earlier) == "OK"
+
+    change_plate("b", load_can)
+    expect outcome("b", "TARGET 2200") == "OK"
+    expect field(send("a", "PLAN"), "number") == "3"
+    change_plate("b", load_can)
+    expect field(send("a", "PLAN"), "number") == "4"
+  })
+}
+
+test "a pass that races a wider target is only made before it" {
+  with_server(() => {
+    expect outcome("a", "LOAD 2000 3000 30 1000") == "OK"
+    requests = [proposed_line(send("a", "PLAN")), "TARGET 5000"]
+    replies = simulate(only: [], () => tasks.map(requests, line => send(line, line)))
+    if field(replies[1], "gap") == "2000.0" {
+      expect replies[0].starts_with("ERR wrong_plate")
+    } else {
+      expect field(replies[0], "target") == "1000"
+    }
+
+    expect send("a", "STATUS") == replies[1]
+  })
+}
+
 // Narrow plate is never too much for the machine.
 data Strip { thickness: Thickness, radius: Radius }
 type Strips = List<Strip> where 1 <= it.size <= 4

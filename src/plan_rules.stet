@@ -19,10 +19,10 @@ pub fn stale_move_overbends_nothing(edit state: State, meanwhile: [Command]) -> 
 
   for command in meanwhile {
     // The number never comes round again, so whichever plate has it is the one that was planned
-    // for.
+    // for, and its target is no wider.
     invariant state.machine.numbers_used >= number
     invariant if state.machine.numbers_used == number and state.machine.job is some(held) {
-      planned.has_same_plate(held)
+      planned.can_plan_for(held)
     }
 
     _ = state.run(command) catch _ { continue }

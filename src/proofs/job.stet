@@ -40,6 +40,15 @@ proof fn shortfall_is_slight(order: Order) {
   }
 }
 
+// A curve that's within a wider target is within a tighter one too.
+proof fn proposals_carry_over(job: Job) {
+  claim every planned: Job {
+    if planned.can_plan_for(job) and proposal_in(planned.advice()) is some(next) {
+      job.plate.curve_after(next.rolls.bend()) * job.plate.order.radius <= 1_000_000_000
+    }
+  }
+}
+
 // `force_eases`, for a span and a depth that may or may not be harder than `easy`.
 proof fn eases_from(sheet: Plate, later: Plate, point: Int, easy: Rolls, span: Span, depth: Depth) {
   require later.order == sheet.order, later.steel == sheet.steel
