@@ -59,6 +59,14 @@ still meet in a ridge, so PLAN has each one pre-bent.
     > UNLOAD
     OK plate=none support=off bearing=open
 
+If the radius was mistyped, or the drawing is revised, send TARGET at any stage and go on following PLAN. Here the
+same can was loaded with 2200 for 2000, and rolled until it was `done` with a gap of 1242 mm.
+
+    > TARGET 2000
+    OK plate=12566x3000x30 target=2000 … gap=1242.0 …
+    > PLAN
+    OK next=pass span=400 depth=14.568 bent_to=1372.9 springback=31.36 aim=2000.0 max_force=3671 number=1
+
 ## The protocol
 A request is one line, in either case. Distances are in mm, and are whole numbers apart from a depth,
 which may have three decimals. Forces are in kN. A point of the plate is its distance from the leading end.
@@ -70,7 +78,7 @@ which may have three decimals. Forces are in kN. A point of the plate is its dis
 | `DEPTH mm` | Sets how far the top roll presses down, 0–450. At 0 it just touches flat plate. |
 | `SPAN mm` | Sets the distance between the bottom rolls, 400–1200. Narrower leaves shorter flats, and takes more force. |
 | `FEED mm` | Feeds the plate through the rolls, or back if it's negative. |
-| `PASS span depth [number]` | Raises the top roll, goes to the nearer end, rolls to the other end at that setting, and raises it again. With a number that isn't the present plate's, it's refused as `wrong_plate`. With none, it's a pass by hand, on whatever plate is in. |
+| `PASS span depth [number]` | Raises the top roll, goes to the nearer end, rolls to the other end at that setting, and raises it again. With a number that isn't the one that the plate has now, it's refused as `wrong_plate`. With none, it's a pass by hand, on whatever plate is in. |
 | `PREBEND end arm depth [number]` | Curves the `LEAD` or `TAIL` end, with the top roll `arm` (40–600) from the bottom roll nearer that end, at a span of 1200. It raises the top roll, goes to that end, and rolls the points that are `arm` + 20 to 620 from it. It leaves the top roll raised and back in the middle, the span at 1200, and the position 620 from that end. A shorter arm leaves a shorter flat, and takes more force. `depth`, `number` and the refusals are as for PASS. |
 | `GAUGE point` | With the top roll at depth 0, gives a point's permanent `radius`, the radius it was `bent_to`, and the percentage of that bend lost to `springback`. |
 | `PLAN` | Proposes the next step, and changes nothing. |
@@ -87,7 +95,7 @@ each other or the plate has crossed itself.
 
 PLAN's `next` is one of these:
 - `pass`: send PASS with its `span`, `depth` and `number`. Always send the number, since another console may have
-  changed the plate, and the pass could ruin the new one. `aim` is the radius expected after the estimated `springback`.
+  changed the plate or widened its target, and the pass could ruin it. `aim` is the radius expected after the estimated `springback`.
   `max_force` allows for the strongest steel, so if it's over 8000 the pass may be refused, and then the plate is too much for this machine.
 - `prebend`: send PREBEND with its `end`, `arm`, `depth` and `number`. The body is rolled, and that end isn't yet. The other
   fields are a pass's, and `max_force` is never over 8000.
@@ -95,7 +103,8 @@ PLAN's `next` is one of these:
 - `raise`: send `DEPTH 0`. A reading is due, and the top roll is down.
 - `done`: the plate is at its target, apart from the ends that the shortest safe arm can't reach. Plate that's too heavy
   for any arm gets no pre-bend. Long flats can still leave a wide gap.
-- `overbent`: nothing is left to roll, but `point` was rolled too tight by hand. The plate gets no pre-bend.
+- `overbent`: nothing is left to roll, but `point` was rolled too tight, by hand or for an earlier target. The plate gets
+  no pre-bend, but can be finished at a tighter TARGET.
 
 A refusal is `ERR name explanation`, and src/refusal.stet lists them. The server hangs up after a line that
 isn't a command (`unknown`) or is over 256 bytes (`too_long`), when it's full (`busy`), and after 30 minutes of silence.
@@ -109,15 +118,15 @@ These hold for every plate and every hidden strength, with force and curve as th
 - The force is never over 8000 kN: at rest, at any point that a move rolls, or while the rolls travel between settings.
 - With a plate in and the bearing closed, a move is refused only if it would break one of those rules, or bend
   the plate tighter than the top roll's own 400 mm radius.
-- A PASS or a PREBEND with the present plate's number follows the same rules as one without. With any other, it's refused.
+- A PASS or a PREBEND with the plate's present number follows the same rules as one without. With any other, it's refused.
 - An accepted DEPTH, SPAN, FEED, PASS or PREBEND leaves the rolls where the table above says. It bends just the
   points that it rolls, at the setting that was sent.
 
 **The plan** (src/job.stet, src/planner.stet, src/plan_rules.stet and src/privacy.stet)
 - A proposed pass or pre-bend never aims tighter than the target after estimated springback.
 - Rolling it takes no point of the real plate past the target, and no more force than its `max_force`.
-- Sent with its number, it overbends no plate, whatever commands came in between, as long as the server wasn't
-  restarted. Without the number, that only holds until the plate is changed.
+- Sent with its number, it bends no plate past its present target, whatever commands came in between, as long as the
+  server wasn't restarted. Without the number, that only holds until the plate is changed or its target is widened.
 - With the bearing closed, the pass that PLAN proposes is accepted if its `max_force` is 8000 or less, and the
   pre-bend that it proposes is always accepted.
 - A pre-bend is only proposed once the body is rolled, and with no point past the target. Its arm is the shortest
@@ -140,8 +149,12 @@ These hold for every plate and every hidden strength, with force and curve as th
   point of the plate. Both stay so for as long as it's open on that plate.
 - UNLOAD is accepted exactly when there's a plate and the bearing is open, and a plate comes off in no other way.
 - LOAD is accepted exactly when the machine is empty, the bearing is closed, the plate fits its circle and
-  the plate numbers haven't run out, which takes some 2^56 plates. It starts with a flat plate, and nothing learned.
-  The plate gets the next number, and nothing else uses one.
+  the plate numbers haven't run out, which takes some 2^56 of them. It starts with a flat plate, and nothing learned.
+- TARGET is accepted exactly when there's a plate that fits the new circle, except that a wider one needs a number to
+  be left. It sets the radius, and leaves the plate's size, curve and steel, the rolls, the position, the support and the
+  bearing as they were. Asking for the present radius changes nothing.
+- A plate is never longer than the circle of its target radius.
+- Each plate gets the next number at LOAD and whenever its target is widened, and nothing else uses one.
 - SUPPORT is accepted exactly when there's a plate, except that it can't let go while the bearing is open.
 - GAUGE is accepted exactly when the point is on the plate and the top roll is at depth 0. It reads true, and moves nothing.
 - Only SUPPORT and UNLOAD move the support, and only BEARING moves the bearing.
@@ -158,6 +171,7 @@ steel. They take one request at a time, and trust std's `shared_state` for that.
   The outline, the gap and the seam's peak are compared with trigonometry.
 - That the gap is negative on a plate that crosses itself, and never on one that's nowhere tighter than its target.
 - That following the plan comes to an end, by ever gentler passes, and that the estimate uses the best reading.
+- That the plan also comes to an end after TARGET, and that earlier readings still count then.
 - That `max_force`, and so the proposed span or arm, isn't needlessly large on a few sample plates, and that each plate gets a steel of its own.
 - That each line is parsed into the right request, and that the numbers in PLAN's reply ask for the move that was proposed, on its plate.
 - The wording of the replies, including which refusal is given.
