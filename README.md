@@ -116,33 +116,35 @@ These hold for every plate and every hidden strength, with force and curve as th
 **Moves** (src/job.stet and src/job_rules.stet)
 - The plate always reaches at least 20 mm past both bottom rolls, even partway through a pre-bend.
 - The force is never over 8000 kN: at rest, at any point that a move rolls, or while the rolls travel between settings.
-- With a plate in and the bearing closed, a move is refused only if it would break one of those rules, or bend
-  the plate tighter than the top roll's own 400 mm radius.
+- With a plate in and the bearing closed, a move without a number is refused only if it would break one of those
+  rules, or bend the plate tighter than the top roll's own 400 mm radius.
 - A PASS or a PREBEND with the plate's present number follows the same rules as one without. With any other, it's refused.
 - An accepted DEPTH, SPAN, FEED, PASS or PREBEND leaves the rolls where the table above says. It bends just the
   points that it rolls, at the setting that was sent.
 
 **The plan** (src/job.stet, src/planner.stet, src/plan_rules.stet and src/privacy.stet)
-- A proposed pass or pre-bend never aims tighter than the target after estimated springback.
+
+A proposal is a pass or a pre-bend that PLAN gives.
+- A proposal never aims tighter than the target after estimated springback.
 - Rolling it takes no point of the real plate past the target, and no more force than its `max_force`.
 - Sent with its number, it bends no plate past its present target, whatever commands came in between, as long as the
   server wasn't restarted. Without the number, that only holds until the plate is changed or its target is widened.
-- With the bearing closed, the pass that PLAN proposes is accepted if its `max_force` is 8000 or less, and the
-  pre-bend that it proposes is always accepted.
+- The step that PLAN asks for is accepted if no other command comes in between. But a proposal needs the bearing
+  closed, and a pass may be refused if its `max_force` is over 8000, even after earlier passes were accepted.
+- A proposal presses some point tighter than it has been pressed before, though all of that may spring back. PLAN only
+  asks for a reading where its estimate can't yet tell whether the point is past the target.
 - A pre-bend is only proposed once the body is rolled, and with no point past the target. Its arm is the shortest
   multiple of 10 whose `max_force` is 8000 or less, and its depth is the deepest that bends no tighter than the
-  pass would. The tail is only proposed when the lead isn't due.
-- If nothing is moved in between, the GAUGE or the `DEPTH 0` that PLAN asks for is accepted.
-- A proposed pass or pre-bend bends some point further, and a proposed reading is of a bend that the estimate can't yet judge.
-- `done` means that no point is tighter than the target, and that every point is within 0.06% of the target radius,
-  apart from half the proposed span plus 20 mm at each end. If any arm is within the limit, it also means that every
-  point is within 0.1%, apart from the shortest such arm plus 20 mm at each end.
-- `overbent` names the tightest point, which really is past the target. No point that the proposed span reaches is
-  more than 0.06% short of it.
+  pass would. The tail is only proposed when the lead needs none.
+- `done` means that no point is tighter than the target, and that the body is within 0.06% of the target radius. The
+  body is all but half the proposed span plus 20 mm at each end. If any arm's `max_force` is within the limit, all
+  but the shortest such arm plus 20 mm at each end is within 0.1%. `done` promises nothing about the gap.
+- `overbent` names the tightest point, which really is past the target. No point of the body has a radius more than
+  0.06% over the target.
 - PLAN says `raise` only when the top roll is down, and in place of a reading. Its other answers don't depend on the depth.
-- PLAN's reply depends only on the order, the plate's number, the top roll's depth, the bends that were made and the
-  estimate, and the steel gets into the estimate only by GAUGE's readings. That's about PLAN alone. The force, the
-  gap, the outline and a refusal for force all show how the real plate behaves, as they're meant to.
+- PLAN learns about the hidden steel only from GAUGE's readings. Apart from those, its reply depends only on the plate's
+  size, targets and number, the top roll's depth and the bends that were made. Other replies do show how the real plate
+  behaves, in the force, the gap, the outline and a refusal for force.
 
 **The machine** (src/machine.stet and src/state.stet)
 - The end bearing opens exactly when the plate is supported and the top roll is at depth 0, where it presses no
@@ -161,8 +163,9 @@ These hold for every plate and every hidden strength, with force and curve as th
 - A refused command leaves the machine as it was.
 - No line can panic the parser, and no request can panic the machine or the wording of its reply.
 
-The proofs start from a parsed request, and stop short of what a reply says, except that PLAN's is the same for any
-steel. They take one request at a time, and trust std's `shared_state` for that. They don't cover running out of memory or time.
+These rules are about what the machine decides and does. That a line is read as the right request, and that a reply
+shows the right words and figures, is only tested. The proofs take one request at a time, and trust the standard library's
+`shared_state` to make consoles take turns. They don't cover running out of memory or time.
 
 ## What's only tested
 - The physics. Springback and the size of the force are compared with textbook values, and with a beam of thin
@@ -170,7 +173,8 @@ steel. They take one request at a time, and trust std's `shared_state` for that.
   or toward either end. That beam shares the shallow arc in NOTES.md, which nothing checks.
   The outline, the gap and the seam's peak are compared with trigonometry.
 - That the gap is negative on a plate that crosses itself, and never on one that's nowhere tighter than its target.
-- That following the plan comes to an end, by ever gentler passes, and that the estimate uses the best reading.
+- That following the plan comes to an end, by ever gentler passes, unless one is refused for force, and that the
+  estimate uses the best reading.
 - That the plan also comes to an end after TARGET, and that earlier readings still count then.
 - That `max_force`, and so the proposed span or arm, isn't needlessly large on a few sample plates, and that each plate gets a steel of its own.
 - That each line is parsed into the right request, and that the numbers in PLAN's reply ask for the move that was proposed, on its plate.
