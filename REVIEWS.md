@@ -38,3 +38,39 @@ README.md or NOTES.md allows each of these. The worst is first, and each begins 
    can see that may send it again without the number, which is gap 3. This belongs with the open question in NOTES.md.
 7. **A blank line hangs up, even under load.** After `LOAD 12566 3000 30 2000` and `DEPTH 100`, a stray Enter closes
    the console, and the rolls stay at 1054 kN until someone reconnects.
+
+## 2027-01-08, a second look (f763a32)
+**No bug found.**
+
+### What I tried, where the first review didn't look
+All but the first were on the built server.
+- Ever gentler passes, on a separate model of PLAN that gave the server's depths on all of 300 plates. It ran 1.2 billion
+  combinations of span and steel with every thickness and radius. No pass added more depth than the one before it, and no
+  plate took more than 17.
+- The gap's sign. On 1,200 shapes rolled by hand, it agreed with a separate search for crossings and wraps. Over 30 plates
+  of 1,000 ever deeper passes, it never went back to positive. On 1,500 full cans with flats left here and there, it was
+  never negative.
+- Scripts piped in whole, such as 30,000 FEEDs, 1,500 of `OUTLINE 1` or 4,000 plates in a row. Every reply came, the server
+  ended under 7 MB, and another console's replies took about 10 ms at worst. Replies before an `unknown` or `too_long` line
+  all arrived, even for a reader that was late.
+- Each command as a connection's first line, a byte at a time, and a console that's silent for its first 75 seconds.
+- A full server, which went on rolling and then took new consoles, a port that's in use, SIGTERM partway through a script,
+  and seeds that are zero, negative, extreme or left out.
+- Which refusal is given, for 17 requests in each of six states of the plate, the rolls, the support and the bearing.
+
+### More gaps that could hurt, for the owner to decide
+The ticket or NOTES.md allows each of these. The worst is first, and each begins on a fresh server with `--seed 1`.
+
+8. **A full can that's `overbent` can't be finished at a tighter TARGET.** README.md says that an overbent plate can be,
+   and doesn't say there that it must be short enough. After `LOAD 12566 3000 30 2000` and `PASS 400 14.606`, two
+   micrometers too deep, the radius is 1999.7 and PLAN ends at `overbent`, with no pre-bends and `peak=12.5`. `TARGET 1999`
+   is refused as `overlap`, as the ticket requires. So the ends have to be done by hand on any plate that's cut to its
+   circle. Should README.md say so, or should PLAN allow a tolerance (gap 5)?
+9. **TARGET can't name its plate.** One console has `LOAD 12566 3000 30 2200` to correct. Before it does, another unloads
+   that plate, closes the bearing and sends `LOAD 6000 3000 30 5000`. The late `TARGET 2000` is accepted. A tighter target
+   keeps the number, so nothing is refused, and following PLAN rolls the 5000 plate to 2000.0 and says `done`. Only the
+   `target` and `aim` fields show it. Should TARGET take a number, as PASS does?
+10. **A stale `done` can take an unfinished plate off for good.** After `LOAD 12566 3000 30 2200`, follow PLAN to `done`.
+    Another console sends `TARGET 2000`. `SUPPORT ON`, `BEARING OPEN` and `UNLOAD` are accepted, and the can leaves with a
+    gap of 1242.0, and can't be loaded again. The same three lines, sent late, take off the next plate after its first
+    pass. Should UNLOAD take a number, or need confirming when PLAN has more to do?
