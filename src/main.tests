@@ -429,6 +429,33 @@ test "plate that's too heavy for any arm is done once its body is rolled" {
   })
 }
 
+test "PLAN says before the first bend that a plate may be too heavy to finish" {
+  with_server(() => {
+    expect outcome("a", "LOAD 12566 3000 78 2000") == "OK"
+    expect send("a", "PLAN")
+      == "OK next=heavy span=1200 depth=90.000 bent_to=2000.0 springback=0.00 aim=2000.0 "
+        + "max_force=9336 number=1"
+    expect outcome("a", "PASS 1200 90.000 1") == "OK"
+    expect send("a", "PLAN") == "OK next=gauge point=6283"
+    expect outcome("a", "GAUGE 6283") == "OK"
+    expect_fields(send("a", "PLAN"), "next=heavy depth=107.253")
+    expect outcome("a", "PASS 1200 107.253 1") == "force"
+  })
+}
+
+test "a pass is only heavy if its max_force is over the limit" {
+  with_server(() => {
+    (load, fields) = each(
+      ("LOAD 12566 3000 73 2000", "next=heavy max_force=8080"),
+      ("LOAD 12566 3000 72 2000", "next=pass span=1180 max_force=7974"),
+      ("LOAD 14137 3000 60 2250", "next=pass span=780 max_force=8000"),
+    )
+
+    expect outcome("a", load) == "OK"
+    expect_fields(send("a", "PLAN"), fields)
+  })
+}
+
 test "consoles that follow the plan at once close the can, though their proposals go stale" {
   with_server(() => {
     expect outcome("a", load_can) == "OK"
