@@ -170,9 +170,9 @@ pub fn Job.make(edit self, move: Move) {
     }
   }
 
-  // A proposal that quotes a force within the limit isn't refused.
-  claim if proposes((old self).advice(), move) {
-    succeeds or (old self).advice() is :roll(pass) and pass.max_force > 8_000
+  // Rule 15, however the plate has been rolled since, and whatever its target has become.
+  claim every planned: Job {
+    if planned.has_same_sheet(old self) and promises(planned.advice(), move) { succeeds }
   }
 
   proof proposals_carry_over(self)

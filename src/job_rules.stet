@@ -219,6 +219,11 @@ pub spec fn proposes(advice: Advice, move: Move) -> Bool {
   }
 }
 
+// Whether it gives this move as `pass` or `prebend`, which an operator may send without a thought.
+pub spec fn promises(advice: Advice, move: Move) -> Bool {
+  proposes(advice, move) and advice is :roll(_) | :prebend(_, _, _)
+}
+
 pub spec fn proposal_in(advice: Advice) -> Proposal? {
   match advice {
     :roll(proposal) | :prebend(_, _, proposal) => proposal
@@ -230,12 +235,15 @@ pub spec fn Job.has_same_plate(self, other: Job) -> Bool {
   @plate.order == other.plate.order and @plate.steel == other.plate.steel
 }
 
+// Whether `other` is this plate, at any target.
+pub spec fn Job.has_same_sheet(self, other: Job) -> Bool {
+  other.plate.order == Order { ..@plate.order, radius: other.plate.order.radius }
+    and other.plate.steel == @plate.steel
+}
+
 // Whether `later` is this plate, at the same target or a tighter one.
 pub spec fn Job.can_plan_for(self, later: Job) -> Bool {
-  radius = later.plate.order.radius
-  later.plate.order == Order { ..@plate.order, radius }
-    and later.plate.steel == @plate.steel
-    and radius <= @plate.order.radius
+  @has_same_sheet(later) and later.plate.order.radius <= @plate.order.radius
 }
 
 // Whether each point that's tighter than the target is just as it was before.

@@ -33,15 +33,13 @@ pub fn stale_move_overbends_nothing(edit state: State, meanwhile: [Command]) -> 
   proof_only(state.machine.job is some(after) and after.overbends_nothing(before))
 }
 
-// Rule 9: the machine accepts the step that PLAN asks for. A pass may be too much for it, but only
-// if the proposal says so. A pass or a pre-bend needs the bearing to be closed.
+// Rule 9: the machine accepts the step that PLAN asks for. A pass or a pre-bend needs the bearing
+// to be closed.
 pub proof fn advice_is_accepted(bender: Machine) {
   claim if bender.job is some(held) {
     match held.advice() {
       :roll(pass) => {
-        accepts(bender, :move(:pass(pass.rolls.span, pass.rolls.depth)))
-          or pass.max_force > 8_000
-          or bender.bearing is :open
+        accepts(bender, :move(:pass(pass.rolls.span, pass.rolls.depth))) or bender.bearing is :open
       }
       :prebend(end, arm, proposal) => {
         accepts(bender, :move(:prebend(end, arm, proposal.rolls.depth))) or bender.bearing is :open
