@@ -18,6 +18,8 @@
 12. TARGET bends nothing. The plate's curve and steel, the rolls, the position, the support and the bearing are as they were.
 13. A refused TARGET changes nothing, and nor does one for the present radius.
 14. A plate is never longer than the circle of its target radius.
+15. A step that PLAN gives as `pass` or `prebend` is never refused for force on that plate, whatever has been done to it since.
+16. A plate that PLAN calls `heavy` at some target is called that before its first bend at that target.
 
 ## Other rules
 - There's no lockout between consoles, so whoever can reach the port can drive the machine.
@@ -35,6 +37,7 @@
 - The rolls are unloaded only at depth 0, though on curved plate `force` reads 0 before that. At any other depth, BEARING OPEN and GAUGE are refused as `loaded`, after their other refusals.
 - The estimate is the springback of the most bent point gauged that wasn't past the present target, whatever the target was when it was gauged. It starts at none for each plate.
 - After TARGET, PLAN may ask again for a reading that's past the target, if a tighter one was taken whose radius is in the same whole millimeter.
+- A tighter TARGET can turn PLAN's `pass` into `heavy`, even on a plate that's partly rolled. A `heavy` pass is a proposal like any other, apart from rule 15.
 - A proposed pass's span is the narrowest multiple of 10 mm whose `max_force` is within the limit, or else the widest. `max_force` takes the strongest steel to yield right through, so the span can be some 50 mm wider than that steel needs.
 - A pre-bend bends to 2 × depth / (arm × (1200 − arm)), rounded down as a pass's bend is. It takes the force of a pass to that bend at a span of arm × (1200 − arm) / 300, unrounded.
 - The body is rolled when one more micrometer of depth would aim past the target. Only then, and only if no point is overbent or needs a reading, does PLAN see to the ends.
@@ -42,7 +45,7 @@
 - An end is due if any point of that pre-bend's stretch has had less than the pre-bend's own bend. The lead goes before the tail, at any depth of the top roll.
 - `done` ignores the gap, and the ends that the proposed arm can't reach, even if a shorter arm by hand has half curved them. A plate that's too heavy for any arm is done once its body is rolled, and can have 620 mm flats and a gap of 153 mm.
 - GAUGE and SEAM work with the bearing open or closed, and SEAM at any depth. Its peak is never `-0.0`. SUPPORT needs a plate. Asking for the state that the support or the bearing is already in isn't refused for that.
-- PASS's number is refused as `range` unless it's a whole number of 1 or more, of any size. Then comes `no_plate`, then `wrong_plate`, and then PASS's other refusals. PREBEND has the same refusals in the same order and words, and an end other than LEAD or TAIL is `usage`. Only PLAN's `next=pass` and `next=prebend` replies show the number.
+- PASS's number is refused as `range` unless it's a whole number of 1 or more, of any size. Then comes `no_plate`, then `wrong_plate`, and then PASS's other refusals. PREBEND has the same refusals in the same order and words, and an end other than LEAD or TAIL is `usage`. Only PLAN's `next=pass`, `next=heavy` and `next=prebend` replies show the number.
 - A wider TARGET gives the plate the next number. A tighter one keeps its number, since what was proposed before only falls short.
 - Once the plate numbers have run out, after some 2^56 of them, LOAD and a wider TARGET are refused as `no_numbers`, after their other refusals.
 - LOAD raises the top roll and sets the widest span. UNLOAD frees the support, and leaves the bearing open.

@@ -96,7 +96,9 @@ each other or the plate has crossed itself.
 PLAN's `next` is one of these:
 - `pass`: send PASS with its `span`, `depth` and `number`. Always send the number, since another console may have
   changed the plate or widened its target, and the pass could ruin it. `aim` is the radius expected after the estimated `springback`.
-  `max_force` allows for the strongest steel, so if it's over 8000 the pass may be refused, and then the plate is too much for this machine.
+  `max_force` allows for the strongest steel, and is never over 8000.
+- `heavy`: a pass with the same fields, whose `max_force` is over 8000. You may still send it, but the steel is hidden, so
+  this pass or a later one may be refused as `force`. Such a plate may be stuck half rolled, and gets no pre-bends.
 - `prebend`: send PREBEND with its `end`, `arm`, `depth` and `number`. The body is rolled, and that end isn't yet. The other
   fields are a pass's, and `max_force` is never over 8000.
 - `gauge`: send GAUGE with its `point`.
@@ -124,13 +126,16 @@ These hold for every plate and every hidden strength, with force and curve as th
 
 **The plan** (src/job.stet, src/planner.stet, src/plan_rules.stet and src/privacy.stet)
 
-A proposal is a pass or a pre-bend that PLAN gives.
+A proposal is a step that PLAN gives as `pass`, `heavy` or `prebend`.
 - A proposal never aims tighter than the target after estimated springback.
 - Rolling it takes no point of the real plate past the target, and no more force than its `max_force`.
 - Sent with its number, it bends no plate past its present target, whatever commands came in between, as long as the
   server wasn't restarted. Without the number, that only holds until the plate is changed or its target is widened.
 - The step that PLAN asks for is accepted if no other command comes in between. But a proposal needs the bearing
-  closed, and a pass may be refused if its `max_force` is over 8000, even after earlier passes were accepted.
+  closed, and a `heavy` pass may be refused, even after earlier ones were accepted.
+- A `pass` or a `prebend` is never refused for force on its plate, however that has been rolled or retargeted since.
+- A proposal is `heavy` exactly when its `max_force` is over 8000. At any one target, either all of a plate's proposals are
+  `heavy` or none is, and PLAN gives one while the plate is still flat.
 - A proposal presses some point tighter than it has been pressed before, though all of that may spring back. PLAN only
   asks for a reading where its estimate can't yet tell whether the point is past the target.
 - A pre-bend is only proposed once the body is rolled, and with no point past the target. Its arm is the shortest

@@ -94,6 +94,9 @@ pub fn Job.advice(self) -> Advice {
     every point in 0..@plate.bends.size { @plate.force(point, next.rolls) <= next.max_force }
   }
 
+  // Only a heavy pass quotes more than the limit.
+  claim if proposal_in(result) is some(next) { (result is :heavy(_)) == (next.max_force > 8_000) }
+
   // A plate that's overbent anywhere gets no pre-bend, and is never called done.
   claim if result is :prebend(_, _, _) | :done {
     every bend in @plate.bends { @plate.curve_after(bend) <= target }
@@ -121,16 +124,15 @@ pub fn Job.advice(self) -> Advice {
   }
 
   // A proposal is never idle: a pass bends some point further, and a reading settles a doubt.
-  claim if result is :roll(pass) {
+  claim if result is :roll(pass) | :heavy(pass) {
     pass.rolls.span == planner.choose_span(@plate.order)
       and any point in flat..@plate.bends.size - flat { @plate.bends[point] < pass.rolls.bend() }
   }
 
-  // So does a pre-bend, which is at the planner's arm and within the force limit.
+  // So does a pre-bend, which is at the planner's arm.
   claim if result is :prebend(end, arm, next) {
     planner.choose_arm(@plate.order) == arm
       and Rolls.toward(end, arm, next.rolls.depth) == next.rolls
-      and next.max_force <= 8_000
       and any point in 0..@plate.bends.size {
         @is_in_stretch(end, arm, point) and @plate.bends[point] < next.rolls.bend()
       }
@@ -145,7 +147,11 @@ pub fn Job.advice(self) -> Advice {
   proof readings_carry_over(self)
   proof shortfall_is_slight(@plate.order)
   advice = planner.advise(@plate.order, @plate.bends, @estimate, @rolls)
-  proof plate.force_is_bounded(@plate, proposal_in(advice)?.rolls else Rolls.raised(max_span))
+  proof plate.force_is_bounded(
+    @plate,
+    proposal_in(advice)?.rolls else Rolls.raised(max_span),
+    target,
+  )
   advice
 }
 
@@ -176,6 +182,7 @@ pub fn Job.make(edit self, move: Move) {
   }
 
   proof proposals_carry_over(self)
+  proof forces_carry_over(self)
   match move {
     :depth(depth) => @move_to(@position, rolls_at(@rolls.span, depth))
     :span(span) => @move_to(@position, rolls_at(span, @rolls.depth))

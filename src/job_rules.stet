@@ -210,10 +210,25 @@ pub spec fn Job.has_rolled(
     }
 }
 
+// Rule 16: a plate that PLAN ever calls heavy is called that while it's still flat. At that target,
+// it gets no ordinary pass and no pre-bend.
+pub proof fn heavy_from_the_start(fresh: Job, later: Job) {
+  require fresh.is_fresh(later.plate.order)
+
+  claim fresh.advice() is :roll(_) | :heavy(_)
+  claim if proposal_in(later.advice()) is not none {
+    (later.advice() is :heavy(_)) == (fresh.advice() is :heavy(_))
+  }
+
+  prove fresh.plate.bends[1_000] == 0
+
+  planner.no_arm_for_heavy_plate(later.plate.order)
+}
+
 // Whether `advice` says to make this move.
 pub spec fn proposes(advice: Advice, move: Move) -> Bool {
   match advice {
-    :roll(pass) => move == :pass(pass.rolls.span, pass.rolls.depth)
+    :roll(pass) | :heavy(pass) => move == :pass(pass.rolls.span, pass.rolls.depth)
     :prebend(end, arm, proposal) => move == :prebend(end, arm, proposal.rolls.depth)
     :gauge(_) | :raise | :done | :overbent(_) => false
   }
@@ -226,7 +241,7 @@ pub spec fn promises(advice: Advice, move: Move) -> Bool {
 
 pub spec fn proposal_in(advice: Advice) -> Proposal? {
   match advice {
-    :roll(proposal) | :prebend(_, _, proposal) => proposal
+    :roll(proposal) | :heavy(proposal) | :prebend(_, _, proposal) => proposal
     :gauge(_) | :raise | :done | :overbent(_) => none
   }
 }

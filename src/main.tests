@@ -258,7 +258,8 @@ fn proposed_line(plan: Str) -> Text {
     if name is "span" | "end" | "arm" | "depth" | "number" { value } else { none }
   })
 
-  "{field(plan, "next").upper_ascii()} {arguments.join(" ")}"
+  verb = if field(plan, "next") == "prebend" { "PREBEND" } else { "PASS" }
+  "{verb} {arguments.join(" ")}"
 }
 
 fn change_plate(console: Str, load: Str) {
@@ -285,7 +286,7 @@ fn roll_body(console: Str, radius: F64 = 2000.0) {
   for _ in 0..30 {
     plan = send(console, "PLAN")
     match field(plan, "next") {
-      "pass" => {
+      "pass" | "heavy" => {
         expect number(field(plan, "aim")) >= radius
         expect outcome(console, proposed_line(plan)) == "OK"
       }

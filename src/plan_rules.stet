@@ -12,7 +12,7 @@ pub fn stale_move_overbends_nothing(edit state: State, meanwhile: [Command]) -> 
   planned = copy (state.machine.job else return proof_only(true))
   number = PlateNumber.of(state.machine.numbers_used) else return proof_only(false)
   proposed = match planned.advice() {
-    :roll(pass) => Command.numbered_pass(pass.rolls.span, pass.rolls.depth, number)
+    :roll(pass) | :heavy(pass) => Command.numbered_pass(pass.rolls.span, pass.rolls.depth, number)
     :prebend(end, arm, next) => Command.numbered_prebend(end, arm, next.rolls.depth, number)
     :gauge(_) | :raise | :done | :overbent(_) => return proof_only(true)
   }
@@ -34,7 +34,7 @@ pub fn stale_move_overbends_nothing(edit state: State, meanwhile: [Command]) -> 
 }
 
 // Rule 9: the machine accepts the step that PLAN asks for. A pass or a pre-bend needs the bearing
-// to be closed.
+// to be closed, and a heavy pass may be too much for it.
 pub proof fn advice_is_accepted(bender: Machine) {
   claim if bender.job is some(held) {
     match held.advice() {
@@ -46,7 +46,7 @@ pub proof fn advice_is_accepted(bender: Machine) {
       }
       :gauge(point) => accepts(bender, :gauge(point))
       :raise => accepts(bender, :move(:depth(0)))
-      :done | :overbent(_) => true
+      :heavy(_) | :done | :overbent(_) => true
     }
   }
 }

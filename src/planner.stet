@@ -61,12 +61,25 @@ pub fn choose_arm(order: Order) -> Arm? {
   none
 }
 
+// No arm takes less force than the widest span.
+pub proof fn no_arm_for_heavy_plate(order: Order) {
+  claim choose_arm(order) is none or worst_force(order, Rolls.raised(choose_span(order))) <= 8_000
+
+  rolls.wider_takes_less(
+    order,
+    Rolls.raised_toward(:lead, choose_arm(order) else max_arm).beam_span(),
+    Rolls.raised(max_span).beam_span(),
+    steel.worst_springback(order.thickness, order.target()),
+  )
+}
+
 fn worst_force(order: Order, setting: Rolls) -> Int {
   rolls.force(order, setting.beam_span(), steel.worst_springback(order.thickness, order.target()))
 }
 
 pub type Advice =
   | roll(Proposal)
+  | heavy(Proposal)  // A pass that the strongest steel would make too much for the machine.
   | prebend(end: End, arm: Arm, proposal: Proposal)  // The body is rolled, but this end is due.
   | gauge(point: Int)  // No pass would add anything until this point has been measured.
   | raise  // A reading is due, but the gauge would refuse it until the top roll is at depth 0.
@@ -79,8 +92,10 @@ pub fn advise(order: Order, bends: [Curvature], known: Estimate, setting: Rolls)
   spec next = propose(order, known.springback())
   spec margin = rolls.end_margin(next.rolls.span)
   claim match result {
-    :roll(pass) => {
-      pass == next and any point in margin..bends.size - margin { bends[point] < next.rolls.bend() }
+    :roll(pass) | :heavy(pass) => {
+      pass == next
+        and (result is :heavy(_)) == (pass.max_force > 8_000)
+        and any point in margin..bends.size - margin { bends[point] < next.rolls.bend() }
     }
     :gauge(point) => 0 <= point < bends.size and known.verdict(bends[point]) is :unmeasured
     :raise => any bend in bends { known.verdict(bend) is :unmeasured }
@@ -106,7 +121,10 @@ pub fn advise(order: Order, bends: [Curvature], known: Estimate, setting: Rolls)
 
   proposal = propose(order, known.springback())
   slackest = slackest_point(bends, rolls.end_margin(proposal.rolls.span))
-  if bends[slackest] < proposal.rolls.bend() { return :roll(proposal) }
+  if bends[slackest] < proposal.rolls.bend() {
+    return if proposal.max_force > force_limit { :heavy(proposal) } else { :roll(proposal) }
+  }
+
   if known.verdict(bends[slackest]) is :unmeasured { return ask_for_reading(slackest, setting) }
 
   tightest = bends.find_max_by(bend => bend) else panic("a plate has points")

@@ -23,7 +23,7 @@ fn roll_body(edit work: Job) -> List<Int> {
   var depths = List<Int>()
   for _ in 0..200 {
     match work.advice() {
-      :roll(proposal) => {
+      :roll(proposal) | :heavy(proposal) => {
         work.make(:pass(proposal.rolls.span, proposal.rolls.depth))
         depths.push(proposal.rolls.depth.units)
       }
@@ -40,6 +40,7 @@ fn expect_gentle_finish(order: Order, metal: Steel) {
   var work = Job(order, metal)
   depths = follow_advice(edit work) catch :force {
     expect worst_force(order, Rolls.raised(max_span)) > force_limit
+    expect Job(order, metal).advice() is :heavy(_) and work.advice() is :heavy(_)
     return
   }
 
@@ -209,7 +210,8 @@ test "after a change of target at any stage, the advice ends and overbends nothi
 // Takes one step of the advice, if there is one.
 fn take_advice(edit work: Job) {
   match work.advice() {
-    :roll(proposal) => work.make(:pass(proposal.rolls.span, proposal.rolls.depth))
+    :roll(proposal) | :heavy(proposal) =>
+      work.make(:pass(proposal.rolls.span, proposal.rolls.depth))
     :prebend(end, arm, proposal) => work.make(:prebend(end, arm, proposal.rolls.depth))
     :gauge(point) => _ = work.gauge(point)
     :raise => work.make(:depth(0))

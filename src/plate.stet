@@ -55,11 +55,11 @@ pub fn Plate.press(edit self, first: Int, last: Int, bend: Curvature) {
   for point in first..last + 1 { @bends[point] = max(@bends[point], bend) }
 }
 
-// Rolls that don't overbend the plate take no more force than the grade's worst steel would.
-pub proof fn force_is_bounded(plate: Plate, setting: Rolls) {
-  require plate.curve_after(setting.bend()) <= plate.order.target()
+// Rolls that leave no more than `curve` take no more force than the grade's worst steel would.
+pub proof fn force_is_bounded(plate: Plate, setting: Rolls, curve: Curvature) {
+  require plate.curve_after(setting.bend()) <= curve
 
-  spec worst = steel.worst_springback(plate.order.thickness, plate.order.target())
+  spec worst = steel.worst_springback(plate.order.thickness, curve)
   claim every point in 0..plate.bends.size {
     plate.force(point, setting) <= rolls.force(plate.order, setting.beam_span(), worst)
   } by {
@@ -67,7 +67,7 @@ pub proof fn force_is_bounded(plate: Plate, setting: Rolls) {
     spec tightest = max(plate.bends[point], bend)
 
     // Flat plate springs back no more than the worst steel, and curved plate pushes back less.
-    steel.springback_is_bounded(plate.steel, plate.order.thickness, bend, plate.order.target())
+    steel.springback_is_bounded(plate.steel, plate.order.thickness, bend, curve)
     steel.tighter_bend(plate.steel, plate.order.thickness, bend, tightest)
     rolls.force_grows(
       plate.order,

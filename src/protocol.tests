@@ -1,4 +1,4 @@
-import ./planner { Proposal }
+import ./planner { Advice, Proposal }
 import ./replies
 import ./rolls { Rolls }
 import ./units { Curvature }
@@ -71,9 +71,13 @@ test "the numbers in PLAN's reply ask for just the pass that was proposed" (
   number: PlateNumber,
 ) {
   setting = Rolls.bending_up_to(span, bend)
-  reply = replies.advised(:roll(Proposal { rolls: setting, springback: 0, max_force: 1 }), number)
-  ["OK", "next=pass", span_field, depth_field, .., number_field] =
+  proposal = Proposal { rolls: setting, springback: 0, max_force: 1 }
+  (advice, next) =
+    each((Advice.roll(proposal), "next=pass"), (Advice.heavy(proposal), "next=heavy"))
+  reply = replies.advised(advice, number)
+  ["OK", next_field, span_field, depth_field, .., number_field] =
     reply.words().list() else panic("that isn't a proposal")
+  expect next_field == next
   line = "PASS {span_field.trim_prefix("span=")} {depth_field.trim_prefix("depth=")}"
   expect parse(line) == :command(:move(:pass(span, setting.depth)))
   numbered = "{line} {number_field.trim_prefix("number=")}"

@@ -53,6 +53,7 @@ pub fn gauged(reading: Reading) -> Text {
 pub fn advised(advice: Advice, plate_number: Int) -> Text {
   match advice {
     :roll(pass) => "OK next=pass span={pass.rolls.span} {proposed(pass, plate_number)}"
+    :heavy(pass) => "OK next=heavy span={pass.rolls.span} {proposed(pass, plate_number)}"
     :prebend(end, arm, proposal) => {
       "OK next=prebend end={end.name} arm={arm} {proposed(proposal, plate_number)}"
     }

@@ -49,6 +49,21 @@ proof fn proposals_carry_over(job: Job) {
   }
 }
 
+// A proposal's force is bounded by the target that it was proposed for, whatever the plate's bends.
+proof fn forces_carry_over(job: Job) {
+  claim every planned: Job {
+    if planned.has_same_sheet(job) and proposal_in(planned.advice()) is some(next) {
+      every point in 0..job.plate.bends.size {
+        job.plate.force(point, next.rolls) <= next.max_force
+      }
+    }
+  } by {
+    if planned.has_same_sheet(job) and proposal_in(planned.advice()) is some(next) {
+      plate.force_is_bounded(job.plate, next.rolls, planned.plate.order.target())
+    }
+  }
+}
+
 // `force_eases`, for a span and a depth that may or may not be harder than `easy`.
 proof fn eases_from(sheet: Plate, later: Plate, point: Int, easy: Rolls, span: Span, depth: Depth) {
   require later.order == sheet.order, later.steel == sheet.steel
