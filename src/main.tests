@@ -544,6 +544,37 @@ test "a wrong number is refused after range and no_plate, and before the rest" {
   })
 }
 
+test "a proposal from before a restart, or a mistyped depth, is refused despite its number" {
+  with_server(() => {
+    expect outcome("a", "LOAD 31415 3000 30 5000") == "OK"
+    before = (send("a", "STATUS"), send("a", "PLAN"))
+    for request in [
+      "PASS 400 20.000 1",
+      "PASS 400 4.001 1",
+      "PASS 400 450 1",
+      "PREBEND LEAD 50 5.751 1",
+    ] {
+      expect send("a", request) == "ERR too_deep that move would aim tighter than the target"
+    }
+
+    expect outcome("a", "PASS 400 20.000 2") == "wrong_plate"
+    expect (send("a", "STATUS"), send("a", "PLAN")) == before
+    for request in ["PREBEND LEAD 50 5.750 1", "PASS 400 4.000 1", "PASS 400 20"] {
+      expect outcome("a", request) == "OK"
+    }
+  })
+}
+
+test "a numbered pass may allow for just the springback that has been gauged" {
+  with_server(() => {
+    for request in [load_can, "PASS 400 10.000 1"] { expect outcome("a", request) == "OK" }
+    expect outcome("a", "PASS 400 14.403 1") == "too_deep"
+    expect outcome("a", "GAUGE 6283") == "OK"
+    expect outcome("a", "PASS 400 14.404 1") == "too_deep"
+    expect field(send("a", "PASS 400 14.403 1"), "gap") == "251.7"
+  })
+}
+
 test "a pass that races a change of plate never rolls the new one" {
   with_server(() => {
     expect outcome("a", "LOAD 2000 3000 30 1000") == "OK"
