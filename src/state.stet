@@ -102,6 +102,13 @@ fn State.run(edit self, command: Command) -> Text {
   claim if succeeds { has_obeyed(old @machine, @machine, command) }
   claim has_left_the_rest(old @machine, @machine, command)
 
+  // Rule 5, wherever the move's figures came from.
+  claim if command is :numbered_pass(_, _, _) | :numbered_prebend(_, _, _, _) {
+    if old @machine.job is some(before) {
+      @machine.job is some(after) and after.overbends_nothing(before)
+    }
+  }
+
   match command {
     :load(order) => @machine.load(order, Steel.draw(edit @mill))
     :target(radius) => @machine.set_target(radius)
