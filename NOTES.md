@@ -6,9 +6,9 @@
 ## Rules that must always hold
 1. The plate never leaves the rolls: it always lies across both bottom rolls, even partway through a move.
 2. The rolls never bear more than their force limit, even partway through a move.
-3. A refused move changes nothing, and a safe move isn't refused. A pass or a pre-bend whose number is another plate's, or is from before the target was widened, doesn't count as safe.
+3. A refused move changes nothing, and a safe move isn't refused. A pass or a pre-bend whose number is another plate's, or is from before the target was widened, doesn't count as safe. Nor does one with a number that aims tighter than the target.
 4. A proposed pass or pre-bend never aims tighter than the target after estimated springback.
-5. A proposed pass or pre-bend never bends the plate that it was proposed for past the target that it was proposed for, whatever its hidden strength. Sent with its number, it never bends any plate past its present target, whatever other consoles have done since.
+5. A proposed pass or pre-bend never bends the plate that it was proposed for past the target that it was proposed for, whatever its hidden strength. A move that's sent with a number never bends a point past the present target, wherever its figures came from.
 6. The end bearing is never open on a plate unless it's supported and the top roll is at depth 0.
 7. A plate only comes off past the open bearing, while it's supported.
 8. PLAN depends only on the order and its changes of target, the plate's number, the top roll's depth, the bends that were made and the gauge's readings, and never on the hidden steel.
@@ -45,7 +45,8 @@
 - An end is due if any point of that pre-bend's stretch has had less than the pre-bend's own bend. The lead goes before the tail, at any depth of the top roll.
 - `done` ignores the gap, and the ends that the proposed arm can't reach, even if a shorter arm by hand has half curved them. A plate that's too heavy for any arm is done once its body is rolled, and can have 620 mm flats and a gap of 153 mm.
 - GAUGE and SEAM work with the bearing open or closed, and SEAM at any depth. Its peak is never `-0.0`. SUPPORT needs a plate. Asking for the state that the support or the bearing is already in isn't refused for that.
-- PASS's number is refused as `range` unless it's a whole number of 1 or more, of any size. Then comes `no_plate`, then `wrong_plate`, and then PASS's other refusals. PREBEND has the same refusals in the same order and words, and an end other than LEAD or TAIL is `usage`. Only PLAN's `next=pass`, `next=heavy` and `next=prebend` replies show the number.
+- PASS's number is refused as `range` unless it's a whole number of 1 or more, of any size. Then comes `no_plate`, then `wrong_plate`, then `too_deep`, and then PASS's other refusals. So with a number, a bend that's tighter than the top roll is `too_deep`. PREBEND has the same refusals in the same order and words, and an end other than LEAD or TAIL is `usage`. Only PLAN's `next=pass`, `next=heavy` and `next=prebend` replies show the number.
+- `too_deep` compares a move's bend after it's rounded down, as PLAN does. It goes by the aim alone, even if the move would add nothing to the plate.
 - A wider TARGET gives the plate the next number. A tighter one keeps its number, since what was proposed before only falls short.
 - Once the plate numbers have run out, after some 2^56 of them, LOAD and a wider TARGET are refused as `no_numbers`, after their other refusals.
 - LOAD raises the top roll and sets the widest span. UNLOAD frees the support, and leaves the bearing open.

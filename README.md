@@ -9,8 +9,8 @@ that the seam comes out round.
     tmp/main --listen 127.0.0.1:7000 --seed 1
 
 `--seed` is optional, and repeats the same plates on every run. All consoles share one machine, there's
-no sign-in, and nothing is saved. So plate numbers begin again at 1 when the server does, and can't guard
-a move that was proposed before a restart: after reconnecting, ask PLAN again.
+no sign-in, and nothing is saved. So plate numbers begin again at 1 when the server does. A numbered move
+from before a restart may then be accepted, though never if it's too deep: after reconnecting, ask PLAN again.
 
 ## Rolling a section
 Connect with any line-based client, such as `nc 127.0.0.1 7000`. Here `>` marks what you send, and `…`
@@ -78,7 +78,7 @@ which may have three decimals. Forces are in kN. A point of the plate is its dis
 | `DEPTH mm` | Sets how far the top roll presses down, 0–450. At 0 it just touches flat plate. |
 | `SPAN mm` | Sets the distance between the bottom rolls, 400–1200. Narrower leaves shorter flats, and takes more force. |
 | `FEED mm` | Feeds the plate through the rolls, or back if it's negative. |
-| `PASS span depth [number]` | Raises the top roll, goes to the nearer end, rolls to the other end at that setting, and raises it again. With a number that isn't the one that the plate has now, it's refused as `wrong_plate`. With none, it's a pass by hand, on whatever plate is in. |
+| `PASS span depth [number]` | Raises the top roll, goes to the nearer end, rolls to the other end at that setting, and raises it again. With a number that isn't the one that the plate has now, it's refused as `wrong_plate`. With the right one, it's refused as `too_deep` if it would aim tighter than the target, after the springback that PLAN now estimates. With none, it's a pass by hand, on whatever plate is in, and may be as deep as you like. |
 | `PREBEND end arm depth [number]` | Curves the `LEAD` or `TAIL` end, with the top roll `arm` (40–600) from the bottom roll nearer that end, at a span of 1200. It raises the top roll, goes to that end, and rolls the points that are `arm` + 20 to 620 from it. It leaves the top roll raised and back in the middle, the span at 1200, and the position 620 from that end. A shorter arm leaves a shorter flat, and takes more force. `depth`, `number` and the refusals are as for PASS. |
 | `GAUGE point` | With the top roll at depth 0, gives a point's permanent `radius`, the radius it was `bent_to`, and the percentage of that bend lost to `springback`. |
 | `PLAN` | Proposes the next step, and changes nothing. |
@@ -120,7 +120,9 @@ These hold for every plate and every hidden strength, with force and curve as th
 - The force is never over 8000 kN: at rest, at any point that a move rolls, or while the rolls travel between settings.
 - With a plate in and the bearing closed, a move without a number is refused only if it would break one of those
   rules, or bend the plate tighter than the top roll's own 400 mm radius.
-- A PASS or a PREBEND with the plate's present number follows the same rules as one without. With any other, it's refused.
+- A PASS or a PREBEND with a number is refused if that isn't the plate's present number, or if it aims tighter than the
+  target after estimated springback. Otherwise it follows the same rules as one without.
+- A move with a number never bends a point past the present target, wherever its figures came from.
 - An accepted DEPTH, SPAN, FEED, PASS or PREBEND leaves the rolls where the table above says. It bends just the
   points that it rolls, at the setting that was sent.
 
@@ -129,8 +131,7 @@ These hold for every plate and every hidden strength, with force and curve as th
 A proposal is a step that PLAN gives as `pass`, `heavy` or `prebend`.
 - A proposal never aims tighter than the target after estimated springback.
 - Rolling it takes no point of the real plate past the target, and no more force than its `max_force`.
-- Sent with its number, it bends no plate past its present target, whatever commands came in between, as long as the
-  server wasn't restarted. Without the number, that only holds until the plate is changed or its target is widened.
+- Even without its number, it bends no point past the target, until the plate is changed or its target is widened.
 - The step that PLAN asks for is accepted if no other command comes in between. But a proposal needs the bearing
   closed, and a `heavy` pass may be refused, even after earlier ones were accepted.
 - A `pass` or a `prebend` is never refused for force on its plate, however that has been rolled or retargeted since.

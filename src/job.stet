@@ -162,6 +162,27 @@ pub type Move =
   | pass(span: Span, depth: Depth)
   | prebend(end: End, arm: Arm, depth: Depth)
 
+// Whether a move would aim tighter than the target, after the springback that PLAN estimates.
+pub fn Job.is_too_deep(self, move: Move) -> Bool {
+  claim result == not @aims_within_target(move)
+
+  // The estimate is never too high, so the real plate curves no more than a move aims to.
+  claim result or @plate.curve_after(@bend_in(move)) * @plate.order.radius <= 1_000_000_000
+
+  proof readings_carry_over(self)
+  setting = match move {
+    :depth(depth) => Rolls.at(@rolls.span, depth)
+    :span(span) => Rolls.at(span, @rolls.depth)
+    :feed(_) => @rolls
+    :pass(span, depth) => Rolls.at(span, depth)
+    :prebend(end, arm, depth) => Rolls.toward(end, arm, depth)
+  }
+
+  // No springback makes up for a bend that's tighter than the top roll.
+  bend = setting?.bend() else return true
+  bend - @estimate.springback() > @plate.order.target()
+}
+
 pub fn Job.make(edit self, move: Move) {
   // Rules 1 to 3: a move is made exactly when it's safe all the way.
   claim succeeds == (old self).is_safe(move)

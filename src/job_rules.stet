@@ -58,6 +58,21 @@ pub spec fn Job.is_safe(self, move: Move) -> Bool {
   }
 }
 
+// The bend that a move rolls the plate to, which may be tighter than the machine allows.
+pub spec fn Job.bend_in(self, move: Move) -> Int {
+  match move {
+    :depth(depth) => 8_000_000 * depth.units / (@rolls.span * @rolls.span)
+    :span(span) => 8_000_000 * @rolls.depth.units / (span * span)
+    :feed(_) => 8_000_000 * @rolls.depth.units / (@rolls.span * @rolls.span)
+    :pass(span, depth) => 8_000_000 * depth.units / (span * span)
+    :prebend(_, arm, depth) => 2_000_000 * depth.units / (arm * (1_200 - arm))
+  }
+}
+
+pub spec fn Job.aims_within_target(self, move: Move) -> Bool {
+  (@bend_in(move) - @estimate.springback()) * @plate.order.radius <= 1_000_000_000
+}
+
 // A point's distance from one end. The same sum gives the point that's at a distance.
 pub spec fn Job.from_end(self, end: End, point: Int) -> Int {
   if end is :lead { point } else { @plate.order.length - point }

@@ -135,11 +135,12 @@ pub fn Machine.make(edit self, move: Move) {
   current.make(move)
 }
 
-// Makes a move only if it's meant for the plate that's in the machine, at a target no tighter than
-// its present one.
+// Makes a move only if it's meant for the plate that's in the machine, and suits its target. The
+// number alone can't show that, since numbers begin again at a restart and depths get mistyped.
 pub fn Machine.make_numbered(edit self, move: Move, number: PlateNumber) {
   if @job is none { fail Refusal.no_plate }
   if number != @numbers_used { fail Refusal.wrong_plate }
+  if @current().is_too_deep(move) { fail Refusal.too_deep }
   @make(move)
 }
 

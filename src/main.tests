@@ -245,9 +245,14 @@ test "PREBEND has PASS's refusals, in PASS's order" {
       expect outcome("a", "PREBEND LEAD 40 60 {other}") == "wrong_plate"
     }
 
-    expect outcome("a", "PREBEND LEAD 40 60 1") == "bearing_open"
+    expect outcome("a", "PREBEND LEAD 40 60 1") == "too_deep"
+    for rest in ["11.6 1", "60"] {
+      expect outcome("a", "PREBEND LEAD 40 {rest}") == "bearing_open"
+    }
+
     expect outcome("a", "BEARING CLOSE") == "OK"
-    expect outcome("a", "PREBEND LEAD 40 60 1") == "too_tight"
+    expect outcome("a", "PREBEND LEAD 40 60") == "too_tight"
+    expect outcome("a", "PREBEND LEAD 40 11.6 1") == "force"
   })
 }
 
@@ -535,9 +540,11 @@ test "a wrong number is refused after range and no_plate, and before the rest" {
 
     expect outcome("a", load_can) == "OK"
     expect outcome("a", "PASS 400 60 2") == "wrong_plate"
-    expect outcome("a", "PASS 400 60 1") == "too_tight"
+    expect outcome("a", "PASS 400 60 1") == "too_deep"
+    expect outcome("a", "PASS 400 60") == "too_tight"
     for request in ["SUPPORT ON", "BEARING OPEN"] { expect outcome("a", request) == "OK" }
     expect outcome("a", "PASS 400 10 2") == "wrong_plate"
+    expect outcome("a", "PASS 400 10.001 1") == "too_deep"
     expect outcome("a", "PASS 400 10 1") == "bearing_open"
     expect outcome("a", "UNLOAD") == "OK"
     for number in [1, 2] { expect outcome("a", "PASS 400 10 {number}") == "no_plate" }

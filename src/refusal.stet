@@ -8,6 +8,7 @@ pub table Refusal | explanation: Str {
   no_numbers      | "the plate numbers have run out"
   no_plate        | "there's no plate in the machine"
   wrong_plate     | "that pass is for another plate"
+  too_deep        | "that move would aim tighter than the target"
   run_out         | "the plate would leave the rolls"
   force           | "the rolls would exceed their force limit"
   too_tight       | "the plate would be bent tighter than the top roll"

@@ -4,6 +4,7 @@ part plan_rules, privacy
 
 import random
 import shared_state { SharedState }
+import ./job { Move }
 import ./machine { Machine }
 import ./protocol { Command, Query, Request }
 import ./replies
@@ -50,11 +51,9 @@ spec fn accepts(bender: Machine, command: Command) -> Bool {
         and (radius <= held.plate.order.radius or has_a_number)
     }
     :move(move) => is_closed and held.is_safe(move)
-    :numbered_pass(span, depth, number) => {
-      number == bender.numbers_used and is_closed and held.is_safe(:pass(span, depth))
-    }
+    :numbered_pass(span, depth, number) => { accepts_numbered(bender, :pass(span, depth), number) }
     :numbered_prebend(end, arm, depth, number) => {
-      number == bender.numbers_used and is_closed and held.is_safe(:prebend(end, arm, depth))
+      accepts_numbered(bender, :prebend(end, arm, depth), number)
     }
     :gauge(point) => held.can_gauge(point)
     :support(support) => is_closed or support is :on
@@ -62,6 +61,14 @@ spec fn accepts(bender: Machine, command: Command) -> Bool {
     :close_bearing => true
     :unload => not is_closed
   }
+}
+
+spec fn accepts_numbered(bender: Machine, move: Move, number: Int) -> Bool {
+  bender.job is some(held)
+    and number == bender.numbers_used
+    and held.aims_within_target(move)
+    and bender.bearing is :closed
+    and held.is_safe(move)
 }
 
 spec fn has_obeyed(before: Machine, after: Machine, command: Command) -> Bool {
