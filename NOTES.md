@@ -20,6 +20,7 @@
 14. A plate is never longer than the circle of its target radius.
 15. A step that PLAN gives as `pass` or `prebend` is never refused for force on that plate, whatever has been done to it since.
 16. A plate that PLAN calls `heavy` at some target is called that before its first bend at that target.
+17. A proposal that was made since the server started is never `too_deep` while its number is good.
 
 ## Other rules
 - There's no lockout between consoles, so whoever can reach the port can drive the machine.

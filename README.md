@@ -132,8 +132,9 @@ A proposal is a step that PLAN gives as `pass`, `heavy` or `prebend`.
 - A proposal never aims tighter than the target after estimated springback.
 - Rolling it takes no point of the real plate past the target, and no more force than its `max_force`.
 - Even without its number, it bends no point past the target, until the plate is changed or its target is widened.
-- The step that PLAN asks for is accepted if no other command comes in between. But a proposal needs the bearing
-  closed, and a `heavy` pass may be refused, even after earlier ones were accepted.
+- While its number is good and the server hasn't been restarted, it's never `too_deep`, whatever commands came in between.
+  With the bearing closed it's accepted, except that a `heavy` pass may be refused, even after earlier ones were accepted.
+- The GAUGE or the `DEPTH 0` that PLAN asks for is accepted if no other command comes in between.
 - A `pass` or a `prebend` is never refused for force on its plate, however that has been rolled or retargeted since.
 - A proposal is `heavy` exactly when its `max_force` is over 8000. At any one target, either all of a plate's proposals are
   `heavy` or none is, and PLAN gives one while the plate is still flat.

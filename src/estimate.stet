@@ -1,5 +1,5 @@
 // What the gauge has taught the controller about one plate.
-import ./units { curvature_scale, max_radius, max_springback, Curvature, Springback }
+import ./units { curvature_scale, max_radius, max_springback, Curvature, Radius, Springback }
 
 // The controller knows how far it bent a point, and the gauge says how much of that stayed.
 pub data Reading { bend: Curvature, curve: Curvature } where 0 <= bend - curve <= max_springback
@@ -11,6 +11,10 @@ fn Reading.whole_radius(self) -> Int {
   if @curve == 0 { max_radius } else { min(curvature_scale / @curve, max_radius) }
 }
 
+spec fn Reading.stands_in_for(self, other: Reading) -> Bool {
+  @whole_radius() == other.whole_radius() and @bend >= other.bend
+}
+
 pub type Estimate {
   // The reading with the tightest bend that didn't go past the target.
   pub readonly best: Reading = Reading { bend: 0, curve: 0 },
@@ -20,28 +24,49 @@ pub type Estimate {
   // so only that is kept, and no amount of gauging makes this longer than 10,000.
   pub readonly readings: List<Reading> = [],
 }
+  // The best reading isn't lost.
+  claim @best.bend == 0 or any kept in @readings { kept.stands_in_for(@best) }
 
 pub fn Estimate.new() -> Estimate { Estimate {} }
 
 pub fn Estimate.learn(edit self, reading: Reading, target: Curvature) {
-  @judge(reading, target)
   match @readings.find_where(kept => kept.whole_radius() == reading.whole_radius()) {
     none => @readings.push(reading)
     some(at) => if reading.bend > @readings[at].bend { @readings[at] = reading }
   }
+
+  @judge(reading, target)
 }
 
 // What the same readings say about another target.
 pub fn Estimate.for_target(take self, target: Curvature) -> Estimate {
-  var estimate = Estimate()
-  for reading in @readings { estimate.judge(reading, target) }
+  claim every reading in @readings { reading.curve > target or reading.bend <= result.best.bend }
 
-  Estimate { ..estimate, readings: @readings }
+  var estimate = Estimate { readings: @readings }
+  for at in 0..estimate.readings.size { estimate.judge(estimate.readings[at], target) }
+
+  estimate
+}
+
+// If the best reading isn't past this radius, nor is the one that's kept for it.
+pub proof fn best_is_kept(known: Estimate, radius: Radius) {
+  spec target = curvature_scale / radius
+
+  require known.best.curve <= target
+
+  claim known.best.bend == 0
+    or any kept in known.readings { kept.curve <= target and kept.bend >= known.best.bend }
+
+  prove every reading: Reading {
+    (reading.curve <= target) == (reading.whole_radius() >= radius)
+  }
 }
 
 // Springback grows with the bend. So a reading from short of the target can only underestimate
 // what's to come, which is safe, and one from past it would lead to more overbending.
 fn Estimate.judge(edit self, reading: Reading, target: Curvature) {
+  proved require any kept in @readings { kept.stands_in_for(reading) }
+
   if reading.curve > target {
     @overbend = min(@overbend else reading.bend, reading.bend)
   } else if reading.bend > @best.bend {

@@ -49,7 +49,11 @@ pub fn Job.set_target(edit self, radius: Radius) {
   claim @is_retargeted(old self, radius)
   claim if radius == old @plate.order.radius { identical(self, old self) }
 
+  // A tighter target unlearns nothing.
+  claim if radius <= old @plate.order.radius { @estimate.best.bend >= old @estimate.best.bend }
+
   if radius == @plate.order.radius { return }
+  proof estimate.best_is_kept(@estimate, min(radius, @plate.order.radius))
   @plate.set_target(radius)
   @estimate = @estimate.for_target(@plate.order.target())
 }

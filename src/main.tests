@@ -826,6 +826,23 @@ test "a proposal outlives a tighter target, and no number is used twice" {
   })
 }
 
+test "no proposal becomes too deep after more readings and tighter targets" {
+  with_server(() => {
+    expect outcome("a", "LOAD 2000 3000 30 2200") == "OK"
+    var earlier = List<Text>()
+    for radius in [2_200, 2_199, 2_000, 1_000] {
+      expect outcome("b", "TARGET {radius}") == "OK"
+      for line in earlier { expect outcome("a", line) == "OK" }
+
+      for _ in 0..2 {
+        proposed = proposed_line(send("a", "PLAN"))
+        for request in [proposed, "GAUGE 1000"] { expect outcome("a", request) == "OK" }
+        earlier.push(proposed)
+      }
+    }
+  })
+}
+
 test "a pass that races a wider target is only made before it" {
   with_server(() => {
     expect outcome("a", "LOAD 2000 3000 30 1000") == "OK"

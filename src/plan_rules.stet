@@ -2,35 +2,34 @@
 // this code. `stet prove` proves it.
 part of state
 
-import ./units { PlateNumber }
-
-// Rule 5. `meanwhile` is whatever the consoles do between PLAN and its move, on any plates.
-pub fn stale_move_overbends_nothing(edit state: State, meanwhile: [Command]) -> ProofOnly<Bool>
-    fails nothing {
+// Rule 17. `meanwhile` is whatever the consoles do between PLAN and its move, on any plates. While
+// the number is good, only the open bearing can stop that move, or the force if it was heavy.
+pub fn proposal_lasts_as_long_as_its_number(
+  edit state: State,
+  meanwhile: [Command],
+  move: Move,
+) -> ProofOnly<Bool> fails nothing {
   claim result
 
   planned = copy (state.machine.job else return proof_only(true))
-  number = PlateNumber.of(state.machine.numbers_used) else return proof_only(false)
-  proposed = match planned.advice() {
-    :roll(pass) | :heavy(pass) => Command.numbered_pass(pass.rolls.span, pass.rolls.depth, number)
-    :prebend(end, arm, next) => Command.numbered_prebend(end, arm, next.rolls.depth, number)
-    :gauge(_) | :raise | :done | :overbent(_) => return proof_only(true)
-  }
-
+  number = state.machine.numbers_used
   for command in meanwhile {
     // The number never comes round again, so whichever plate has it is the one that was planned
-    // for, and its target is no wider.
+    // for. Its target is no wider, and its best reading is no slighter.
     invariant state.machine.numbers_used >= number
     invariant if state.machine.numbers_used == number and state.machine.job is some(held) {
-      planned.can_plan_for(held)
+      planned.can_plan_for(held) and held.estimate.best.bend >= planned.estimate.best.bend
     }
 
     _ = state.run(command) catch _ { continue }
   }
 
-  before = copy (state.machine.job else return proof_only(true))
-  _ = state.run(proposed) catch _ { "" }
-  proof_only(state.machine.job is some(after) and after.overbends_nothing(before))
+  held = state.machine.job else return proof_only(true)
+  if state.machine.numbers_used != number { return proof_only(true) }
+  proof job.proposal_stays_good(planned, held, move)
+  spec is_too_deep = job.proposes(planned.advice(), move) and not held.aims_within_target(move)
+  spec is_owed = job.promises(planned.advice(), move) and state.machine.bearing is :closed
+  proof_only(not is_too_deep and (not is_owed or accepts_numbered(state.machine, move, number)))
 }
 
 // Rule 9: the machine accepts the step that PLAN asks for. A pass or a pre-bend needs the bearing

@@ -64,6 +64,30 @@ proof fn forces_carry_over(job: Job) {
   }
 }
 
+// A tighter reading shows no less springback, so a proposal aims no tighter than it did.
+pub proof fn proposal_stays_good(planned: Job, later: Job, move: Move) {
+  require planned.can_plan_for(later), later.estimate.best.bend >= planned.estimate.best.bend
+
+  claim if proposes(planned.advice(), move) { later.aims_within_target(move) }
+  claim if promises(planned.advice(), move) { later.is_safe(move) }
+
+  steel.tighter_bend(
+    later.plate.steel, later.plate.order.thickness, planned.estimate.best.bend,
+    later.estimate.best.bend,
+  )
+  prove later.estimate.springback() >= planned.estimate.springback()
+  prove if proposes(planned.advice(), move) and proposal_in(planned.advice()) is some(next) {
+    later.bend_in(move) == next.rolls.bend()
+  }
+
+  prove planned.plate.order.target() <= later.plate.order.target()
+  prove if proposes(planned.advice(), move) {
+    later.bend_in(move) - later.estimate.springback() <= later.plate.order.target()
+  }
+
+  forces_carry_over(later)
+}
+
 // `force_eases`, for a span and a depth that may or may not be harder than `easy`.
 proof fn eases_from(sheet: Plate, later: Plate, point: Int, easy: Rolls, span: Span, depth: Depth) {
   require later.order == sheet.order, later.steel == sheet.steel
