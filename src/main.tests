@@ -288,20 +288,30 @@ fn follow_plan(console: Str, radius: F64 = 2000.0) {
 
 // Follows PLAN for as long as it asks for a pass or a reading.
 fn roll_body(console: Str, radius: F64 = 2000.0) {
+  _ = take_steps(console, radius, until: "prebend")
+}
+
+// Sends each step that PLAN gives, until it says `until` or gives none, and returns what was sent.
+fn take_steps(console: Str, radius: F64 = 2000.0, until: Str = "done") -> List<Text> {
+  var sent = List<Text>()
   for _ in 0..30 {
     plan = send(console, "PLAN")
-    match field(plan, "next") {
-      "pass" | "heavy" => {
+    next = field(plan, "next")
+    if next == until or next is "done" | "overbent" { return sent }
+    line: Text = match next {
+      "gauge" => "GAUGE {field(plan, "point")}"
+      "raise" => "DEPTH 0"
+      else => {
         expect number(field(plan, "aim")) >= radius
-        expect outcome(console, proposed_line(plan)) == "OK"
+        proposed_line(plan)
       }
-      "gauge" => expect outcome(console, "GAUGE {field(plan, "point")}") == "OK"
-      "raise" => expect outcome(console, "DEPTH 0") == "OK"
-      else => return
     }
+
+    expect outcome(console, line) == "OK"
+    sent.push(line)
   }
 
-  panic("the passes never end")
+  panic("the steps never end")
 }
 
 test "the first proposal allows for no springback, and a reading deepens the next" {
@@ -408,6 +418,39 @@ test "an overbent plate gets no pre-bend" {
     roll_body("a", radius: 1000.0)
     expect send("a", "PLAN") == "OK next=overbent point=60"
     expect send("a", "SEAM") == "OK peak=-19.7"
+  })
+}
+
+test "a can with one tight point still gets its pre-bends" {
+  with_server(() => {
+    for request in [load_can, "SPAN 400", "DEPTH 15", "DEPTH 0"] {
+      expect outcome("a", request) == "OK"
+    }
+
+    steps = take_steps("a")
+    expect steps.last_items(2) == ["PREBEND lead 50 20.993 1", "PREBEND tail 50 20.993 1"]
+    expect send("a", "PLAN") == "OK next=overbent point=620"
+    expect_fields(send("a", "STATUS"), "lead_flat=70 tail_flat=70 gap=0.9")
+    expect send("a", "SEAM") == "OK peak=4.0"
+  })
+}
+
+test "when the whole body is too tight, the ends show the springback" {
+  with_server(() => {
+    for request in [load_can, "PASS 400 14.606", "GAUGE 6283"] {
+      expect outcome("a", request) == "OK"
+    }
+
+    expect send("a", "PLAN")
+      == "OK next=prebend end=lead arm=50 depth=14.375 bent_to=2000.0 springback=0.00 aim=2000.0 "
+        + "max_force=7660 number=1"
+    expect not take_steps("a").any(line => line.starts_with("PASS"))
+    expect send("a", "PLAN") == "OK next=overbent point=220"
+    expect_fields(send("a", "STATUS"), "lead_flat=70 tail_flat=70 gap=-1.5")
+    expect send("a", "SEAM") == "OK peak=3.9"
+    for (point, radius) in [(70, "2000.1"), (12_496, "2000.1"), (6_283, "1999.7")] {
+      expect field(send("a", "GAUGE {point}"), "radius") == radius
+    }
   })
 }
 
