@@ -113,8 +113,9 @@ pub fn Job.advice(self) -> Advice {
     every point in flat..@plate.bends.size - flat { @plate.curve_at(point) >= target - 50 }
   }
 
-  // A plate that's done is within 0.1% of its radius, everywhere that the planner's arm can reach.
-  claim if result is :done and planner.choose_arm(@plate.order) is some(arm) {
+  // Rule 18. When the plan ends, no radius is over the target by more than 0.1%, anywhere that the
+  // planner's arm can reach.
+  claim if result is :done | :overbent(_) and planner.choose_arm(@plate.order) is some(arm) {
     every point in arm + 20..@plate.bends.size - arm - 20 {
       1_001 * @plate.order.radius * @plate.curve_at(point) >= 1_000 * 1_000_000_000
     }

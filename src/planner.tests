@@ -36,6 +36,16 @@ fn roll_body(edit work: Job) -> List<Int> {
   panic("the advice never ends")
 }
 
+// However the plan ended, nothing that its arm can reach is more than 0.1% too wide.
+fn expect_finished_ends(work: Job) {
+  order = work.plate.order
+  reach = (choose_arm(order) else 600) + 20
+  curves = work.plate.curves()
+  expect curves[reach..=order.length - reach].all(
+    curve => 1e9 / F64(curve) / F64(order.radius) <= 1.001
+  )
+}
+
 fn expect_gentle_finish(order: Order, metal: Steel) {
   var work = Job(order, metal)
   depths = follow_advice(edit work) catch :force {
@@ -172,6 +182,7 @@ test "after any work by hand, the advice ends and overbends nothing" (
   after = work.plate.curves()
   expect every point, curve in after { curve <= max(before[point], 500_000) }
   expect (work.advice() is :done) == before.all(curve => curve <= 500_000)
+  expect_finished_ends(work)
 }
 
 // Drawn moves seldom roll the whole plate, which is what leads straight to a reading.
@@ -188,6 +199,7 @@ test "the advice ends wherever the top roll was left after rolling it all by han
 
   _ = follow_advice(edit work)
   expect work.advice() is :done | :overbent(_)
+  expect_finished_ends(work)
 }
 
 test "after a change of target at any stage, the advice ends and overbends nothing" (
@@ -205,6 +217,7 @@ test "after a change of target at any stage, the advice ends and overbends nothi
   after = work.plate.curves()
   expect every point, curve in after { curve == before[point] or curve * second <= 1_000_000_000 }
   expect (work.advice() is :done) == before.all(curve => curve * second <= 1_000_000_000)
+  expect_finished_ends(work)
 }
 
 // Takes one step of the advice, if there is one.
