@@ -21,6 +21,7 @@
 15. A step that PLAN gives as `pass` or `prebend` is never refused for force on that plate, whatever has been done to it since.
 16. A plate that PLAN calls `heavy` at some target is called that before its first bend at that target.
 17. A proposal that was made since the server started is never `too_deep` while its number is good.
+18. PLAN never says `done` or `overbent` while an end still needs a pre-bend that the machine can safely make.
 
 ## Other rules
 - There's no lockout between consoles, so whoever can reach the port can drive the machine.
@@ -41,10 +42,11 @@
 - A tighter TARGET can turn PLAN's `pass` into `heavy`, even on a plate that's partly rolled. A `heavy` pass is a proposal like any other, apart from rule 15.
 - A proposed pass's span is the narrowest multiple of 10 mm whose `max_force` is within the limit, or else the widest. `max_force` takes the strongest steel to yield right through, so the span can be some 50 mm wider than that steel needs.
 - A pre-bend bends to 2 × depth / (arm × (1200 − arm)), rounded down as a pass's bend is. It takes the force of a pass to that bend at a span of arm × (1200 − arm) / 300, unrounded.
-- The body is rolled when one more micrometer of depth would aim past the target. Only then, and only if no point is overbent or needs a reading, does PLAN see to the ends.
+- The body is rolled when one more micrometer of depth would aim past the target. Only then, and only if the tightest point needs no reading, does PLAN see to the ends.
 - A proposed pre-bend's arm is the shortest multiple of 10 mm whose `max_force` is within the limit. Its depth is the deepest that bends no tighter than the pass that PLAN would propose, comparing both bends after they're rounded.
 - An end is due if any point of that pre-bend's stretch has had less than the pre-bend's own bend. The lead goes before the tail, at any depth of the top roll.
-- `done` ignores the gap, and the ends that the proposed arm can't reach, even if a shorter arm by hand has half curved them. A plate that's too heavy for any arm is done once its body is rolled, and can have 620 mm flats and a gap of 153 mm.
+- On an overbent plate, PLAN asks for a reading of an end's least bent point after its pre-bend, unless a reading within the target has been taken at that bend or a tighter one, or a reading past the target shows that the end has reached it. The lead is pre-bent and gauged until it's finished, and then the tail.
+- `done` and `overbent` ignore the gap, and the ends that the proposed arm can't reach, even if a shorter arm by hand has half curved them. A plate that's too heavy for any arm is done once its body is rolled, and can have 620 mm flats and a gap of 153 mm.
 - GAUGE and SEAM work with the bearing open or closed, and SEAM at any depth. Its peak is never `-0.0`. SUPPORT needs a plate. Asking for the state that the support or the bearing is already in isn't refused for that.
 - PASS's number is refused as `range` unless it's a whole number of 1 or more, of any size. Then comes `no_plate`, then `wrong_plate`, then `too_deep`, and then PASS's other refusals. So with a number, a bend that's tighter than the top roll is `too_deep`. PREBEND has the same refusals in the same order and words, and an end other than LEAD or TAIL is `usage`. Only PLAN's `next=pass`, `next=heavy` and `next=prebend` replies show the number.
 - `too_deep` compares a move's bend after it's rounded down, as PLAN does. It goes by the aim alone, even if the move would add nothing to the plate.

@@ -100,13 +100,14 @@ PLAN's `next` is one of these:
 - `heavy`: a pass with the same fields, whose `max_force` is over 8000. You may still send it, but the steel is hidden, so
   this pass or a later one may be refused as `force`. Such a plate may be stuck half rolled, and gets no pre-bends.
 - `prebend`: send PREBEND with its `end`, `arm`, `depth` and `number`. The body is rolled, and that end isn't yet. The other
-  fields are a pass's, and `max_force` is never over 8000.
+  fields are a pass's, and `max_force` is never over 8000. If the body is too tight to show the springback, PLAN has an end
+  gauged and pre-bent again, until it's as close to the target as for `done`.
 - `gauge`: send GAUGE with its `point`.
 - `raise`: send `DEPTH 0`. A reading is due, and the top roll is down.
 - `done`: the plate is at its target, apart from the ends that the shortest safe arm can't reach. Plate that's too heavy
   for any arm gets no pre-bend. Long flats can still leave a wide gap.
-- `overbent`: nothing is left to roll, but `point` was rolled too tight, by hand or for an earlier target. The plate gets
-  no pre-bend, but can be finished at a tighter TARGET.
+- `overbent`: nothing is left to roll or pre-bend, but `point` was rolled too tight, by hand or for an earlier target. There's
+  no tolerance. A tighter TARGET only helps a plate that's short enough for it, so not one that's cut to its full circle.
 
 A refusal is `ERR name explanation`, and src/refusal.stet lists them. The server hangs up after a line that
 isn't a command (`unknown`) or is over 256 bytes (`too_long`), when it's full (`busy`), and after 30 minutes of silence.
@@ -140,14 +141,14 @@ A proposal is a step that PLAN gives as `pass`, `heavy` or `prebend`.
   `heavy` or none is, and PLAN gives one while the plate is still flat.
 - A proposal presses some point tighter than it has been pressed before, though all of that may spring back. PLAN only
   asks for a reading where its estimate can't yet tell whether the point is past the target.
-- A pre-bend is only proposed once the body is rolled, and with no point past the target. Its arm is the shortest
+- A pre-bend is only proposed once the body is rolled. Its arm is the shortest
   multiple of 10 whose `max_force` is 8000 or less, and its depth is the deepest that bends no tighter than the
   pass would. The tail is only proposed when the lead needs none.
 - `done` means that no point is tighter than the target, and that the body is within 0.06% of the target radius. The
   body is all but half the proposed span plus 20 mm at each end. If any arm's `max_force` is within the limit, all
   but the shortest such arm plus 20 mm at each end is within 0.1%. `done` promises nothing about the gap.
 - `overbent` names the tightest point, which really is past the target. No point of the body has a radius more than
-  0.06% over the target.
+  0.06% over the target, and no point that the shortest safe arm can reach has one more than 0.1% over it.
 - PLAN says `raise` only when the top roll is down, and in place of a reading. Its other answers don't depend on the depth.
 - PLAN learns about the hidden steel only from GAUGE's readings. Apart from those, its reply depends only on the plate's
   size, targets and number, the top roll's depth and the bends that were made. Other replies do show how the real plate
@@ -182,7 +183,7 @@ shows the right words and figures, is only tested. The proofs take one request a
 - That the gap is negative on a plate that crosses itself, and never on one that's nowhere tighter than its target.
 - That following the plan comes to an end, by ever gentler passes, unless one is refused for force, and that the
   estimate uses the best reading.
-- That the plan also comes to an end after TARGET, and that earlier readings still count then.
+- That the plan also comes to an end after TARGET, and on an overbent plate, and that earlier readings still count after TARGET.
 - That `max_force`, and so the proposed span or arm, isn't needlessly large on a few sample plates, and that each plate gets a steel of its own.
 - That each line is parsed into the right request, and that the numbers in PLAN's reply ask for the move that was proposed, on its plate.
 - The wording of the replies, including which refusal is given.

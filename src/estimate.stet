@@ -18,8 +18,8 @@ spec fn Reading.stands_in_for(self, other: Reading) -> Bool {
 pub type Estimate {
   // The reading with the tightest bend that didn't go past the target.
   pub readonly best: Reading = Reading { bend: 0, curve: 0 },
-  // The slightest bend that did.
-  pub readonly overbend: Curvature? = none,
+  // The one with the slightest bend that did.
+  pub readonly overbend: Reading? = none,
   // What a new target is judged by. Only the tightest of each whole radius could ever be the best,
   // so only that is kept, and no amount of gauging makes this longer than 10,000.
   pub readonly readings: List<Reading> = [],
@@ -68,7 +68,7 @@ fn Estimate.judge(edit self, reading: Reading, target: Curvature) {
   proved require any kept in @readings { kept.stands_in_for(reading) }
 
   if reading.curve > target {
-    @overbend = min(@overbend else reading.bend, reading.bend)
+    if reading.bend <= (@overbend else reading).bend { @overbend = reading }
   } else if reading.bend > @best.bend {
     @best = reading
   }
@@ -76,12 +76,15 @@ fn Estimate.judge(edit self, reading: Reading, target: Curvature) {
 
 pub fn Estimate.springback(self) -> Springback { @best.springback() }
 
+// No bend that stays within the target springs back more than this.
+pub fn Estimate.most_springback(self) -> Springback { @overbend?.springback() else max_springback }
+
 pub type Verdict = within_target | past_target | unmeasured
 
 // What the readings say about a point that has had this bend.
 pub fn Estimate.verdict(self, bend: Curvature) -> Verdict {
   if bend <= @best.bend { return :within_target }
-  if @overbend is some(least) and bend >= least { :past_target } else { :unmeasured }
+  if @overbend is some(least) and bend >= least.bend { :past_target } else { :unmeasured }
 }
 
 test "the estimate is from the tightest reading within the target, in any order" {
@@ -93,6 +96,7 @@ test "the estimate is from the tightest reading within the target, in any order"
   for (bend, curve) in readings { estimate.learn(Reading { bend, curve }, 500) }
 
   expect estimate.best == Reading { bend: 660, curve: 500 } and estimate.springback() == 160
+  expect estimate.most_springback() == 175
   expect estimate.verdict(660) == :within_target
   expect estimate.verdict(each(661, 799)) == :unmeasured
   expect estimate.verdict(800) == :past_target

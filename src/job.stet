@@ -29,7 +29,9 @@ pub type Job {
   // The readings that are kept for a new target are true too.
   claim every reading in @estimate.readings { reading.curve == @plate.curve_after(reading.bend) }
   // A bend that the estimate knows to be too tight really is.
-  claim if @estimate.overbend is some(bend) { @plate.curve_after(bend) > @plate.order.target() }
+  claim if @estimate.overbend is some(reading) {
+    reading.curve == @plate.curve_after(reading.bend) and reading.curve > @plate.order.target()
+  }
 
 // The plate goes in just far enough to lie across the widest span.
 pub fn Job.new(order: Order, metal: Steel) -> Job {
@@ -101,8 +103,8 @@ pub fn Job.advice(self) -> Advice {
   // Only a heavy pass quotes more than the limit.
   claim if proposal_in(result) is some(next) { (result is :heavy(_)) == (next.max_force > 8_000) }
 
-  // A plate that's overbent anywhere gets no pre-bend, and is never called done.
-  claim if result is :prebend(_, _, _) | :done {
+  // A plate that's overbent anywhere is never called done.
+  claim if result is :done {
     every bend in @plate.bends { @plate.curve_after(bend) <= target }
   }
 

@@ -348,6 +348,7 @@ test "PLAN has the top roll raised before it asks for a reading" {
 test "a plate that was rolled too tight by hand is reported as overbent" {
   with_server(() => {
     for request in [load_can, "PASS 400 15", "GAUGE 6283"] { expect outcome("a", request) == "OK" }
+    _ = take_steps("a")
     expect send("a", "PLAN") == "OK next=overbent point=220"
     expect number(field(send("a", "STATUS"), "gap")) < 0.0
     expect outcome("a", "DEPTH 1") == "OK"
@@ -409,15 +410,16 @@ test "an end that's a micrometer short is due at any depth, and one that's too t
   })
 }
 
-test "an overbent plate gets no pre-bend" {
+test "an end that was overbent by hand gets no pre-bend, and the other end still does" {
   with_server(() => {
     expect outcome("a", "LOAD 2000 1000 20 1000") == "OK"
     expect outcome("a", "PREBEND LEAD 40 58.001") == "too_tight"
     expect_fields(send("a", "PREBEND LEAD 40 58"), "lead_flat=60 tail_flat=1380")
     expect send("a", "GAUGE 60") == "OK radius=474.1 bent_to=400.0 springback=15.63"
     roll_body("a", radius: 1000.0)
-    expect send("a", "PLAN") == "OK next=overbent point=60"
     expect send("a", "SEAM") == "OK peak=-19.7"
+    expect take_steps("a", radius: 1000.0) == ["PREBEND tail 40 31.424 1"]
+    expect send("a", "PLAN") == "OK next=overbent point=60"
   })
 }
 
@@ -451,6 +453,43 @@ test "when the whole body is too tight, the ends show the springback" {
     for (point, radius) in [(70, "2000.1"), (12_496, "2000.1"), (6_283, "1999.7")] {
       expect field(send("a", "GAUGE {point}"), "radius") == radius
     }
+  })
+}
+
+test "when the lead is too tight as well, the tail shows it, once the top roll is raised" {
+  with_server(() => {
+    for request in [load_can, "PASS 400 15", "PREBEND LEAD 50 22", "GAUGE 6283", "GAUGE 70"] {
+      expect outcome("a", request) == "OK"
+    }
+
+    expect proposed_line(send("a", "PLAN")) == "PREBEND tail 50 14.375 1"
+    for request in ["PREBEND TAIL 50 14.375 1", "DEPTH 1"] { expect outcome("a", request) == "OK" }
+    expect take_steps("a").first_items(2) == ["DEPTH 0", "GAUGE 12347"]
+    expect send("a", "PLAN") == "OK next=overbent point=70"
+    expect field(send("a", "GAUGE 12496"), "radius") == "2000.1"
+  })
+}
+
+test "an end isn't gauged if the body has shown that it's curved enough" {
+  with_server(() => {
+    expect outcome("a", load_can) == "OK"
+    follow_plan("a")
+    for request in ["PREBEND TAIL 50 20.995", "PREBEND LEAD 50 22", "GAUGE 70"] {
+      expect outcome("a", request) == "OK"
+    }
+
+    expect send("a", "PLAN") == "OK next=overbent point=70"
+  })
+}
+
+test "an overbent plate that's too heavy for any arm gets no pre-bend" {
+  with_server(() => {
+    for request in ["LOAD 6283 3000 70 1000", "PASS 1200 210"] {
+      expect outcome("a", request) == "OK"
+    }
+
+    expect take_steps("a") == ["GAUGE 3142"]
+    expect send("a", "PLAN") == "OK next=overbent point=620"
   })
 }
 
@@ -748,6 +787,7 @@ test "an earlier reading takes over from one that's past the wider target" {
     expect outcome("a", "TARGET 2500") == "OK"
     expect_fields(send("a", "PLAN"), "next=pass depth=12.403")
     roll_body("a", radius: 2500.0)
+    expect take_steps("a", radius: 2500.0) == ["PREBEND tail 50 17.998 2"]
     expect send("a", "PLAN") == "OK next=overbent point=70"
   })
 }
@@ -759,7 +799,11 @@ test "an overbent plate is finished at a tighter target" {
     }
 
     expect field(send("a", "GAUGE 3000"), "radius") == "1763.0"
-    expect send("a", "PLAN") == "OK next=overbent point=220"
+    if each(false, true) {
+      _ = take_steps("a")
+      expect send("a", "PLAN") == "OK next=overbent point=220"
+    }
+
     expect outcome("a", "TARGET 1700") == "OK"
     follow_plan("a", radius: 1700.0)
     expect field(send("a", "GAUGE 3000"), "radius") == "1700.1"

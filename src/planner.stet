@@ -81,13 +81,14 @@ pub type Advice =
   | roll(Proposal)
   | heavy(Proposal)  // A pass that the strongest steel would make too much for the machine.
   | prebend(end: End, arm: Arm, proposal: Proposal)  // The body is rolled, but this end is due.
-  | gauge(point: Int)  // No pass would add anything until this point has been measured.
+  | gauge(point: Int)  // No move would add anything until this point has been measured.
   | raise  // A reading is due, but the gauge would refuse it until the top roll is at depth 0.
   | done
   | overbent(point: Int)  // Nothing is left to roll, but this point is tighter than the target.
 
 pub fn advise(order: Order, bends: [Curvature], known: Estimate, setting: Rolls) -> Advice {
   require bends.size == order.length + 1
+  proved require if known.overbend is some(reading) { reading.curve > order.target() }
 
   spec next = propose(order, known.springback())
   spec margin = rolls.end_margin(next.rolls.span)
@@ -99,10 +100,15 @@ pub fn advise(order: Order, bends: [Curvature], known: Estimate, setting: Rolls)
     }
     :gauge(point) => 0 <= point < bends.size and known.verdict(bends[point]) is :unmeasured
     :raise => any bend in bends { known.verdict(bend) is :unmeasured }
-    :prebend(_, _, _) | :done => {
-      result == see_to_ends(order, bends, next)
-        and every bend in bends { known.verdict(bend) is :within_target }
+    :prebend(end, arm, proposal) => {
+      choose_arm(order) == arm
+        and proposal.rolls == prebend_for(order, known, end, arm)
+        and proposal.springback == next.springback
+        and proposal.max_force == worst_force(order, proposal.rolls)
+        and is_due(bends, end, arm, proposal.rolls.bend())
+        and (end is :lead or is_finished(order, bends, known, :lead, arm))
     }
+    :done => every bend in bends { known.verdict(bend) is :within_target }
     :overbent(point) => {
       0 <= point < bends.size
         and known.verdict(bends[point]) is :past_target
@@ -119,6 +125,10 @@ pub fn advise(order: Order, bends: [Curvature], known: Estimate, setting: Rolls)
     }
   }
 
+  claim if result is :done | :overbent(_) and choose_arm(order) is some(arm) {
+    is_finished(order, bends, known, :lead, arm) and is_finished(order, bends, known, :tail, arm)
+  }
+
   proposal = propose(order, known.springback())
   slackest = slackest_point(bends, rolls.end_margin(proposal.rolls.span))
   if bends[slackest] < proposal.rolls.bend() {
@@ -130,37 +140,43 @@ pub fn advise(order: Order, bends: [Curvature], known: Estimate, setting: Rolls)
   tightest = bends.find_max_by(bend => bend) else panic("a plate has points")
   match known.verdict(bends[tightest]) {
     :unmeasured => ask_for_reading(tightest, setting)
-    :within_target => see_to_ends(order, bends, proposal)
-    :past_target => :overbent(tightest)
+    :within_target => see_to_ends(order, bends, known, proposal, setting) else :done
+    :past_target => see_to_ends(order, bends, known, proposal, setting) else :overbent(tightest)
   }
 }
 
-// Brings each end up to the bend that `pass` has given the body.
-fn see_to_ends(order: Order, bends: [Curvature], pass: Proposal) -> Advice {
+// Brings each end up to the bend that `pass` has given the body, or would have if it weren't
+// tighter already. Returns none once there's nothing more to do for either.
+fn see_to_ends(
+  order: Order,
+  bends: [Curvature],
+  known: Estimate,
+  pass: Proposal,
+  setting: Rolls,
+) -> Advice? {
   require bends.size == order.length + 1
 
-  spec bend = pass.rolls.bend()
-  claim match (result, choose_arm(order)) {
-    (:prebend(end, arm, proposal), some(shortest)) => {
-      arm == shortest
-        and proposal.rolls == Rolls.prebending_up_to(end, arm, bend)
-        and proposal.springback == pass.springback
-        and proposal.max_force == worst_force(order, proposal.rolls)
-        and is_due(bends, end, arm, proposal.rolls.bend())
-        and (end is :lead or not is_due(bends, :lead, arm, proposal.rolls.bend()))
+  arm = try choose_arm(order)
+  for end in End.all {
+    prebend = Rolls.prebending_up_to(end, arm, pass.rolls.bend())
+    slackest = slackest_of_end(order, bends, end, arm)
+    if bends[slackest] < prebend.bend() {
+      return :prebend(end, arm, Proposal {
+        ..pass,
+        rolls: prebend,
+        max_force: worst_force(order, prebend),
+      })
     }
-    (:done, some(arm)) => {
-      not is_due(bends, :lead, arm, Rolls.prebending_up_to(:lead, arm, bend).bend())
-        and not is_due(bends, :tail, arm, Rolls.prebending_up_to(:tail, arm, bend).bend())
+
+    // A body that's too tight all along can't show how far to go, so the end has to be gauged,
+    // unless it has reached the target at even the most springback.
+    is_backed = prebend.bend() <= known.best.bend
+    if not is_backed and bends[slackest] < order.target() + known.most_springback() {
+      return ask_for_reading(slackest, setting)
     }
-    (:done, none) => true
-    else => false
   }
 
-  arm = choose_arm(order) else return :done
-  advise_prebend(order, bends, pass, :lead, arm)
-    else advise_prebend(order, bends, pass, :tail, arm)
-    else :done
+  none
 }
 
 // Whether any point from `arm` + 20 to 620 mm from that end has had less than this bend.
@@ -171,14 +187,16 @@ spec fn is_due(bends: [Curvature], end: End, arm: Arm, bend: Curvature) -> Bool 
   }
 }
 
-// Returns none if that end isn't due.
-fn advise_prebend(order: Order, bends: [Curvature], pass: Proposal, end: End, arm: Arm) -> Advice? {
-  require bends.size == order.length + 1
+// Whether that end has had the pre-bend for this pass, and no reading of it could call for another.
+spec fn is_finished(order: Order, bends: [Curvature], known: Estimate, end: End, arm: Arm) -> Bool {
+  bend = prebend_for(order, known, end, arm).bend()
+  not is_due(bends, end, arm, bend)
+    and (bend <= known.best.bend
+      or not is_due(bends, end, arm, order.target() + known.most_springback()))
+}
 
-  setting = Rolls.prebending_up_to(end, arm, pass.rolls.bend())
-  stretch = rolls.prebend_stretch(order.length, end, arm)
-  if bends[stretch.first..stretch.last + 1].all(bend => bend >= setting.bend()) { return none }
-  :prebend(end, arm, Proposal { ..pass, rolls: setting, max_force: worst_force(order, setting) })
+spec fn prebend_for(order: Order, known: Estimate, end: End, arm: Arm) -> Rolls {
+  Rolls.prebending_up_to(end, arm, propose(order, known.springback()).rolls.bend())
 }
 
 fn ask_for_reading(point: Int, setting: Rolls) -> Advice {
@@ -198,4 +216,16 @@ fn slackest_point(bends: [Curvature], margin: Int) -> Int {
   }
 
   slackest
+}
+
+// The least bent point that a pre-bend of that end would roll.
+fn slackest_of_end(order: Order, bends: [Curvature], end: End, arm: Arm) -> Int {
+  require bends.size == order.length + 1
+
+  claim 0 <= result < bends.size
+  claim every bend: Curvature { is_due(bends, end, arm, bend) == (bends[result] < bend) }
+
+  stretch = rolls.prebend_stretch(order.length, end, arm)
+  along = bends[stretch.first..stretch.last + 1].find_min_by(bend => bend)
+  stretch.first + (along else panic("a stretch has points"))
 }

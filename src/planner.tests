@@ -9,9 +9,12 @@ const can = Order { length: 12_566, width: 3_000, thickness: 30, radius: 2_000 }
 fn follow_advice(edit work: Job) -> List<Int> {
   depths = roll_body(edit work)
   for due in End.all {
-    if work.advice() is :prebend(end, arm, proposal) and end == due {
-      work.make(:prebend(end, arm, proposal.rolls.depth))
-    }
+    if work.advice() is :prebend(end, _, _) and end == due { take_advice(edit work) }
+  }
+
+  // Only a plate that's overbent can need more than one pre-bend at each end.
+  if work.plate.curves().any(curve => curve > work.plate.order.target()) {
+    for _ in 0..60 { take_advice(edit work) }
   }
 
   expect work.advice() is :done | :overbent(_)
@@ -217,6 +220,23 @@ test "after a change of target at any stage, the advice ends and overbends nothi
   after = work.plate.curves()
   expect every point, curve in after { curve == before[point] or curve * second <= 1_000_000_000 }
   expect (work.advice() is :done) == before.all(curve => curve * second <= 1_000_000_000)
+  expect_finished_ends(work)
+}
+
+test "the ends of any plate are finished, though its whole body is too tight" (
+  width: Width,
+  thickness: Thickness,
+  radius: Radius,
+  metal: Steel,
+) {
+  order = Order { length: 2_000, width, thickness, radius }
+  var work = Job(order, metal)
+  most = steel.worst_springback(thickness, order.target())
+  too_tight = Rolls.bending_up_to(choose_span(order), order.target() + most + 100)
+  work.make(:pass(too_tight.span, too_tight.depth)) catch :force { return }
+
+  expect follow_advice(edit work).is_empty()
+  expect work.advice() == :overbent(rolls.end_margin(too_tight.span))
   expect_finished_ends(work)
 }
 

@@ -27,9 +27,18 @@ proof fn readings_carry_over(job: Job) {
     steel.tighter_bend(
       sheet.steel,
       sheet.order.thickness,
-      min(job.estimate.overbend else 0, bend),
+      min(job.estimate.overbend?.bend else 0, bend),
       bend,
     )
+  }
+
+  spec least = job.estimate.overbend?.bend else 0
+  claim every bend: Curvature {
+    if bend >= sheet.order.target() + job.estimate.most_springback() {
+      sheet.curve_after(bend) >= sheet.order.target()
+    }
+  } by {
+    steel.tighter_bend(sheet.steel, sheet.order.thickness, min(bend, least), max(bend, least))
   }
 }
 
