@@ -873,6 +873,31 @@ test "TARGET's refusals come in order, and change nothing" {
   })
 }
 
+const wrong_plate = "ERR wrong_plate the plate was changed, or its target was widened"
+
+test "a late TARGET with its number doesn't change the next plate" {
+  with_server(() => {
+    for (rest, refusal) in [("1", "no_plate"), ("0", "range"), ("1 1", "usage")] {
+      expect outcome("a", "TARGET 2000 {rest}") == refusal
+    }
+
+    for request in [load_mistyped, "SUPPORT ON", "BEARING OPEN"] {
+      expect outcome("b", request) == "OK"
+    }
+
+    expect send("b", "UNLOAD") == "OK plate=none support=off bearing=open"
+    expect outcome("b", "BEARING CLOSE") == "OK"
+    expect send("b", "LOAD 7000 3000 30 5000")
+      == "OK plate=7000x3000x30 target=5000 position=620 span=1200 depth=0.000 force=0 "
+        + "lead_flat=7000 tail_flat=7000 gap=7000.0 support=off bearing=closed number=2"
+    for radius in [2_000, 5_000, 1_000] { expect send("a", "TARGET {radius} 1") == wrong_plate }
+    expect outcome("a", "TARGET 1000 2") == "overlap"
+    expect send("a", "TARGET 4000 2").ends_with(" number=2")
+    expect send("a", "TARGET 4500 2").ends_with(" number=3")
+    expect send("a", "PREBEND LEAD 50 1 2") == wrong_plate
+  })
+}
+
 test "a pass that was proposed before the target was widened is refused" {
   with_server(() => {
     for request in [load_can, "PASS 400 10", "GAUGE 6283"] { expect outcome("a", request) == "OK" }
