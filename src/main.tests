@@ -990,6 +990,48 @@ test "of all the proposals so far, only the present plate's roll it" (strips: St
   })
 }
 
+type Change = new_plate(Radius) | new_target(Radius)
+type Changes = List<Change> where it.size <= 4
+
+// These are all the commands that decide a plate's radius and can take a number.
+fn numbered_lines(radius: Radius, plate: Str) -> List<Text> {
+  ["PASS 400 1 {plate}", "PREBEND LEAD 50 1 {plate}", "TARGET {radius} {plate}"]
+}
+
+test "a status line's number is good until the plate is changed or widened, and never again" (
+  changes: Changes,
+  wanted: Radius,
+) {
+  with_server(() => {
+    var status = send("b", "LOAD 2000 100 30 2000"), retired = List<Text>()
+    for change in changes {
+      match change {
+        :new_plate(radius) => {
+          change_plate("b", "LOAD 2000 100 30 {radius}")
+          retired.push(field(status, "number"))
+        }
+        :new_target(radius) => {
+          expect outcome("b", "TARGET {radius}") == "OK"
+          if F64(radius) > number(field(status, "target")) { retired.push(field(status, "number")) }
+        }
+      }
+
+      status = send("b", "STATUS")
+    }
+
+    for plate in retired {
+      for line in numbered_lines(wanted, plate) { expect send("a", line) == wrong_plate }
+    }
+
+    expect send("a", "STATUS") == status
+    for line in numbered_lines(wanted, field(status, "number")) {
+      expect outcome("a", line) == "OK"
+    }
+
+    expect field(send("a", "STATUS"), "target") == "{wanted}"
+  })
+}
+
 test "consoles that feed at once can't run the plate out between them" {
   with_server(() => {
     expect outcome("a", "LOAD 2000 3000 30 2000") == "OK"
