@@ -1,8 +1,5 @@
 # Notes
 
-## Open questions
-- **Should a wider TARGET give the plate a new number?** The ticket for TARGET doesn't mention numbers. But a move that was proposed for 2000 would overbend a plate that's now wanted at 2500, which breaks rule 5. So a wider target takes the next number, and the earlier proposals are refused as `wrong_plate`, even those that would have done no harm. The costs are that numbers no longer count plates, and that TARGET has a fifth refusal, `no_numbers`.
-
 ## Rules that must always hold
 1. The plate never leaves the rolls: it always lies across both bottom rolls, even partway through a move.
 2. The rolls never bear more than their force limit, even partway through a move.
@@ -16,7 +13,7 @@
 10. A pre-bend changes no point outside its stretch, which is `arm` + 20 to 620 mm from its end.
 11. No request can panic.
 12. TARGET bends nothing. The plate's curve and steel, the rolls, the position, the support and the bearing are as they were.
-13. A refused TARGET changes nothing, and nor does one for the present radius.
+13. A refused TARGET changes nothing, and nor does one for the present radius. A TARGET with a number that isn't the plate's present one is refused.
 14. A plate is never longer than the circle of its target radius.
 15. A step that PLAN gives as `pass` or `prebend` is never refused for force on that plate, whatever has been done to it since.
 16. A plate that PLAN calls `heavy` at some target is called that before its first bend at that target.
@@ -48,8 +45,9 @@
 - On an overbent plate, PLAN asks for a reading of an end's least bent point after its pre-bend, unless a reading within the target has been taken at that bend or a tighter one, or a reading past the target shows that the end has reached it. The lead is pre-bent and gauged until it's finished, and then the tail.
 - `done` and `overbent` ignore the gap, and the ends that the proposed arm can't reach, even if a shorter arm by hand has half curved them. A plate that's too heavy for any arm is done once its body is rolled, and can have 620 mm flats and a gap of 153 mm.
 - GAUGE and SEAM work with the bearing open or closed, and SEAM at any depth. Its peak is never `-0.0`. SUPPORT needs a plate. Asking for the state that the support or the bearing is already in isn't refused for that.
-- PASS's number is refused as `range` unless it's a whole number of 1 or more, of any size. Then comes `no_plate`, then `wrong_plate`, then `too_deep`, and then PASS's other refusals. So with a number, a bend that's tighter than the top roll is `too_deep`. PREBEND has the same refusals in the same order and words, and an end other than LEAD or TAIL is `usage`. Only PLAN's `next=pass`, `next=heavy` and `next=prebend` replies show the number.
+- PASS's number is refused as `range` unless it's a whole number of 1 or more, of any size. Then comes `no_plate`, then `wrong_plate`, then `too_deep`, and then PASS's other refusals. So with a number, a bend that's tighter than the top roll is `too_deep`. PREBEND has the same refusals in the same order and words, and an end other than LEAD or TAIL is `usage`.
 - `too_deep` compares a move's bend after it's rounded down, as PLAN does. It goes by the aim alone, even if the move would add nothing to the plate.
+- TARGET's number is read as PASS's is. Its refusals, in order, are `usage`, `range`, `no_plate`, `wrong_plate`, `overlap` and `no_numbers`.
 - A wider TARGET gives the plate the next number. A tighter one keeps its number, since what was proposed before only falls short.
 - Once the plate numbers have run out, after some 2^56 of them, LOAD and a wider TARGET are refused as `no_numbers`, after their other refusals.
 - LOAD raises the top roll and sets the widest span. UNLOAD frees the support, and leaves the bearing open.

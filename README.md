@@ -10,14 +10,15 @@ that the seam comes out round.
 
 `--seed` is optional, and repeats the same plates on every run. All consoles share one machine, there's
 no sign-in, and nothing is saved. So plate numbers begin again at 1 when the server does. A numbered move
-from before a restart may then be accepted, though never if it's too deep: after reconnecting, ask PLAN again.
+from before a restart may then be accepted, though never if it's too deep, and a number can't guard a TARGET across
+a restart. After reconnecting, look at STATUS and ask PLAN again.
 
 ## Rolling a section
 Connect with any line-based client, such as `nc 127.0.0.1 7000`. Here `>` marks what you send, and `…`
 stands for fields that are left out.
 
     > LOAD 12566 3000 30 2000
-    OK plate=12566x3000x30 target=2000 position=620 span=1200 depth=0.000 force=0 lead_flat=12566 tail_flat=12566 gap=12566.0 support=off bearing=closed
+    OK plate=12566x3000x30 target=2000 position=620 span=1200 depth=0.000 force=0 lead_flat=12566 tail_flat=12566 gap=12566.0 support=off bearing=closed number=1
     > FEED -1
     ERR run_out the plate would leave the rolls
     > PLAN
@@ -53,16 +54,16 @@ still meet in a ridge, so PLAN has each one pre-bent.
     > BEARING OPEN
     ERR unsupported the plate isn't supported
     > SUPPORT ON
-    OK … gap=0.9 support=on bearing=closed
+    OK … gap=0.9 support=on bearing=closed number=1
     > BEARING OPEN
-    OK … support=on bearing=open
+    OK … support=on bearing=open number=1
     > UNLOAD
     OK plate=none support=off bearing=open
 
 If the radius was mistyped, or the drawing is revised, send TARGET at any stage and go on following PLAN. Here the
 same can was loaded with 2200 for 2000, and rolled until it was `done` with a gap of 1242 mm.
 
-    > TARGET 2000
+    > TARGET 2000 1
     OK plate=12566x3000x30 target=2000 … gap=1242.0 …
     > PLAN
     OK next=pass span=400 depth=14.568 bent_to=1372.9 springback=31.36 aim=2000.0 max_force=3671 number=1
@@ -74,7 +75,7 @@ which may have three decimals. Forces are in kN. A point of the plate is its dis
 | Request | What it does |
 |-|-|
 | `LOAD length width thickness radius` | Puts in a flat plate, 2000–32000 long, 100–4000 wide and 8–100 thick, with a target radius of 1000–10000. It can't be longer than that circle. Each plate that goes in gets the next number, from 1. |
-| `TARGET radius` | Changes the target radius of the plate that's in, 1000–10000, at any depth and with the bearing open or closed. It bends nothing, and readings still count. The plate can't be longer than the new circle (`overlap`), but may already be tighter than it. A wider target gives the plate the next number, so that moves proposed for the old one are refused: ask PLAN again. |
+| `TARGET radius [number]` | Changes the target radius of the plate that's in, 1000–10000, at any depth and with the bearing open or closed. It bends nothing, and readings still count. The plate can't be longer than the new circle (`overlap`), but may already be tighter than it. A wider target gives the plate the next number, so that moves proposed for the old one are refused: ask PLAN again. With a number that isn't the one that the plate has now, it's refused as `wrong_plate`. With none, it changes whatever plate is in. |
 | `DEPTH mm` | Sets how far the top roll presses down, 0–450. At 0 it just touches flat plate. |
 | `SPAN mm` | Sets the distance between the bottom rolls, 400–1200. Narrower leaves shorter flats, and takes more force. |
 | `FEED mm` | Feeds the plate through the rolls, or back if it's negative. |
@@ -91,7 +92,7 @@ which may have three decimals. Forces are in kN. A point of the plate is its dis
 
 In the status line, `position` is the point under the top roll, `lead_flat` and `tail_flat` are the flat
 stretches at the ends, and `gap` is the distance between the ends, which is negative once they have passed
-each other or the plate has crossed itself.
+each other or the plate has crossed itself. Whenever a plate is in, the line ends in its `number`.
 
 PLAN's `next` is one of these:
 - `pass`: send PASS with its `span`, `depth` and `number`. Always send the number, since another console may have
@@ -160,9 +161,9 @@ A proposal is a step that PLAN gives as `pass`, `heavy` or `prebend`.
 - UNLOAD is accepted exactly when there's a plate and the bearing is open, and a plate comes off in no other way.
 - LOAD is accepted exactly when the machine is empty, the bearing is closed, the plate fits its circle and
   the plate numbers haven't run out, which takes some 2^56 of them. It starts with a flat plate, and nothing learned.
-- TARGET is accepted exactly when there's a plate that fits the new circle, except that a wider one needs a number to
-  be left. It sets the radius, and leaves the plate's size, curve and steel, the rolls, the position, the support and the
-  bearing as they were. Asking for the present radius changes nothing.
+- TARGET is accepted exactly when there's a plate that fits the new circle, and any number that was sent is that plate's
+  present one, except that a wider target needs a number to be left. It sets the radius, and leaves the plate's size, curve
+  and steel, the rolls, the position, the support and the bearing as they were. Asking for the present radius changes nothing.
 - A plate is never longer than the circle of its target radius.
 - Each plate gets the next number at LOAD and whenever its target is widened, and nothing else uses one.
 - SUPPORT is accepted exactly when there's a plate, except that it can't let go while the bearing is open.

@@ -105,6 +105,17 @@ pub fn Machine.set_target(edit self, radius: Radius) {
   current.set_target(radius)
 }
 
+// Changes the target only if that's meant for the plate that's in the machine.
+pub fn Machine.set_numbered_target(edit self, radius: Radius, number: PlateNumber) {
+  @check_number(number)
+  @set_target(radius)
+}
+
+fn Machine.check_number(self, number: PlateNumber) {
+  if @job is none { fail Refusal.no_plate }
+  if number != @numbers_used { fail Refusal.wrong_plate }
+}
+
 fn refuse_overlap(order: Order) {
   if order.length > order.circumference() { fail Refusal.overlap }
 }
@@ -138,8 +149,7 @@ pub fn Machine.make(edit self, move: Move) {
 // Makes a move only if it's meant for the plate that's in the machine, and suits its target. The
 // number alone can't show that, since numbers begin again at a restart and depths get mistyped.
 pub fn Machine.make_numbered(edit self, move: Move, number: PlateNumber) {
-  if @job is none { fail Refusal.no_plate }
-  if number != @numbers_used { fail Refusal.wrong_plate }
+  @check_number(number)
   if @current().is_too_deep(move) { fail Refusal.too_deep }
   @make(move)
 }

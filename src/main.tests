@@ -380,7 +380,7 @@ test "once the body is rolled, PLAN has each end pre-bent, and the seam comes ou
     expect send("a", "PLAN") == can_prebend("lead")
     expect send("a", "PREBEND LEAD 50 20.993 1")
       == "OK plate=12566x3000x30 target=2000 position=620 span=1200 depth=0.000 force=0 "
-        + "lead_flat=70 tail_flat=220 gap=10.9 support=off bearing=closed"
+        + "lead_flat=70 tail_flat=220 gap=10.9 support=off bearing=closed number=1"
     expect send("a", "PLAN") == can_prebend("tail")
     bent = send("a", "prebend tail 50 20.993 1")
     expect_fields(bent, "position=11946 lead_flat=70 tail_flat=70 gap=0.9")
@@ -567,13 +567,15 @@ test "a stale pass, a reading and the next pass leave the same plate in any orde
   })
 }
 
+const wrong_plate = "ERR wrong_plate the plate was changed, or its target was widened"
+
 test "one plate's proposal is refused on the next plate" {
   with_server(() => {
     expect outcome("a", "LOAD 6283 3000 30 1000") == "OK"
     stale = proposed_line(send("a", "PLAN"))
     change_plate("b", "LOAD 31415 3000 30 5000")
     untouched = send("b", "STATUS")
-    expect send("a", stale) == "ERR wrong_plate that pass is for another plate"
+    expect send("a", stale) == wrong_plate
     expect stale == "PASS 400 20.000 1"
     expect send("a", "STATUS") == untouched
 
@@ -589,7 +591,7 @@ test "with the plate's number, a pass does what it does without" {
     expect outcome("a", load_can) == "OK"
     expect send("a", each("PASS 400 10.000 1", "PASS 400 10.000"))
       == "OK plate=12566x3000x30 target=2000 position=12346 span=400 depth=0.000 force=0 "
-        + "lead_flat=220 tail_flat=220 gap=7035.3 support=off bearing=closed"
+        + "lead_flat=220 tail_flat=220 gap=7035.3 support=off bearing=closed number=1"
     roll_body("a")
     expect field(send("a", "STATUS"), "gap") == "2.6"
     follow_plan("a")
@@ -719,7 +721,7 @@ test "a radius that's corrected before any rolling gives the right can" {
     expect outcome("a", load_mistyped) == "OK"
     expect send("a", "TARGET 2000")
       == "OK plate=12566x3000x30 target=2000 position=620 span=1200 depth=0.000 force=0 "
-        + "lead_flat=12566 tail_flat=12566 gap=12566.0 support=off bearing=closed"
+        + "lead_flat=12566 tail_flat=12566 gap=12566.0 support=off bearing=closed number=1"
     expect send("a", "PLAN") == first_proposal
     follow_plan("a")
     expect_fields(send("a", "STATUS"), "lead_flat=70 tail_flat=70 gap=0.9")
@@ -844,7 +846,7 @@ test "TARGET works under load and with the bearing open, and the present one cha
     for request in [load_can, "SPAN 400", "DEPTH 10"] { expect outcome("a", request) == "OK" }
     expect send("a", "TARGET 2100")
       == "OK plate=12566x3000x30 target=2100 position=620 span=400 depth=10.000 force=3121 "
-        + "lead_flat=620 tail_flat=11946 gap=12566.0 support=off bearing=closed"
+        + "lead_flat=620 tail_flat=11946 gap=12566.0 support=off bearing=closed number=2"
     for request in ["DEPTH 0", "SUPPORT ON", "BEARING OPEN"] {
       expect outcome("a", request) == "OK"
     }
@@ -860,20 +862,22 @@ test "TARGET works under load and with the bearing open, and the present one cha
 test "TARGET's refusals come in order, and change nothing" {
   with_server(() => {
     expect outcome("a", "TARGET 2000") == "no_plate"
-    for rest in ["", " 2000 2000", " 999 999"] { expect outcome("a", "TARGET{rest}") == "usage" }
+    for rest in ["", " 2000 1 1", " 999 0 0"] { expect outcome("a", "TARGET{rest}") == "usage" }
     for radius in ["999", "10001", "2000.5"] { expect outcome("a", "TARGET {radius}") == "range" }
 
     expect outcome("a", load_mistyped) == "OK"
     before = (send("a", "STATUS"), send("a", "PLAN"))
-    expect outcome("a", "TARGET 999") == "range"
+    for rest in ["999", "999 2", "2000 x"] { expect outcome("a", "TARGET {rest}") == "range" }
+    for other in ["2", "18446744073709551617"] {
+      expect outcome("a", "TARGET 1999 {other}") == "wrong_plate"
+    }
+
     expect send("a", "TARGET 1999")
       == "ERR overlap the plate is longer than a circle of that radius"
     expect (send("a", "STATUS"), send("a", "PLAN")) == before
     expect field(send("a", "TARGET 10000"), "target") == "10000"
   })
 }
-
-const wrong_plate = "ERR wrong_plate the plate was changed, or its target was widened"
 
 test "a late TARGET with its number doesn't change the next plate" {
   with_server(() => {
@@ -967,6 +971,15 @@ test "a pass that races a wider target is only made before it" {
     }
 
     expect send("a", "STATUS") == replies[1]
+  })
+}
+
+test "of consoles that widen the target at once with one number, only the first does" {
+  with_server(() => {
+    expect outcome("a", "LOAD 2000 3000 30 2000") == "OK"
+    requests = ["TARGET 2100 1", "TARGET 2200 1", "TARGET 2300 1"]
+    replies = simulate(only: [], () => tasks.map(requests, line => send(line, line)))
+    expect replies.sorted() == [wrong_plate, wrong_plate, send("a", "STATUS")]
   })
 }
 
@@ -1092,7 +1105,7 @@ test "the status line gives each part of the machine's state" {
     // Any steel is still elastic here, so the arc in NOTES.md takes 32 E I depth / span^3.
     expect send("a", "DEPTH 10")
       == "OK plate=3000x2000x40 target=2500 position=627 span=1000 depth=10.000 force=717 "
-        + "lead_flat=3000 tail_flat=3000 gap=3000.0 support=on bearing=closed"
+        + "lead_flat=3000 tail_flat=3000 gap=3000.0 support=on bearing=closed number=1"
   })
 }
 

@@ -53,6 +53,14 @@ pub fn only_readings_teach(edit a: State, edit b: State, command: Command) -> Pr
   spec should_stay_alike = was_driven_alike(a, b) and not reads_differently(a, b, command)
   _ = a.run(command) catch _ { return proof_only(true) }
   _ = b.run(command) catch _ { return proof_only(true) }
+  prove if should_stay_alike { a.machine.job?.estimate == b.machine.job?.estimate } by {
+    cases command
+  }
+
+  prove if should_stay_alike { a.machine.job?.plate.bends == b.machine.job?.plate.bends } by {
+    cases command
+  }
+
   proof_only(if should_stay_alike { was_driven_alike(a, b) } else { true })
 }
 

@@ -15,6 +15,7 @@ pub type Query = status | outline(Spacing) | seam | plan
 pub type Command =
   | load(Order)
   | target(Radius)
+  | numbered_target(radius: Radius, number: PlateNumber)
   | move(Move)
   | numbered_pass(span: Span, depth: Depth, number: PlateNumber)
   | numbered_prebend(end: End, arm: Arm, depth: Depth, number: PlateNumber)
@@ -59,6 +60,9 @@ pub fn parse(line: [u8]) -> Request {
       :command(:load(parse_order(length, width, thickness, radius)))
     }
     (:target, [radius]) => :command(:target(parse_radius(radius)))
+    (:target, [radius, number]) => {
+      :command(:numbered_target(parse_radius(radius), parse_plate_number(number)))
+    }
     (:depth, [depth]) => :command(:move(:depth(parse_depth(depth))))
     (:span, [span]) => :command(:move(:span(parse_span(span))))
     (:feed, [distance]) => :command(:move(:feed(in_range(Feed.of(parse_whole(distance))))))

@@ -12,6 +12,7 @@ fn written(request: Request) -> Text {
     :query(:plan) => "PLAN"
     :command(:load(order)) => "LOAD {order.length} {order.width} {order.thickness} {order.radius}"
     :command(:target(radius)) => "TARGET {radius}"
+    :command(:numbered_target(radius, number)) => "TARGET {radius} {number}"
     :command(:move(:depth(depth))) => "DEPTH {written_depth(depth)}"
     :command(:move(:span(span))) => "SPAN {span}"
     :command(:move(:feed(distance))) => "FEED {distance}"
@@ -50,6 +51,7 @@ test "each number is accepted up to both ends of its range, and no further" {
     ("LOAD 3000 3000 # 6000", 8, 100),
     ("LOAD 3000 3000 30 #", 1_000, 10_000),
     ("TARGET #", 1_000, 10_000),
+    ("TARGET # 1", 1_000, 10_000),
     ("DEPTH #", 0, 450),
     ("SPAN #", 400, 1_200),
     ("FEED #", -32_000, 32_000),
@@ -102,6 +104,7 @@ test "they ask for just the pre-bend that was proposed, too" (
 
 expect parse("PASS 400 10 {each("+7", "007")}") == :command(:numbered_pass(400, 10, 7))
 expect parse("PASS 400 10 {each("+", "++1", "+0", "1.0", "-99999999999999999999")}") fails :range
+expect parse("TARGET 2000 {each("+7", "007")}") == :command(:numbered_target(2_000, 7))
 
 expect parse(each("", "  ", "STATUS?")) fails :unknown
 expect parse([0xff]) fails :unknown

@@ -7,7 +7,7 @@ pub table Refusal | explanation: Str {
   overlap         | "the plate is longer than a circle of that radius"
   no_numbers      | "the plate numbers have run out"
   no_plate        | "there's no plate in the machine"
-  wrong_plate     | "that pass is for another plate"
+  wrong_plate     | "the plate was changed, or its target was widened"
   too_deep        | "that move would aim tighter than the target"
   run_out         | "the plate would leave the rolls"
   force           | "the rolls would exceed their force limit"

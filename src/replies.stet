@@ -11,8 +11,9 @@ import ./units { curvature_scale, Curvature, Spacing }
 pub fn refused(reason: Refusal) -> Text { "ERR {reason.name} {reason.explanation}" }
 
 pub fn status(bender: Machine) -> Text {
-  work = if bender.job is some(current) { describe(current) } else { "plate=none" }
-  "OK {work} support={bender.support.name} bearing={bender.bearing.name}"
+  fittings = "support={bender.support.name} bearing={bender.bearing.name}"
+  current = bender.job else return "OK plate=none {fittings}"
+  "OK {describe(current)} {fittings} number={bender.numbers_used}"
 }
 
 fn describe(job: Job) -> Text {

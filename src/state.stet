@@ -46,9 +46,10 @@ spec fn accepts(bender: Machine, command: Command) -> Bool {
 
   match command {
     :load(_) => false
-    :target(radius) => {
+    :target(radius) | :numbered_target(radius, _) => {
       machine.fits_circle(held.plate.order.length, radius)
         and (radius <= held.plate.order.radius or has_a_number)
+        and if command is :numbered_target(_, number) { number == bender.numbers_used }
     }
     :move(move) => is_closed and held.is_safe(move)
     :numbered_pass(span, depth, number) => { accepts_numbered(bender, :pass(span, depth), number) }
@@ -74,7 +75,7 @@ spec fn accepts_numbered(bender: Machine, move: Move, number: Int) -> Bool {
 spec fn has_obeyed(before: Machine, after: Machine, command: Command) -> Bool {
   match command {
     :load(order) => after.job is some(now) and now.is_fresh(order)
-    :target(radius) => {
+    :target(radius) | :numbered_target(radius, _) => {
       before.job is some(was) and after.job is some(now) and now.is_retargeted(was, radius)
     }
     :move(move) => before.job is some(was) and after.job is some(now) and now.follows(was, move)
@@ -119,6 +120,7 @@ fn State.run(edit self, command: Command) -> Text {
   match command {
     :load(order) => @machine.load(order, Steel.draw(edit @mill))
     :target(radius) => @machine.set_target(radius)
+    :numbered_target(radius, number) => @machine.set_numbered_target(radius, number)
     :move(move) => @machine.make(move)
     :numbered_pass(span, depth, number) => @machine.make_numbered(:pass(span, depth), number)
     :numbered_prebend(end, arm, depth, number) => {

@@ -86,7 +86,7 @@ fn main() {
 
   race_to_load(port)
   console = net.connect("127.0.0.1", port)
-  for request in ["TARGET 10000", "TARGET 5093"] { _ = ask(console, request) }
+  for request in ["TARGET 10000", "TARGET 5093 2"] { _ = ask(console, request) }
   roll_until_the_ends_meet(console)
   fetch_the_finest_outlines(port)
   for request in ["SUPPORT ON", "BEARING OPEN", "UNLOAD"] { _ = ask(console, request) }
