@@ -1129,6 +1129,29 @@ test "a line that isn't a command closes the connection, and later lines aren't 
   })
 }
 
+test "a stray Enter doesn't hang up on a console whose rolls are loaded" {
+  with_server(() => {
+    for request in [load_can, "DEPTH 100"] { expect outcome("a", request) == "OK" }
+    for line in ["", "\r", "  \t"] {
+      reply = write_bytes("a", "{line}\n", 1s)
+      expect reply.bytes() == "ERR blank that line is empty\n" and not reply.is_closed()
+    }
+
+    expect field(send("a", "STATUS"), "force") == "1054"
+    expect outcome("a", "DEPTH 0") == "OK"
+  })
+}
+
+test "a blank line doesn't excuse the next one, even as a connection's first" {
+  with_server(() => {
+    if each(false, true) { expect outcome("a", "STATUS") == "OK" }
+    reply = write_bytes("a", "\nGET / HTTP/1.1\n{load_can}\n", 1s)
+    expect reply.bytes() == "ERR blank that line is empty\nERR unknown that isn't a command\n"
+    expect reply.is_closed()
+    expect send("b", "STATUS").starts_with("OK plate=none")
+  })
+}
+
 test "a console may be silent for 30 minutes, and no longer" {
   with_server(() => {
     expect outcome("a", "STATUS") == "OK"
