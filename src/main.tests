@@ -1152,6 +1152,28 @@ test "a blank line doesn't excuse the next one, even as a connection's first" {
   })
 }
 
+table Gap | typed: Str {
+  space   | " "
+  tab     | "\t"
+}
+
+data TypedLine { indent: List<Gap>, has_request: Bool, has_return: Bool } where indent.size <= 200
+type TypedLines = List<TypedLine> where it.size <= 8
+
+test "whatever spaces, tabs and Enters are typed, each line is answered and the console stays" (
+  lines: TypedLines,
+) {
+  with_server(() => {
+    for line in lines {
+      indent = line.indent.map(gap => gap.typed).join("")
+      request = if line.has_request { "STATUS" } else { "" }
+      reply = write_bytes("a", "{indent}{request}{if line.has_return { "\r" } else { "" }}\n", 1s)
+      expect not reply.is_closed()
+      expect reply.bytes().starts_with(if line.has_request { "OK plate=none" } else { "ERR blank" })
+    }
+  })
+}
+
 test "a console may be silent for 30 minutes, and no longer" {
   with_server(() => {
     expect outcome("a", "STATUS") == "OK"
