@@ -52,4 +52,4 @@
 - Once the plate numbers have run out, after some 2^56 of them, LOAD and a wider TARGET are refused as `no_numbers`, after their other refusals.
 - LOAD raises the top roll and sets the widest span. UNLOAD frees the support, and leaves the bearing open.
 - A console that disconnects leaves the machine as it was, even under load.
-- A blank line isn't a command, so it ends the connection.
+- Only spaces and tabs before the LF or CR LF make a line `blank`, and any other white space alone is `unknown`. A line of over 256 bytes is `too_long`, even if it's blank.

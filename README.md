@@ -110,7 +110,8 @@ PLAN's `next` is one of these:
 - `overbent`: nothing is left to roll or pre-bend, but `point` was rolled too tight, by hand or for an earlier target. There's
   no tolerance. A tighter TARGET only helps a plate that's short enough for it, so not one that's cut to its full circle.
 
-A refusal is `ERR name explanation`, and src/refusal.stet lists them. The server hangs up after a line that
+A refusal is `ERR name explanation`, and src/refusal.stet lists them. A line that's empty, or only spaces and tabs, is
+refused as `blank`, and the console stays connected. The server hangs up after any other line that
 isn't a command (`unknown`) or is over 256 bytes (`too_long`), when it's full (`busy`), and after 30 minutes of silence.
 It also hangs up, with no reply, on a line that takes over 30 seconds to arrive.
 

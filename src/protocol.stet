@@ -45,6 +45,7 @@ type Verb =
 pub fn parse(line: [u8]) -> Request {
   claim never panics
 
+  if line.all(byte => byte is ' ' | '\t') { fail Refusal.blank }
   text = line.utf8() else fail Refusal.unknown
   lowered = text.lower_ascii()
   words = lowered.words().list()

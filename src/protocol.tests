@@ -106,5 +106,6 @@ expect parse("PASS 400 10 {each("+7", "007")}") == :command(:numbered_pass(400, 
 expect parse("PASS 400 10 {each("+", "++1", "+0", "1.0", "-99999999999999999999")}") fails :range
 expect parse("TARGET 2000 {each("+7", "007")}") == :command(:numbered_target(2_000, 7))
 
-expect parse(each("", "  ", "STATUS?")) fails :unknown
+expect parse(each("", "  ", "\t")) fails :blank
+expect parse(each("STATUS?", " \r ", "\u{c}", "\u{a0}")) fails :unknown
 expect parse([0xff]) fails :unknown

@@ -1,5 +1,6 @@
 // Why a request was refused. The console gets "ERR", the case's name and its explanation.
 pub table Refusal | explanation: Str {
+  blank           | "that line is empty"
   unknown         | "that isn't a command"
   usage           | "the command takes other arguments"
   range           | "a number is malformed or out of range"

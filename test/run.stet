@@ -86,6 +86,9 @@ fn main() {
 
   race_to_load(port)
   console = net.connect("127.0.0.1", port)
+  console.add("\n".bytes)
+  if not receive(console).starts_with("ERR blank") { panic("a blank first line wasn't answered") }
+
   for request in ["TARGET 10000", "TARGET 5093 2"] { _ = ask(console, request) }
   roll_until_the_ends_meet(console)
   fetch_the_finest_outlines(port)
