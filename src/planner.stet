@@ -125,9 +125,18 @@ pub fn advise(order: Order, bends: [Curvature], known: Estimate, setting: Rolls)
     }
   }
 
+  // Rule 18.
   claim if result is :done | :overbent(_) and choose_arm(order) is some(arm) {
     is_finished(order, bends, known, :lead, arm) and is_finished(order, bends, known, :tail, arm)
   }
+
+  step = next_step(order, bends, known)
+  if step is :gauge(_) and not setting.is_raised() { :raise } else { step }
+}
+
+// The advice for a top roll that's raised.
+fn next_step(order: Order, bends: [Curvature], known: Estimate) -> Advice {
+  require bends.size == order.length + 1
 
   proposal = propose(order, known.springback())
   slackest = slackest_point(bends, rolls.end_margin(proposal.rolls.span))
@@ -135,25 +144,19 @@ pub fn advise(order: Order, bends: [Curvature], known: Estimate, setting: Rolls)
     return if proposal.max_force > force_limit { :heavy(proposal) } else { :roll(proposal) }
   }
 
-  if known.verdict(bends[slackest]) is :unmeasured { return ask_for_reading(slackest, setting) }
+  if known.verdict(bends[slackest]) is :unmeasured { return :gauge(slackest) }
 
   tightest = bends.find_max_by(bend => bend) else panic("a plate has points")
   match known.verdict(bends[tightest]) {
-    :unmeasured => ask_for_reading(tightest, setting)
-    :within_target => see_to_ends(order, bends, known, proposal, setting) else :done
-    :past_target => see_to_ends(order, bends, known, proposal, setting) else :overbent(tightest)
+    :unmeasured => :gauge(tightest)
+    :within_target => see_to_ends(order, bends, known, proposal) else :done
+    :past_target => see_to_ends(order, bends, known, proposal) else :overbent(tightest)
   }
 }
 
 // Brings each end up to the bend that `pass` has given the body, or would have if it weren't
 // tighter already. Returns none once there's nothing more to do for either.
-fn see_to_ends(
-  order: Order,
-  bends: [Curvature],
-  known: Estimate,
-  pass: Proposal,
-  setting: Rolls,
-) -> Advice? {
+fn see_to_ends(order: Order, bends: [Curvature], known: Estimate, pass: Proposal) -> Advice? {
   require bends.size == order.length + 1
 
   arm = try choose_arm(order)
@@ -172,7 +175,7 @@ fn see_to_ends(
     // unless it has reached the target at even the most springback.
     is_backed = prebend.bend() <= known.best.bend
     if not is_backed and bends[slackest] < order.target() + known.most_springback() {
-      return ask_for_reading(slackest, setting)
+      return :gauge(slackest)
     }
   }
 
@@ -197,10 +200,6 @@ spec fn is_finished(order: Order, bends: [Curvature], known: Estimate, end: End,
 
 spec fn prebend_for(order: Order, known: Estimate, end: End, arm: Arm) -> Rolls {
   Rolls.prebending_up_to(end, arm, propose(order, known.springback()).rolls.bend())
-}
-
-fn ask_for_reading(point: Int, setting: Rolls) -> Advice {
-  if setting.is_raised() { :gauge(point) } else { :raise }
 }
 
 // The least bent point that's at least `margin` from each end. The middle wins a tie.
