@@ -56,10 +56,6 @@ pub proof fn best_is_kept(known: Estimate, radius: Radius) {
 
   claim known.best.bend == 0
     or any kept in known.readings { kept.curve <= target and kept.bend >= known.best.bend }
-
-  prove every reading: Reading {
-    (reading.curve <= target) == (reading.whole_radius() >= radius)
-  }
 }
 
 // Springback grows with the bend. So a reading from short of the target can only underestimate
