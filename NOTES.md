@@ -16,7 +16,7 @@
 13. A refused TARGET changes nothing, and nor does one for the present radius. A TARGET with a number that isn't the plate's present one is refused.
 14. A plate is never longer than the circle of its target radius.
 15. A step that PLAN gives as `pass` or `prebend` is never refused for force on that plate, whatever has been done to it since.
-16. A plate that PLAN calls `heavy` at some target is called that before its first bend at that target.
+16. If PLAN would ever say `heavy` for a plate at some target, it says so at that target while the plate is still flat.
 17. A proposal that was made since the server started is never `too_deep` while its number is good.
 18. PLAN never says `done` or `overbent` while an end still needs a pre-bend that the machine can safely make.
 

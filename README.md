@@ -111,14 +111,14 @@ PLAN's `next` is one of these:
   no tolerance. A tighter TARGET only helps a plate that's short enough for it, so not one that's cut to its full circle.
 
 A refusal is `ERR name explanation`, and src/refusal.stet lists them. A line that's empty, or only spaces and tabs, is
-refused as `blank`, and the console stays connected. The server hangs up after any other line that
-isn't a command (`unknown`) or is over 256 bytes (`too_long`), when it's full (`busy`), and after 30 minutes of silence.
+refused as `blank`, and the console stays connected. The server hangs up after any other line that isn't a command
+(`unknown`), after any line of over 256 bytes (`too_long`), when it's full (`busy`), and after 30 minutes of silence.
 It also hangs up, with no reply, on a line that takes over 30 seconds to arrive.
 
 ## What's proved
 These hold for every plate and every hidden strength, with force and curve as the simulation works them out.
 
-**Moves** (src/job.stet and src/job_rules.stet)
+**Moves** (src/job.stet, src/job_rules.stet and src/state.stet)
 - The plate always reaches at least 20 mm past both bottom rolls, even partway through a pre-bend.
 - The force is never over 8000 kN: at rest, at any point that a move rolls, or while the rolls travel between settings.
 - With a plate in and the bearing closed, a move without a number is refused only if it would break one of those
@@ -143,9 +143,9 @@ A proposal is a step that PLAN gives as `pass`, `heavy` or `prebend`.
   `heavy` or none is, and PLAN gives one while the plate is still flat.
 - A proposal presses some point tighter than it has been pressed before, though all of that may spring back. PLAN only
   asks for a reading where its estimate can't yet tell whether the point is past the target.
-- A pre-bend is only proposed once the body is rolled. Its arm is the shortest
-  multiple of 10 whose `max_force` is 8000 or less, and its depth is the deepest that bends no tighter than the
-  pass would. The tail is only proposed when the lead needs none.
+- A pre-bend is only proposed once the body is rolled. Its arm is the shortest multiple of 10 whose `max_force` is
+  8000 or less, and its depth is the deepest that bends no tighter than the pass would. The tail is only proposed when
+  the lead needs none.
 - `done` means that no point is tighter than the target, and that the body is within 0.06% of the target radius. The
   body is all but half the proposed span plus 20 mm at each end. If any arm's `max_force` is within the limit, all
   but the shortest such arm plus 20 mm at each end is within 0.1%. `done` promises nothing about the gap.
@@ -188,7 +188,7 @@ shows the right words and figures, is only tested. The proofs take one request a
 - That the plan also comes to an end after TARGET, and on an overbent plate, and that earlier readings still count after TARGET.
 - That `max_force`, and so the proposed span or arm, isn't needlessly large on a few sample plates, and that each plate gets a steel of its own.
 - That each line is parsed into the right request, and that the numbers in PLAN's reply ask for the move that was proposed, on its plate.
-- The wording of the replies, including which refusal is given.
+- The wording of the replies, including which refusal is given, and that a blank line leaves the console connected.
 - Consoles that act at the same time, drop out, fall silent or find the server full, and the longest plate on real sockets.
 
 No rule rests on a check at run time, apart from the refusals themselves.
