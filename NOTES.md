@@ -3,22 +3,18 @@
 ## Rules that must always hold
 1. The plate never leaves the rolls: it always lies across both bottom rolls, even partway through a move.
 2. The rolls never bear more than their force limit, even partway through a move.
-3. A refused move changes nothing, and a safe move isn't refused. A pass or a pre-bend whose number is another plate's, or is from before the target was widened, doesn't count as safe. Nor does one with a number that aims tighter than the target.
+3. A refused command changes nothing, and a safe move isn't refused. A PASS, a PREBEND or a TARGET is refused if it has a number that isn't the plate's present one, and so is a move with a number that aims tighter than the target.
 4. A proposed pass or pre-bend never aims tighter than the target after estimated springback.
 5. A proposed pass or pre-bend never bends the plate that it was proposed for past the target that it was proposed for, whatever its hidden strength. A move that's sent with a number never bends a point past the present target, wherever its figures came from.
 6. The end bearing is never open on a plate unless it's supported and the top roll is at depth 0.
 7. A plate only comes off past the open bearing, while it's supported.
 8. PLAN depends only on the order and its changes of target, the plate's number, the top roll's depth, the bends that were made and the gauge's readings, and never on the hidden steel.
-9. If nobody moves anything in between, the `DEPTH 0` or the GAUGE that PLAN asks for is accepted. With the bearing closed, so is the pre-bend that it proposes, unless the target has been widened.
-10. A pre-bend changes no point outside its stretch, which is `arm` + 20 to 620 mm from its end.
+9. The machine accepts the step that PLAN gives. For a `DEPTH 0` or a GAUGE, that holds if nobody moves anything in between. A proposal that was made since the server started is never `too_deep` while its number is good, and only an open bearing can stop it, or the force if it's `heavy`. A `pass` or a `prebend` is never refused for force on its plate, whatever has been done to that since.
+10. Only a move bends the plate, and only at the points that it rolls. For a pre-bend, those are its stretch, which is `arm` + 20 to 620 mm from its end. TARGET bends nothing and moves nothing.
 11. No request can panic.
-12. TARGET bends nothing. The plate's curve and steel, the rolls, the position, the support and the bearing are as they were.
-13. A refused TARGET changes nothing, and nor does one for the present radius. A TARGET with a number that isn't the plate's present one is refused.
-14. A plate is never longer than the circle of its target radius.
-15. A step that PLAN gives as `pass` or `prebend` is never refused for force on that plate, whatever has been done to it since.
-16. If PLAN would ever say `heavy` for a plate at some target, it says so at that target while the plate is still flat.
-17. A proposal that was made since the server started is never `too_deep` while its number is good.
-18. PLAN never says `done` or `overbent` while an end still needs a pre-bend that the machine can safely make.
+12. A plate is never longer than the circle of its target radius.
+13. If PLAN would ever say `heavy` for a plate at some target, it says so at that target while the plate is still flat.
+14. PLAN never says `done` or `overbent` while an end still needs a pre-bend that the machine can safely make.
 
 ## Other rules
 - There's no lockout between consoles, so whoever can reach the port can drive the machine.
@@ -36,7 +32,7 @@
 - The rolls are unloaded only at depth 0, though on curved plate `force` reads 0 before that. At any other depth, BEARING OPEN and GAUGE are refused as `loaded`, after their other refusals.
 - The estimate is the springback of the most bent point gauged that wasn't past the present target, whatever the target was when it was gauged. It starts at none for each plate.
 - After TARGET, PLAN may ask again for a reading that's past the target, if a tighter one was taken whose radius is in the same whole millimeter.
-- A tighter TARGET can turn PLAN's `pass` into `heavy`, even on a plate that's partly rolled. A `heavy` pass is a proposal like any other, apart from rule 15.
+- A tighter TARGET can turn PLAN's `pass` into `heavy`, even on a plate that's partly rolled.
 - A proposed pass's span is the narrowest multiple of 10 mm whose `max_force` is within the limit, or else the widest. `max_force` takes the strongest steel to yield right through, so the span can be some 50 mm wider than that steel needs.
 - A pre-bend bends to 2 × depth / (arm × (1200 − arm)), rounded down as a pass's bend is. It takes the force of a pass to that bend at a span of arm × (1200 − arm) / 300, unrounded.
 - The body is rolled when one more micrometer of depth would aim past the target. Only then, and only if the tightest point needs no reading, does PLAN see to the ends.
@@ -47,6 +43,7 @@
 - GAUGE and SEAM work with the bearing open or closed, and SEAM at any depth. Its peak is never `-0.0`. SUPPORT needs a plate. Asking for the state that the support or the bearing is already in isn't refused for that.
 - PASS's number is refused as `range` unless it's a whole number of 1 or more, of any size. Then comes `no_plate`, then `wrong_plate`, then `too_deep`, and then PASS's other refusals. So with a number, a bend that's tighter than the top roll is `too_deep`. PREBEND has the same refusals in the same order and words, and an end other than LEAD or TAIL is `usage`.
 - `too_deep` compares a move's bend after it's rounded down, as PLAN does. It goes by the aim alone, even if the move would add nothing to the plate.
+- A TARGET for the present radius changes nothing.
 - TARGET's number is read as PASS's is. Its refusals, in order, are `usage`, `range`, `no_plate`, `wrong_plate`, `overlap` and `no_numbers`.
 - A wider TARGET gives the plate the next number. A tighter one keeps its number, since what was proposed before only falls short.
 - Once the plate numbers have run out, after some 2^56 of them, LOAD and a wider TARGET are refused as `no_numbers`, after their other refusals.

@@ -47,7 +47,7 @@ pub fn Job.new(order: Order, metal: Steel) -> Job {
 pub fn Job.force(self) -> Int { @plate.force(@position, @rolls) }
 
 pub fn Job.set_target(edit self, radius: Radius) {
-  // Rules 12 and 13.
+  // Rule 10.
   claim @is_retargeted(old self, radius)
   claim if radius == old @plate.order.radius { identical(self, old self) }
 
@@ -115,7 +115,7 @@ pub fn Job.advice(self) -> Advice {
     every point in flat..@plate.bends.size - flat { @plate.curve_at(point) >= target - 50 }
   }
 
-  // Rule 18. When the plan ends, no radius is over the target by more than 0.1%, anywhere that the
+  // Rule 14. When the plan ends, no radius is over the target by more than 0.1%, anywhere that the
   // planner's arm can reach.
   claim if result is :done | :overbent(_) and planner.choose_arm(@plate.order) is some(arm) {
     every point in arm + 20..@plate.bends.size - arm - 20 {
@@ -204,7 +204,7 @@ pub fn Job.make(edit self, move: Move) {
     }
   }
 
-  // Rule 15, however the plate has been rolled since, and whatever its target has become.
+  // Rule 9, however the plate has been rolled since, and whatever its target has become.
   claim every planned: Job {
     if planned.has_same_sheet(old self) and promises(planned.advice(), move) { succeeds }
   }

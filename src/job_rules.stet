@@ -225,7 +225,7 @@ pub spec fn Job.has_rolled(
     }
 }
 
-// Rule 16: a plate that PLAN ever calls heavy is called that while it's still flat. At that target,
+// Rule 13: a plate that PLAN ever calls heavy is called that while it's still flat. At that target,
 // it gets no ordinary pass and no pre-bend.
 pub proof fn heavy_from_the_start(fresh: Job, later: Job) {
   require fresh.is_fresh(later.plate.order)

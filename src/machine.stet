@@ -23,7 +23,7 @@ pub type Machine {
   // The support isn't carried over from one plate to the next.
   claim if @job is none { @support is :off }
   claim if @job is not none { @numbers_used >= 1 }
-  // Rule 14.
+  // Rule 12.
   claim if @job is some(current) {
     fits_circle(current.plate.order.length, current.plate.order.radius)
   }
@@ -89,7 +89,7 @@ pub fn Machine.set_target(edit self, radius: Radius) {
       and fits_circle(held.plate.order.length, radius)
       and (radius <= held.plate.order.radius or has_a_number))
 
-  // Rules 12 and 13.
+  // Rules 3 and 10.
   claim if fails or old @job?.plate.order.radius == radius { identical(self, old self) }
   claim @bearing == old @bearing and @support == old @support
   claim if succeeds {

@@ -2,7 +2,7 @@
 // this code. `stet prove` proves it.
 part of state
 
-// Rule 17. `meanwhile` is whatever the consoles do between PLAN and its move, on any plates. While
+// Rule 9. `meanwhile` is whatever the consoles do between PLAN and its move, on any plates. While
 // the number is good, only the open bearing can stop that move, or the force if it was heavy.
 pub fn proposal_lasts_as_long_as_its_number(
   edit state: State,

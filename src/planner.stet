@@ -125,7 +125,7 @@ pub fn advise(order: Order, bends: [Curvature], known: Estimate, setting: Rolls)
     }
   }
 
-  // Rule 18.
+  // Rule 14.
   claim if result is :done | :overbent(_) and choose_arm(order) is some(arm) {
     is_finished(order, bends, known, :lead, arm) and is_finished(order, bends, known, :tail, arm)
   }
