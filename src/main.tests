@@ -24,13 +24,22 @@ fn outcome(console: Str, request: Str) -> Text {
   }
 }
 
+// Sends the requests in turn, and expects each to be accepted.
+fn expect_ok(console: Str, requests: List<Text>) {
+  for request in requests {
+    expect "{request}: {outcome(console, request)}" == "{request}: OK"
+  }
+}
+
 // Returns the value of `name=value` in a reply.
 fn field(reply: Str, name: Str) -> Text {
   values = reply.words().filter_map(word => word.strip_prefix("{name}="))
   values.first() else panic("the reply has no such field")
 }
 
-fn number(word: Str) -> F64 { word.to_float() else panic("that isn't a number") }
+fn float_field(reply: Str, name: Str) -> F64 { to_float(field(reply, name)) }
+
+fn to_float(word: Str) -> F64 { word.to_float() else panic("that isn't a figure") }
 
 const load_can = "LOAD 12566 3000 30 2000"
 
@@ -101,13 +110,13 @@ test "replies give the outline, the flat ends and the gap" {
     expect lines[0] == "OK points=26" and lines.size == 27
     expect lines.count(line => line.ends_with("flat")) == 16
     end = lines[26].words().list()
-    expect (number(end[1]).hypot(number(end[2])) - number(field(rolled, "gap"))).abs() < 0.15
+    expect (to_float(end[1]).hypot(to_float(end[2])) - float_field(rolled, "gap")).abs() < 0.15
   })
 }
 
 test "once long flat ends have crossed, rolling on leaves no gap to weld" {
   with_server(() => {
-    for request in [load_can, "FEED 3663", "DEPTH 260"] { expect outcome("a", request) == "OK" }
+    expect_ok("a", [load_can, "FEED 3663", "DEPTH 260"])
     expect field(send("a", "FEED 3300"), "gap") == "-2111.7"
     expect field(send("a", "FEED 300"), "gap") == "-3466.3"
   })
@@ -151,7 +160,7 @@ test "the peak goes negative on a plate that's rolled too far, but is never -0.0
 test "the gauge reads a point of an unloaded plate" {
   with_server(() => {
     expect outcome("a", "GAUGE 0") == "no_plate"
-    for request in [load_can, "DEPTH 90"] { expect outcome("a", request) == "OK" }
+    expect_ok("a", [load_can, "DEPTH 90"])
     expect outcome("a", "GAUGE 620") == "loaded"
     expect outcome("a", "DEPTH 0") == "OK"
     for request in ["GAUGE -1", "GAUGE 12567"] { expect outcome("a", request) == "range" }
@@ -159,14 +168,14 @@ test "the gauge reads a point of an unloaded plate" {
 
     reading = send("a", "GAUGE 620")
     expect reading == "OK radius=3573.5 bent_to=2000.0 springback=44.03"
-    kept = 100.0 * 2000.0 / number(field(reading, "radius"))
-    expect (kept + number(field(reading, "springback")) - 100.0).abs() < 0.01
+    kept = 100.0 * 2000.0 / float_field(reading, "radius")
+    expect (kept + float_field(reading, "springback") - 100.0).abs() < 0.01
   })
 }
 
 test "the bearing and the gauge wait for depth 0, whatever the force reads" {
   with_server(() => {
-    for request in [load_can, "DEPTH 450"] { expect outcome("a", request) == "OK" }
+    expect_ok("a", [load_can, "DEPTH 450"])
     expect field(send("a", "DEPTH 380"), "force") == "0"
     expect outcome("a", "BEARING OPEN") == "unsupported"
     for request in ["SUPPORT ON", "DEPTH 0.001"] {
@@ -214,9 +223,7 @@ test "a pre-bend is accepted right up to the force limit" {
 
 test "a pre-bend raises the top roll before it goes to its end" {
   with_server(() => {
-    for request in [load_can, "SPAN 400", "FEED -400", "DEPTH 10", "SEAM"] {
-      expect outcome("a", request) == "OK"
-    }
+    expect_ok("a", [load_can, "SPAN 400", "FEED -400", "DEPTH 10", "SEAM"])
 
     expect_fields(
       send("a", "PREBEND TAIL 600 450"),
@@ -240,7 +247,7 @@ test "PREBEND has PASS's refusals, in PASS's order" {
       expect outcome("a", "PREBEND LEAD {rest}") == "range"
     }
 
-    for request in [load_can, "SUPPORT ON", "BEARING OPEN"] { expect outcome("a", request) == "OK" }
+    expect_ok("a", [load_can, "SUPPORT ON", "BEARING OPEN"])
     for other in ["2", "18446744073709551617"] {
       expect outcome("a", "PREBEND LEAD 40 60 {other}") == "wrong_plate"
     }
@@ -268,9 +275,7 @@ fn proposed_line(plan: Str) -> Text {
 }
 
 fn change_plate(console: Str, load: Str) {
-  for request in ["SUPPORT ON", "BEARING OPEN", "UNLOAD", "BEARING CLOSE", load] {
-    expect outcome(console, request) == "OK"
-  }
+  expect_ok(console, ["SUPPORT ON", "BEARING OPEN", "UNLOAD", "BEARING CLOSE", load])
 }
 
 // Sends whatever PLAN proposes, until it says that the plate is done.
@@ -279,7 +284,7 @@ fn follow_plan(console: Str, radius: F64 = 2000.0) {
   for _ in 0..2 {
     plan = send(console, "PLAN")
     if field(plan, "next") != "prebend" { break }
-    expect number(field(plan, "aim")) >= radius
+    expect float_field(plan, "aim") >= radius
     expect outcome(console, proposed_line(plan)) == "OK"
   }
 
@@ -302,7 +307,7 @@ fn take_steps(console: Str, radius: F64 = 2000.0, until: Str = "done") -> List<T
       "gauge" => "GAUGE {field(plan, "point")}"
       "raise" => "DEPTH 0"
       else => {
-        expect number(field(plan, "aim")) >= radius
+        expect float_field(plan, "aim") >= radius
         proposed_line(plan)
       }
     }
@@ -330,9 +335,7 @@ test "the first proposal allows for no springback, and a reading deepens the nex
 
 test "PLAN has the top roll raised before it asks for a reading" {
   with_server(() => {
-    for request in [load_can, "SPAN 400", "FEED -400", "DEPTH 10"] {
-      expect outcome("a", request) == "OK"
-    }
+    expect_ok("a", [load_can, "SPAN 400", "FEED -400", "DEPTH 10"])
 
     expect send("a", "PLAN") == first_proposal
     expect outcome("a", "FEED 12126") == "OK"
@@ -347,10 +350,10 @@ test "PLAN has the top roll raised before it asks for a reading" {
 
 test "a plate that was rolled too tight by hand is reported as overbent" {
   with_server(() => {
-    for request in [load_can, "PASS 400 15", "GAUGE 6283"] { expect outcome("a", request) == "OK" }
+    expect_ok("a", [load_can, "PASS 400 15", "GAUGE 6283"])
     _ = take_steps("a")
     expect send("a", "PLAN") == "OK next=overbent point=220"
-    expect number(field(send("a", "STATUS"), "gap")) < 0.0
+    expect float_field(send("a", "STATUS"), "gap") < 0.0
     expect outcome("a", "DEPTH 1") == "OK"
     expect send("a", "PLAN") == "OK next=overbent point=220"
   })
@@ -365,12 +368,12 @@ test "once the body is rolled, PLAN has each end pre-bent, and the seam comes ou
   with_server(() => {
     expect outcome("a", load_can) == "OK"
     if each(false, true) {
-      for request in ["PREBEND LEAD 50 14.375", "GAUGE 70"] { expect outcome("a", request) == "OK" }
+      expect_ok("a", ["PREBEND LEAD 50 14.375", "GAUGE 70"])
       roll_body("a")
     } else {
       for depth in ["10.000", "14.403", "14.596", "14.604"] {
         expect proposed_line(send("a", "PLAN")) == "PASS 400 {depth} 1"
-        for request in ["PASS 400 {depth} 1", "GAUGE 6283"] { expect outcome("a", request) == "OK" }
+        expect_ok("a", ["PASS 400 {depth} 1", "GAUGE 6283"])
       }
 
       expect field(send("a", "STATUS"), "gap") == "2.6"
@@ -396,9 +399,7 @@ test "an end that's a micrometer short is due at any depth, and one that's too t
   with_server(() => {
     expect outcome("a", load_can) == "OK"
     roll_body("a")
-    for request in ["PREBEND LEAD 50 20.992", "PREBEND TAIL 50 20.993", "DEPTH 1"] {
-      expect outcome("a", request) == "OK"
-    }
+    expect_ok("a", ["PREBEND LEAD 50 20.992", "PREBEND TAIL 50 20.993", "DEPTH 1"])
 
     expect send("a", "PLAN") == can_prebend("lead")
     expect outcome("a", "PREBEND LEAD 50 20.993 1") == "OK"
@@ -425,9 +426,7 @@ test "an end that was overbent by hand gets no pre-bend, and the other end still
 
 test "a can with one tight point still gets its pre-bends" {
   with_server(() => {
-    for request in [load_can, "SPAN 400", "DEPTH 15", "DEPTH 0"] {
-      expect outcome("a", request) == "OK"
-    }
+    expect_ok("a", [load_can, "SPAN 400", "DEPTH 15", "DEPTH 0"])
 
     steps = take_steps("a")
     expect steps.last_items(2) == ["PREBEND lead 50 20.993 1", "PREBEND tail 50 20.993 1"]
@@ -439,9 +438,7 @@ test "a can with one tight point still gets its pre-bends" {
 
 test "when the whole body is too tight, the ends show the springback" {
   with_server(() => {
-    for request in [load_can, "PASS 400 14.606", "GAUGE 6283"] {
-      expect outcome("a", request) == "OK"
-    }
+    expect_ok("a", [load_can, "PASS 400 14.606", "GAUGE 6283"])
 
     expect send("a", "PLAN")
       == "OK next=prebend end=lead arm=50 depth=14.375 bent_to=2000.0 springback=0.00 aim=2000.0 "
@@ -458,12 +455,10 @@ test "when the whole body is too tight, the ends show the springback" {
 
 test "when the lead is too tight as well, the tail shows it, once the top roll is raised" {
   with_server(() => {
-    for request in [load_can, "PASS 400 15", "PREBEND LEAD 50 22", "GAUGE 6283", "GAUGE 70"] {
-      expect outcome("a", request) == "OK"
-    }
+    expect_ok("a", [load_can, "PASS 400 15", "PREBEND LEAD 50 22", "GAUGE 6283", "GAUGE 70"])
 
     expect proposed_line(send("a", "PLAN")) == "PREBEND tail 50 14.375 1"
-    for request in ["PREBEND TAIL 50 14.375 1", "DEPTH 1"] { expect outcome("a", request) == "OK" }
+    expect_ok("a", ["PREBEND TAIL 50 14.375 1", "DEPTH 1"])
     expect take_steps("a").first_items(2) == ["DEPTH 0", "GAUGE 12347"]
     expect send("a", "PLAN") == "OK next=overbent point=70"
     expect field(send("a", "GAUGE 12496"), "radius") == "2000.1"
@@ -474,9 +469,7 @@ test "an end isn't gauged if the body has shown that it's curved enough" {
   with_server(() => {
     expect outcome("a", load_can) == "OK"
     follow_plan("a")
-    for request in ["PREBEND TAIL 50 20.995", "PREBEND LEAD 50 22", "GAUGE 70"] {
-      expect outcome("a", request) == "OK"
-    }
+    expect_ok("a", ["PREBEND TAIL 50 20.995", "PREBEND LEAD 50 22", "GAUGE 70"])
 
     expect send("a", "PLAN") == "OK next=overbent point=70"
   })
@@ -484,9 +477,7 @@ test "an end isn't gauged if the body has shown that it's curved enough" {
 
 test "an overbent plate that's too heavy for any arm gets no pre-bend" {
   with_server(() => {
-    for request in ["LOAD 6283 3000 70 1000", "PASS 1200 210"] {
-      expect outcome("a", request) == "OK"
-    }
+    expect_ok("a", ["LOAD 6283 3000 70 1000", "PASS 1200 210"])
 
     expect take_steps("a") == ["GAUGE 3142"]
     expect send("a", "PLAN") == "OK next=overbent point=620"
@@ -548,16 +539,14 @@ test "consoles that follow the plan at once close the can, though their proposal
   with_server(() => {
     expect outcome("a", load_can) == "OK"
     simulate(only: [], () => { _ = tasks.map(["a", "b"], console => follow_plan(console)) })
-    expect 0.0 < number(field(send("a", "STATUS"), "gap")) < 4.0
+    expect 0.0 < float_field(send("a", "STATUS"), "gap") < 4.0
   })
 }
 
 // This is short, so that it's run in many more orders than the whole plan can be.
 test "a stale pass, a reading and the next pass leave the same plate in any order" {
   with_server(() => {
-    for request in ["LOAD 2000 3000 30 2000", "PASS 400 10", "GAUGE 1000"] {
-      expect outcome("a", request) == "OK"
-    }
+    expect_ok("a", ["LOAD 2000 3000 30 2000", "PASS 400 10", "GAUGE 1000"])
 
     requests = ["PASS 400 10", "GAUGE 1000", "PASS 400 14.403"]
     outcomes = simulate(only: [], () => tasks.map(requests, line => outcome(line, line)))
@@ -626,7 +615,7 @@ test "a wrong number is refused after range and no_plate, and before the rest" {
     expect outcome("a", "PASS 400 60 2") == "wrong_plate"
     expect outcome("a", "PASS 400 60 1") == "too_deep"
     expect outcome("a", "PASS 400 60") == "too_tight"
-    for request in ["SUPPORT ON", "BEARING OPEN"] { expect outcome("a", request) == "OK" }
+    expect_ok("a", ["SUPPORT ON", "BEARING OPEN"])
     expect outcome("a", "PASS 400 10 2") == "wrong_plate"
     expect outcome("a", "PASS 400 10.001 1") == "too_deep"
     expect outcome("a", "PASS 400 10 1") == "bearing_open"
@@ -650,15 +639,13 @@ test "a proposal from before a restart, or a mistyped depth, is refused despite 
 
     expect outcome("a", "PASS 400 20.000 2") == "wrong_plate"
     expect (send("a", "STATUS"), send("a", "PLAN")) == before
-    for request in ["PREBEND LEAD 50 5.750 1", "PASS 400 4.000 1", "PASS 400 20"] {
-      expect outcome("a", request) == "OK"
-    }
+    expect_ok("a", ["PREBEND LEAD 50 5.750 1", "PASS 400 4.000 1", "PASS 400 20"])
   })
 }
 
 test "a numbered pass may allow for just the springback that has been gauged" {
   with_server(() => {
-    for request in [load_can, "PASS 400 10.000 1"] { expect outcome("a", request) == "OK" }
+    expect_ok("a", [load_can, "PASS 400 10.000 1"])
     expect outcome("a", "PASS 400 14.403 1") == "too_deep"
     expect outcome("a", "GAUGE 6283") == "OK"
     expect outcome("a", "PASS 400 14.404 1") == "too_deep"
@@ -670,7 +657,7 @@ test "a pass that races a change of plate never rolls the new one" {
   with_server(() => {
     expect outcome("a", "LOAD 2000 3000 30 1000") == "OK"
     proposed = proposed_line(send("a", "PLAN"))
-    for request in ["SUPPORT ON", "BEARING OPEN"] { expect outcome("b", request) == "OK" }
+    expect_ok("b", ["SUPPORT ON", "BEARING OPEN"])
 
     scripts: List<List<Text>> = [[proposed], ["UNLOAD", "BEARING CLOSE", "LOAD 2000 3000 30 5000"]]
     outcomes = simulate(only: [], () => {
@@ -689,7 +676,7 @@ test "a pre-bend that races a change of plate never bends the new one" {
     roll_body("a", radius: 1000.0)
     proposed = proposed_line(send("a", "PLAN"))
     expect proposed.starts_with("PREBEND lead")
-    for request in ["SUPPORT ON", "BEARING OPEN"] { expect outcome("b", request) == "OK" }
+    expect_ok("b", ["SUPPORT ON", "BEARING OPEN"])
 
     scripts: List<List<Text>> = [[proposed], ["UNLOAD", "BEARING CLOSE", "LOAD 2000 3000 30 5000"]]
     outcomes = simulate(only: [], () => {
@@ -759,9 +746,7 @@ test "a plate that was done needs more passes and pre-bends at a tighter target"
 
 test "a reading still counts at a wider target" {
   with_server(() => {
-    for request in ["LOAD 6000 3000 30 2000", "PASS 400 10"] {
-      expect outcome("a", request) == "OK"
-    }
+    expect_ok("a", ["LOAD 6000 3000 30 2000", "PASS 400 10"])
 
     expect send("a", "GAUGE 3000") == "OK radius=3573.5 bent_to=2000.0 springback=44.03"
     expect outcome("a", "TARGET 2500") == "OK"
@@ -776,15 +761,13 @@ test "a reading still counts at a wider target" {
 
 test "an earlier reading takes over from one that's past the wider target" {
   with_server(() => {
-    for request in [
+    expect_ok("a", [
       load_can,
       "PREBEND LEAD 50 14.375",
       "GAUGE 70",
       "PREBEND LEAD 50 20",
       "GAUGE 70",
-    ] {
-      expect outcome("a", request) == "OK"
-    }
+    ])
 
     expect outcome("a", "TARGET 2500") == "OK"
     expect_fields(send("a", "PLAN"), "next=pass depth=12.403")
@@ -796,9 +779,7 @@ test "an earlier reading takes over from one that's past the wider target" {
 
 test "an overbent plate is finished at a tighter target" {
   with_server(() => {
-    for request in ["LOAD 6000 3000 30 2000", "PASS 400 16"] {
-      expect outcome("a", request) == "OK"
-    }
+    expect_ok("a", ["LOAD 6000 3000 30 2000", "PASS 400 16"])
 
     expect field(send("a", "GAUGE 3000"), "radius") == "1763.0"
     if each(false, true) {
@@ -843,13 +824,11 @@ test "the span, the arm and the force follow the new target" {
 
 test "TARGET works under load and with the bearing open, and the present one changes nothing" {
   with_server(() => {
-    for request in [load_can, "SPAN 400", "DEPTH 10"] { expect outcome("a", request) == "OK" }
+    expect_ok("a", [load_can, "SPAN 400", "DEPTH 10"])
     expect send("a", "TARGET 2100")
       == "OK plate=12566x3000x30 target=2100 position=620 span=400 depth=10.000 force=3121 "
         + "lead_flat=620 tail_flat=11946 gap=12566.0 support=off bearing=closed number=2"
-    for request in ["DEPTH 0", "SUPPORT ON", "BEARING OPEN"] {
-      expect outcome("a", request) == "OK"
-    }
+    expect_ok("a", ["DEPTH 0", "SUPPORT ON", "BEARING OPEN"])
 
     expect_fields(send("a", "TARGET 2000"), "target=2000 support=on bearing=open")
 
@@ -885,9 +864,7 @@ test "a late TARGET with its number doesn't change the next plate" {
       expect outcome("a", "TARGET 2000 {rest}") == refusal
     }
 
-    for request in [load_mistyped, "SUPPORT ON", "BEARING OPEN"] {
-      expect outcome("b", request) == "OK"
-    }
+    expect_ok("b", [load_mistyped, "SUPPORT ON", "BEARING OPEN"])
 
     expect send("b", "UNLOAD") == "OK plate=none support=off bearing=open"
     expect outcome("b", "BEARING CLOSE") == "OK"
@@ -904,7 +881,7 @@ test "a late TARGET with its number doesn't change the next plate" {
 
 test "a pass that was proposed before the target was widened is refused" {
   with_server(() => {
-    for request in [load_can, "PASS 400 10", "GAUGE 6283"] { expect outcome("a", request) == "OK" }
+    expect_ok("a", [load_can, "PASS 400 10", "GAUGE 6283"])
     stale = proposed_line(send("a", "PLAN"))
     expect stale == "PASS 400 14.403 1"  // It would leave a radius of about 2040.
     if each(false, true) { expect outcome("b", "TARGET 3000") == "OK" }
@@ -917,7 +894,7 @@ test "a pass that was proposed before the target was widened is refused" {
 
 test "so is a pre-bend, even if the target is only back to what it was at LOAD" {
   with_server(() => {
-    for request in [load_mistyped, "TARGET 2000"] { expect outcome("a", request) == "OK" }
+    expect_ok("a", [load_mistyped, "TARGET 2000"])
     roll_body("a")
     stale = proposed_line(send("a", "PLAN"))
     expect stale == "PREBEND lead 50 20.993 1"
@@ -948,11 +925,11 @@ test "no proposal becomes too deep after more readings and tighter targets" {
     var earlier = List<Text>()
     for radius in [2_200, 2_199, 2_000, 1_000] {
       expect outcome("b", "TARGET {radius}") == "OK"
-      for line in earlier { expect outcome("a", line) == "OK" }
+      expect_ok("a", earlier)
 
       for _ in 0..2 {
         proposed = proposed_line(send("a", "PLAN"))
-        for request in [proposed, "GAUGE 1000"] { expect outcome("a", request) == "OK" }
+        expect_ok("a", [proposed, "GAUGE 1000"])
         earlier.push(proposed)
       }
     }
@@ -1025,7 +1002,7 @@ test "a status line's number is good until the plate is changed or widened, and 
         }
         :new_target(radius) => {
           expect outcome("b", "TARGET {radius}") == "OK"
-          if F64(radius) > number(field(status, "target")) { retired.push(field(status, "number")) }
+          if F64(radius) > float_field(status, "target") { retired.push(field(status, "number")) }
         }
       }
 
@@ -1037,9 +1014,7 @@ test "a status line's number is good until the plate is changed or widened, and 
     }
 
     expect send("a", "STATUS") == status
-    for line in numbered_lines(wanted, field(status, "number")) {
-      expect outcome("a", line) == "OK"
-    }
+    expect_ok("a", numbered_lines(wanted, field(status, "number")))
 
     expect field(send("a", "STATUS"), "target") == "{wanted}"
   })
@@ -1056,7 +1031,7 @@ test "consoles that feed at once can't run the plate out between them" {
 
 test "one console can't open the bearing as another presses the plate or drops it" {
   with_server(() => {
-    for request in [load_can, "SUPPORT ON"] { expect outcome("a", request) == "OK" }
+    expect_ok("a", [load_can, "SUPPORT ON"])
     (rival, refusal) = each(("DEPTH 50", "loaded"), ("SUPPORT OFF", "unsupported"))
     outcomes =
       simulate(only: [], () => tasks.map(["BEARING OPEN", rival], line => outcome(line, line)))
@@ -1066,17 +1041,17 @@ test "one console can't open the bearing as another presses the plate or drops i
 
 test "a plate is unloaded, and the next goes in" {
   with_server(() => {
-    for request in [load_can, "SUPPORT ON", "BEARING OPEN"] { expect outcome("a", request) == "OK" }
+    expect_ok("a", [load_can, "SUPPORT ON", "BEARING OPEN"])
     expect send("a", "UNLOAD") == "OK plate=none support=off bearing=open"
     expect outcome("a", "BEARING AJAR") == "usage"
-    for request in ["BEARING CLOSE", load_can] { expect outcome("a", request) == "OK" }
+    expect_ok("a", ["BEARING CLOSE", load_can])
   })
 }
 
 test "a refused LOAD doesn't change the next plate's steel" {
   with_server(() => {
     expect outcome("a", "LOAD 12567 3000 30 2000") == "overlap"
-    for request in [load_can, "PASS 400 10"] { expect outcome("a", request) == "OK" }
+    expect_ok("a", [load_can, "PASS 400 10"])
     expect field(send("a", "GAUGE 6283"), "radius") == "3573.5"  // as in README.md
   })
 }
@@ -1085,11 +1060,9 @@ test "each plate has a steel of its own" {
   with_server(() => {
     var radii = Set<Text>()
     for _ in 0..3 {
-      for request in [load_can, "PASS 400 10"] { expect outcome("a", request) == "OK" }
+      expect_ok("a", [load_can, "PASS 400 10"])
       radii.add(field(send("a", "GAUGE 6283"), "radius"))
-      for request in ["SUPPORT ON", "BEARING OPEN", "UNLOAD", "BEARING CLOSE"] {
-        expect outcome("a", request) == "OK"
-      }
+      expect_ok("a", ["SUPPORT ON", "BEARING OPEN", "UNLOAD", "BEARING CLOSE"])
     }
 
     expect radii.size == 3
@@ -1098,9 +1071,7 @@ test "each plate has a steel of its own" {
 
 test "the status line gives each part of the machine's state" {
   with_server(() => {
-    for request in ["LOAD 3000 2000 40 2500", "FEED 7", "SPAN 1000", "SUPPORT ON"] {
-      expect outcome("a", request) == "OK"
-    }
+    expect_ok("a", ["LOAD 3000 2000 40 2500", "FEED 7", "SPAN 1000", "SUPPORT ON"])
 
     // Any steel is still elastic here, so the arc in NOTES.md takes 32 E I depth / span^3.
     expect send("a", "DEPTH 10")
@@ -1131,7 +1102,7 @@ test "a line that isn't a command closes the connection, and later lines aren't 
 
 test "a stray Enter doesn't hang up on a console whose rolls are loaded" {
   with_server(() => {
-    for request in [load_can, "DEPTH 100"] { expect outcome("a", request) == "OK" }
+    expect_ok("a", [load_can, "DEPTH 100"])
     for line in ["", "\r", "  \t"] {
       reply = write_bytes("a", "{line}\n", 1s)
       expect reply.bytes() == "ERR blank that line is empty\n" and not reply.is_closed()
