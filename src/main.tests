@@ -278,16 +278,11 @@ fn change_plate(console: Str, load: Str) {
   expect_ok(console, ["SUPPORT ON", "BEARING OPEN", "UNLOAD", "BEARING CLOSE", load])
 }
 
-// Sends whatever PLAN proposes, until it says that the plate is done.
+// Finishes a plate that isn't overbent. Once its body is rolled, each end takes at most one step.
 fn follow_plan(console: Str, radius: F64 = 2000.0) {
   roll_body(console, radius)
-  for _ in 0..2 {
-    plan = send(console, "PLAN")
-    if field(plan, "next") != "prebend" { break }
-    expect float_field(plan, "aim") >= radius
-    expect outcome(console, proposed_line(plan)) == "OK"
-  }
-
+  ends = take_steps(console, radius).map(line => line.words().list().first_items(2).join(" "))
+  expect ends.join(", ") is "" | "PREBEND lead" | "PREBEND tail" | "PREBEND lead, PREBEND tail"
   expect send(console, "PLAN") == "OK next=done"
 }
 
@@ -492,7 +487,7 @@ test "thick plate gets a longer arm" {
     expect send("a", "PLAN")
       == "OK next=prebend end=lead arm=250 depth=67.260 bent_to=1765.5 springback=21.53 "
         + "aim=2250.0 max_force=7883 number=1"
-    follow_plan("a")
+    follow_plan("a", radius: 2250.0)
     expect_fields(send("a", "STATUS"), "lead_flat=270 tail_flat=270 gap=2.8")
     expect send("a", "SEAM") == "OK peak=13.7"
   })
@@ -731,13 +726,8 @@ test "a plate that was done needs more passes and pre-bends at a tighter target"
       "next=pass span=400 depth=14.568 bent_to=1372.9 springback=31.36 aim=2000.0 max_force=3671",
     )
 
-    for step in ["pass", "gauge", "pass", "gauge", "pass", "gauge", "prebend", "prebend"] {
-      plan = send("a", "PLAN")
-      expect field(plan, "next") == step
-      line = if step == "gauge" { "GAUGE {field(plan, "point")}" } else { proposed_line(plan) }
-      expect outcome("a", line) == "OK"
-    }
-
+    verbs = take_steps("a").map(line => line.cut(' ').0)
+    expect verbs == ["PASS", "GAUGE", "PASS", "GAUGE", "PASS", "GAUGE", "PREBEND", "PREBEND"]
     expect send("a", "PLAN") == "OK next=done"
     expect field(send("a", "STATUS"), "gap") == "0.9"
     expect send("a", "SEAM") == "OK peak=4.0"
@@ -811,12 +801,8 @@ test "the span, the arm and the force follow the new target" {
     expect outcome("a", "TARGET 2250") == "OK"
     expect_fields(send("a", "PLAN"), "span=780 depth=33.799 max_force=8000")
     roll_body("a", radius: 2250.0)
-    for end in ["lead", "tail"] {
-      plan = send("a", "PLAN")
-      expect_fields(plan, "next=prebend end={end} arm=250")
-      expect outcome("a", proposed_line(plan)) == "OK"
-    }
-
+    [lead, tail] = take_steps("a", radius: 2250.0) else panic("each end should take one step")
+    expect lead.starts_with("PREBEND lead 250 ") and tail.starts_with("PREBEND tail 250 ")
     expect send("a", "PLAN") == "OK next=done"
     expect_fields(send("a", "STATUS"), "lead_flat=270 tail_flat=270 gap=2.8")
   })

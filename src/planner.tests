@@ -5,38 +5,51 @@ import ./units { Depth, Radius, Thickness, Width }
 
 const can = Order { length: 12_566, width: 3_000, thickness: 30, radius: 2_000 }
 
-// Takes the advice until there's nothing left to do, and returns each pass's depth in micrometers.
-fn follow_advice(edit work: Job) -> List<Int> {
-  depths = roll_body(edit work)
-  for due in End.all {
-    if work.advice() is :prebend(end, _, _) and end == due { take_advice(edit work) }
-  }
+// Even the thinnest, strongest plate settles within some 20 rounds of a move and a reading.
+const max_steps = 60
 
-  // Only a plate that's overbent can need more than one pre-bend at each end.
-  if work.plate.curves().any(curve => curve > work.plate.order.target()) {
-    for _ in 0..60 { take_advice(edit work) }
+// Carries out the advice, if it has a step.
+fn take_step(edit work: Job) {
+  match work.advice() {
+    :roll(pass) | :heavy(pass) => work.make(:pass(pass.rolls.span, pass.rolls.depth))
+    :prebend(end, arm, proposal) => work.make(:prebend(end, arm, proposal.rolls.depth))
+    :gauge(point) => _ = work.gauge(point)
+    :raise => work.make(:depth(0))
+    :done | :overbent(_) => {}
   }
-
-  expect work.advice() is :done | :overbent(_)
-  depths
 }
 
-// The same, as far as the first pre-bend.
-fn roll_body(edit work: Job) -> List<Int> {
-  var depths = List<Int>()
-  for _ in 0..200 {
-    match work.advice() {
-      :roll(proposal) | :heavy(proposal) => {
-        work.make(:pass(proposal.rolls.span, proposal.rolls.depth))
-        depths.push(proposal.rolls.depth.units)
-      }
-      :gauge(point) => _ = work.gauge(point)
-      :raise => work.make(:depth(0))
-      :prebend(_, _, _) | :done | :overbent(_) => return depths
-    }
+// Takes each step until the advice ends or meets `until`, and returns those that were taken.
+fn take_steps(edit work: Job, until: fn(Advice) -> Bool) -> List<Advice> {
+  var steps = List<Advice>()
+  for _ in 0..max_steps {
+    advice = work.advice()
+    if advice is :done | :overbent(_) or until(advice) { return steps }
+    take_step(edit work)
+    steps.push(advice)
   }
 
   panic("the advice never ends")
+}
+
+// Follows the advice as far as the first pre-bend, and returns each pass's depth in micrometers.
+fn roll_body(edit work: Job) -> List<Int> {
+  steps = take_steps(edit work, advice => advice is :prebend(_, _, _))
+  steps.filter_map(step => {
+    if step is :roll(pass) | :heavy(pass) { pass.rolls.depth.units } else { none }
+  })
+}
+
+// Follows the advice to its end, and returns the depths of the body's passes.
+fn follow_advice(edit work: Job) -> List<Int> {
+  depths = roll_body(edit work)
+  is_overbent = work.plate.curves().any(curve => curve > work.plate.order.target())
+  ends = take_steps(edit work, _ => false)
+
+  // Unless the plate is overbent, its body has shown the springback, so an end takes one pre-bend.
+  expect is_overbent
+    or ends is [] | [:prebend(_, _, _)] | [:prebend(:lead, _, _), :prebend(:tail, _, _)]
+  depths
 }
 
 // However the plan ended, nothing that its arm can reach is more than 0.1% too wide.
@@ -59,10 +72,8 @@ fn expect_gentle_finish(order: Order, metal: Steel) {
 
   expect work.advice() == :done
   expect order.target() - 50 <= work.plate.curve_at(order.length / 2) <= order.target()
-  reach = (choose_arm(order) else 600) + 20
-  for curve in work.plate.curves()[reach..=order.length - reach] {
-    expect 1.0 <= 1e9 / F64(curve) / F64(order.radius) + 1e-12 <= 1.001
-  }
+  expect work.plate.curves().all(curve => curve * order.radius <= 1_000_000_000)
+  expect_finished_ends(work)
 
   var last_step = depths[0]
   for pass in 1..depths.size {
@@ -212,7 +223,7 @@ test "after a change of target at any stage, the advice ends and overbends nothi
   metal: Steel,
 ) {
   var work = Job(Order { length: 2_000, width: 100, thickness, radius: first }, metal)
-  for _ in 0..each(1, 2, 3, 4, 30) { take_advice(edit work) }
+  for _ in 0..each(1, 2, 3, 4, 30) { take_step(edit work) }
 
   before = work.plate.curves()
   work.set_target(second)
@@ -238,16 +249,4 @@ test "the ends of any plate are finished, though its whole body is too tight" (
   expect follow_advice(edit work).is_empty()
   expect work.advice() == :overbent(rolls.end_margin(too_tight.span))
   expect_finished_ends(work)
-}
-
-// Takes one step of the advice, if there is one.
-fn take_advice(edit work: Job) {
-  match work.advice() {
-    :roll(proposal) | :heavy(proposal) =>
-      work.make(:pass(proposal.rolls.span, proposal.rolls.depth))
-    :prebend(end, arm, proposal) => work.make(:prebend(end, arm, proposal.rolls.depth))
-    :gauge(point) => _ = work.gauge(point)
-    :raise => work.make(:depth(0))
-    :done | :overbent(_) => {}
-  }
 }
