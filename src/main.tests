@@ -648,29 +648,13 @@ test "a numbered pass may allow for just the springback that has been gauged" {
   })
 }
 
-test "a pass that races a change of plate never rolls the new one" {
+test "a pass or a pre-bend that races a change of plate never bends the new one" {
   with_server(() => {
     expect outcome("a", "LOAD 2000 3000 30 1000") == "OK"
+    move = each("PASS", "PREBEND lead")
+    if move != "PASS" { roll_body("a", radius: 1000.0) }
     proposed = proposed_line(send("a", "PLAN"))
-    expect_ok("b", ["SUPPORT ON", "BEARING OPEN"])
-
-    scripts: List<List<Text>> = [[proposed], ["UNLOAD", "BEARING CLOSE", "LOAD 2000 3000 30 5000"]]
-    outcomes = simulate(only: [], () => {
-      tasks.map(scripts, lines => lines.map(line => outcome(lines[0], line)))
-    })
-
-    expect outcomes[0][0] is "bearing_open" | "no_plate" | "wrong_plate"
-    expect outcomes[1] == ["OK", "OK", "OK"]
-    expect field(send("a", "STATUS"), "gap") == "2000.0"
-  })
-}
-
-test "a pre-bend that races a change of plate never bends the new one" {
-  with_server(() => {
-    expect outcome("a", "LOAD 2000 3000 30 1000") == "OK"
-    roll_body("a", radius: 1000.0)
-    proposed = proposed_line(send("a", "PLAN"))
-    expect proposed.starts_with("PREBEND lead")
+    expect proposed.starts_with(move)
     expect_ok("b", ["SUPPORT ON", "BEARING OPEN"])
 
     scripts: List<List<Text>> = [[proposed], ["UNLOAD", "BEARING CLOSE", "LOAD 2000 3000 30 5000"]]
