@@ -448,7 +448,7 @@ test "when the whole body is too tight, the ends show the springback" {
   })
 }
 
-test "when the lead is too tight as well, the tail shows it, once the top roll is raised" {
+test "when the body and the lead are too tight, the tail shows the springback" {
   with_server(() => {
     expect_ok("a", [load_can, "PASS 400 15", "PREBEND LEAD 50 22", "GAUGE 6283", "GAUGE 70"])
 
@@ -460,7 +460,7 @@ test "when the lead is too tight as well, the tail shows it, once the top roll i
   })
 }
 
-test "an end isn't gauged if the body has shown that it's curved enough" {
+test "an end isn't gauged if the body's readings have shown that the end is curved enough" {
   with_server(() => {
     expect outcome("a", load_can) == "OK"
     follow_plan("a")
@@ -862,7 +862,7 @@ test "a pass that was proposed before the target was widened is refused" {
   })
 }
 
-test "so is a pre-bend, even if the target is only back to what it was at LOAD" {
+test "a pre-bend is refused after a wider target, even one that's only back to LOAD's" {
   with_server(() => {
     expect_ok("a", [load_mistyped, "TARGET 2000"])
     roll_body("a")
@@ -1083,7 +1083,7 @@ test "a stray Enter doesn't hang up on a console whose rolls are loaded" {
   })
 }
 
-test "a blank line doesn't excuse the next one, even as a connection's first" {
+test "a line that isn't a command still hangs up after a blank one, even a connection's first" {
   with_server(() => {
     if each(false, true) { expect outcome("a", "STATUS") == "OK" }
     reply = write_bytes("a", "\nGET / HTTP/1.1\n{load_can}\n", 1s)

@@ -103,7 +103,7 @@ test "ever gentler passes reach the target" (
   expect_gentle_finish(Order { length: 2_000, width, thickness, radius }, metal)
 }
 
-test "they do at the corners of the machine's range too" {
+test "ever gentler passes reach the target at the corners of the machine's range" {
   order = Order {
     length: 2_000,
     width: each(100, 4_000),

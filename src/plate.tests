@@ -125,7 +125,7 @@ test "the force agrees with a beam of layers, after any bends" (
   expect_beams_force(order, strength, hardening, settings)
 }
 
-test "it does with the top roll moved toward either end" (
+test "the force agrees with a beam of layers, with the top roll moved toward either end" (
   width: Width,
   thickness: Thickness,
   strength: Strength,
@@ -142,7 +142,7 @@ test "it does with the top roll moved toward either end" (
 }
 
 // Each bend is followed by some that only flex the curve that it left, or don't touch it.
-test "it does from first yield to the tightest bend, at the corners of the machine's range" {
+test "the force agrees with a beam of layers up to the tightest bend, at the range's corners" {
   order = Order { length: 2_000, width: each(100, 4_000), thickness: each(8, 100), radius: 2_000 }
   span = each(400, 1_200)
   var settings = List<Rolls>()

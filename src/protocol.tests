@@ -86,7 +86,7 @@ test "the numbers in PLAN's reply ask for just the pass that was proposed" (
   expect parse(numbered) == :command(:numbered_pass(span, setting.depth, number))
 }
 
-test "they ask for just the pre-bend that was proposed, too" (
+test "the numbers in PLAN's reply ask for just the pre-bend that was proposed" (
   end: End,
   arm: Arm,
   bend: Curvature,
