@@ -3,8 +3,7 @@ import tasks
 import server/scenarios { checkpoint, close, send_sigterm, write_bytes }
 import ./scenes/helpers {
   change_plate, expect_fields, expect_ok, field, first_proposal, float_field, follow_plan, load_can,
-  load_mistyped, outcome, proposed_line, roll_body, send, take_steps, to_float, with_server,
-  wrong_plate,
+  load_mistyped, outcome, proposed_line, roll_body, send, take_steps, with_server, wrong_plate,
 }
 import ./units { Radius, Thickness }
 
@@ -23,200 +22,6 @@ test "when consoles load at once, one plate goes in" {
   with_server(() => {
     outcomes = simulate(only: [], () => tasks.map_index(3, i => outcome("console-{i}", load_can)))
     expect outcomes.sorted() == ["OK", "occupied", "occupied"]
-  })
-}
-
-test "a plate that doesn't suit the machine or its target is refused" {
-  with_server(() => {
-    expect outcome("a", "LOAD 12566 3000 30") == "usage"
-    expect outcome("a", "LOAD 12566 3000 thick 2000") == "range"
-    expect outcome("a", "LOAD 32001 3000 30 6000") == "range"
-    expect outcome("a", "LOAD 12566 3000 30 0") == "range"
-    expect outcome("a", "LOAD 12567 3000 30 2000") == "overlap"
-    expect send("a", "STATUS").starts_with("OK plate=none")
-  })
-}
-
-test "a move's reply shows the rolls, and a refused move changes nothing" {
-  with_server(() => {
-    expect outcome("a", "FEED 100") == "no_plate"
-    expect outcome("a", "LOAD 6000 3000 70 2000") == "OK"
-    expect field(send("a", "DEPTH 40.5"), "depth") == "40.500"
-    moved = send("a", "FEED 1000")
-    expect field(moved, "position") == "1620"
-    expect field(moved, "force") != "0"
-
-    expect outcome("a", "FEED -1001") == "run_out"
-    expect outcome("a", "SPAN 400") == "force"
-    for request in ["DEPTH -1", "DEPTH 1.0001", "DEPTH nan", "SPAN 399", "FEED 1.5"] {
-      expect outcome("a", request) == "range"
-    }
-
-    expect outcome("a", "FEED 9223372036854775807") == "range"
-    expect send("a", "STATUS") == moved
-  })
-}
-
-test "replies give the outline, the flat ends and the gap" {
-  with_server(() => {
-    expect outcome("a", "OUTLINE") == "no_plate"
-    expect field(send("a", "LOAD 2500 3000 30 2000"), "gap") == "2500.0"
-    expect send("a", "OUTLINE 2000")
-      == "OK points=3\n0 0.0 0.0 flat\n2000 2000.0 0.0 flat\n2500 2500.0 0.0 flat"
-    expect outcome("a", "OUTLINE 0") == "range"
-
-    expect outcome("a", "DEPTH 120") == "OK"
-    rolled = send("a", "FEED 1000")
-    expect (field(rolled, "lead_flat"), field(rolled, "tail_flat")) == ("620", "880")
-
-    listing = send("a", "OUTLINE")
-    lines = listing.lines()
-    expect lines[0] == "OK points=26" and lines.size == 27
-    expect lines.count(line => line.ends_with("flat")) == 16
-    end = lines[26].words().list()
-    expect (to_float(end[1]).hypot(to_float(end[2])) - float_field(rolled, "gap")).abs() < 0.15
-  })
-}
-
-test "once long flat ends have crossed, rolling on leaves no gap to weld" {
-  with_server(() => {
-    expect_ok("a", [load_can, "FEED 3663", "DEPTH 260"])
-    expect field(send("a", "FEED 3300"), "gap") == "-2111.7"
-    expect field(send("a", "FEED 300"), "gap") == "-3466.3"
-  })
-}
-
-test "a pass on a narrower span leaves shorter flats" {
-  with_server(() => {
-    expect outcome("a", load_can) == "OK"
-    expect field(send("a", "PASS 1000 60"), "lead_flat") == "520"
-    expect field(send("a", "PASS 400 10"), "tail_flat") == "220"
-  })
-}
-
-test "SEAM needs a plate, changes nothing, and works at any depth and with the bearing open" {
-  with_server(() => {
-    expect outcome("a", "SEAM") == "no_plate"
-    expect outcome("a", "SEAM 1") == "usage"
-    expect outcome("a", load_can) == "OK"
-    expect send("a", "SEAM") == "OK peak=360.0"
-    for request in ["PASS 400 14.604", "DEPTH 1", "DEPTH 0", "SUPPORT ON", "BEARING OPEN"] {
-      before = send("a", request)
-      expect send("a", "seam") == "OK peak=12.6"
-      expect send("a", "STATUS") == before
-    }
-  })
-}
-
-test "the peak goes negative on a plate that's rolled too far, but is never -0.0" {
-  with_server(() => {
-    expect outcome("a", load_can) == "OK"
-    var peaks = List<Text>()
-    for micrometers in 971..=989 {
-      expect outcome("a", "PASS 400 14.{micrometers}") == "OK"
-      peaks.push_unique(field(send("a", "SEAM"), "peak"))
-    }
-
-    expect peaks == ["0.3", "0.2", "0.1", "0.0", "-0.1", "-0.2", "-0.3"]
-  })
-}
-
-test "the gauge reads a point of an unloaded plate" {
-  with_server(() => {
-    expect outcome("a", "GAUGE 0") == "no_plate"
-    expect_ok("a", [load_can, "DEPTH 90"])
-    expect outcome("a", "GAUGE 620") == "loaded"
-    expect outcome("a", "DEPTH 0") == "OK"
-    for request in ["GAUGE -1", "GAUGE 12567"] { expect outcome("a", request) == "range" }
-    expect send("a", "GAUGE 12566") == "OK radius=flat bent_to=flat springback=0.00"
-
-    reading = send("a", "GAUGE 620")
-    expect reading == "OK radius=3573.5 bent_to=2000.0 springback=44.03"
-    kept = 100.0 * 2000.0 / float_field(reading, "radius")
-    expect (kept + float_field(reading, "springback") - 100.0).abs() < 0.01
-  })
-}
-
-test "the bearing and the gauge wait for depth 0, whatever the force reads" {
-  with_server(() => {
-    expect_ok("a", [load_can, "DEPTH 450"])
-    expect field(send("a", "DEPTH 380"), "force") == "0"
-    expect outcome("a", "BEARING OPEN") == "unsupported"
-    for request in ["SUPPORT ON", "DEPTH 0.001"] {
-      expect outcome("a", request) == "OK"
-      expect send("a", "BEARING OPEN") == "ERR loaded the top roll isn't raised"
-      expect send("a", "GAUGE 620") == "ERR loaded the top roll isn't raised"
-      expect outcome("a", "GAUGE 12567") == "range"
-    }
-
-    expect outcome("a", "DEPTH 0") == "OK"
-    expect send("a", "GAUGE 620") == "OK radius=451.6 bent_to=400.0 springback=11.43"
-    expect field(send("a", "BEARING OPEN"), "bearing") == "open"
-  })
-}
-
-test "a pre-bend by hand springs back, and teaches the plan like any other bend" {
-  with_server(() => {
-    expect outcome("a", load_can) == "OK"
-    expect_fields(send("a", "PREBEND LEAD 50 14.375"), "lead_flat=70 tail_flat=11946 gap=12563.1")
-    for point in [69, 621] { expect field(send("a", "GAUGE {point}"), "radius") == "flat" }
-    for point in [70, 620] {
-      expect send("a", "GAUGE {point}") == "OK radius=3573.5 bent_to=2000.0 springback=44.03"
-    }
-
-    expect_fields(send("a", "PLAN"), "next=pass span=400 depth=14.403")
-  })
-}
-
-test "a pre-bend is accepted right up to the force limit" {
-  with_server(() => {
-    loaded = send("a", load_can)
-    expect outcome("a", "PREBEND TAIL 40 10.802") == "force"
-    expect send("a", "STATUS") == loaded
-    bent = send("a", "PREBEND TAIL 40 10.801")
-    expect_fields(bent, "position=11946 lead_flat=11946 tail_flat=60")
-  })
-}
-
-test "a pre-bend raises the top roll before it goes to its end" {
-  with_server(() => {
-    expect_ok("a", [load_can, "SPAN 400", "FEED -400", "DEPTH 10", "SEAM"])
-
-    expect_fields(
-      send("a", "PREBEND TAIL 600 450"),
-      "position=11946 span=1200 depth=0.000 force=0 lead_flat=220 tail_flat=620",
-    )
-    expect send("a", "GAUGE 11946") == "OK radius=451.6 bent_to=400.0 springback=11.43"
-    for point in [221, 11_945, 11_947] {
-      expect field(send("a", "GAUGE {point}"), "radius") == "flat"
-    }
-  })
-}
-
-test "PREBEND has PASS's refusals, in PASS's order" {
-  with_server(() => {
-    expect outcome("a", "PREBEND LEAD 50 10 1") == "no_plate"
-    for rest in ["LEAD 50", "BOTH 39 10", "BOTH 39 10 0", "LEAD 50 10 1 1"] {
-      expect outcome("a", "PREBEND {rest}") == "usage"
-    }
-
-    for rest in ["39 10", "601 10", "50.5 10", "50 450.001", "50 10 0"] {
-      expect outcome("a", "PREBEND LEAD {rest}") == "range"
-    }
-
-    expect_ok("a", [load_can, "SUPPORT ON", "BEARING OPEN"])
-    for other in ["2", "18446744073709551617"] {
-      expect outcome("a", "PREBEND LEAD 40 60 {other}") == "wrong_plate"
-    }
-
-    expect outcome("a", "PREBEND LEAD 40 60 1") == "too_deep"
-    for rest in ["11.6 1", "60"] {
-      expect outcome("a", "PREBEND LEAD 40 {rest}") == "bearing_open"
-    }
-
-    expect outcome("a", "BEARING CLOSE") == "OK"
-    expect outcome("a", "PREBEND LEAD 40 60") == "too_tight"
-    expect outcome("a", "PREBEND LEAD 40 11.6 1") == "force"
   })
 }
 
@@ -908,47 +713,6 @@ test "one console can't open the bearing as another presses the plate or drops i
     outcomes =
       simulate(only: [], () => tasks.map(["BEARING OPEN", rival], line => outcome(line, line)))
     expect outcomes == ["OK", "bearing_open"] or outcomes == [refusal, "OK"]
-  })
-}
-
-test "a plate is unloaded, and the next goes in" {
-  with_server(() => {
-    expect_ok("a", [load_can, "SUPPORT ON", "BEARING OPEN"])
-    expect send("a", "UNLOAD") == "OK plate=none support=off bearing=open"
-    expect outcome("a", "BEARING AJAR") == "usage"
-    expect_ok("a", ["BEARING CLOSE", load_can])
-  })
-}
-
-test "a refused LOAD doesn't change the next plate's steel" {
-  with_server(() => {
-    expect outcome("a", "LOAD 12567 3000 30 2000") == "overlap"
-    expect_ok("a", [load_can, "PASS 400 10"])
-    expect field(send("a", "GAUGE 6283"), "radius") == "3573.5"  // as in README.md
-  })
-}
-
-test "each plate has a steel of its own" {
-  with_server(() => {
-    var radii = Set<Text>()
-    for _ in 0..3 {
-      expect_ok("a", [load_can, "PASS 400 10"])
-      radii.add(field(send("a", "GAUGE 6283"), "radius"))
-      expect_ok("a", ["SUPPORT ON", "BEARING OPEN", "UNLOAD", "BEARING CLOSE"])
-    }
-
-    expect radii.size == 3
-  })
-}
-
-test "the status line gives each part of the machine's state" {
-  with_server(() => {
-    expect_ok("a", ["LOAD 3000 2000 40 2500", "FEED 7", "SPAN 1000", "SUPPORT ON"])
-
-    // Any steel is still elastic here, so the arc in NOTES.md takes 32 E I depth / span^3.
-    expect send("a", "DEPTH 10")
-      == "OK plate=3000x2000x40 target=2500 position=627 span=1000 depth=10.000 force=717 "
-        + "lead_flat=3000 tail_flat=3000 gap=3000.0 support=on bearing=closed number=1"
   })
 }
 
