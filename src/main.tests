@@ -79,6 +79,15 @@ test "a line that isn't a command still hangs up after a blank one, even a conne
   })
 }
 
+test "a line may have 256 bytes and no more, even if it's blank" {
+  with_server(() => {
+    longest = write_bytes("a", "{" ".repeat(256)}\n", 1s)
+    expect longest.bytes() == "ERR blank that line is empty\n" and not longest.is_closed()
+    longer = write_bytes("a", "{" ".repeat(257)}\n", 1s)
+    expect longer.bytes() == "ERR too_long a line may have 256 bytes\n" and longer.is_closed()
+  })
+}
+
 test "whatever spaces, tabs and Enters are typed, each line is answered and the console stays" (
   lines: TypedLines,
 ) {

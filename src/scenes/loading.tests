@@ -1,6 +1,6 @@
 // Putting a plate in and taking it off: LOAD, STATUS, SUPPORT, BEARING and UNLOAD.
 import server/scenarios
-import ./helpers { expect_ok, field, load_can, outcome, send, with_server }
+import ./helpers { expect_fields, expect_ok, field, load_can, outcome, send, with_server }
 
 with scenarios
 
@@ -71,5 +71,17 @@ test "a plate is unloaded, and the next goes in" {
     expect send("a", "UNLOAD") == "OK plate=none support=off bearing=open"
     expect outcome("a", "BEARING AJAR") == "usage"
     expect_ok("a", ["BEARING CLOSE", load_can])
+  })
+}
+
+test "with the bearing open, a plate can be gauged, planned for and taken off unfinished" {
+  with_server(() => {
+    expect_ok("a", [load_can, "PASS 400 10 1"])
+    expect_ok("a", ["SUPPORT OFF", "SUPPORT ON", "SUPPORT ON", "BEARING OPEN", "BEARING OPEN"])
+    expect send("a", "GAUGE 6283") == "OK radius=3573.5 bent_to=2000.0 springback=44.03"
+    expect_fields(send("a", "PLAN"), "next=pass span=400 depth=14.403")
+    expect outcome("a", "PASS 400 14.403 1") == "bearing_open"
+    expect outcome("a", "UNLOAD 1") == "usage"
+    expect send("a", "UNLOAD") == "OK plate=none support=off bearing=open"
   })
 }

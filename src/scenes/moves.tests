@@ -32,6 +32,16 @@ test "a pass on a narrower span leaves shorter flats" {
   })
 }
 
+test "a pass from the exact middle starts at the lead, and an odd span's flats are rounded up" {
+  with_server(() => {
+    expect_ok("a", ["LOAD 2000 3000 30 2000", "FEED 380"])
+    expect_fields(send("a", "PASS 401 10"), "position=1779 lead_flat=221 tail_flat=221 gap=1977.6")
+    expect outcome("a", "FEED -778") == "OK"
+    expect field(send("a", "PASS 401 10"), "position") == "221"
+    expect send("a", "OUTLINE 32000") == "OK points=2\n0 0.0 0.0 flat\n2000 1931.5 424.4 flat"
+  })
+}
+
 test "a pre-bend by hand springs back, and teaches the plan like any other bend" {
   with_server(() => {
     expect outcome("a", load_can) == "OK"

@@ -115,6 +115,17 @@ test "a numbered pass may allow for just the springback that has been gauged" {
   })
 }
 
+test "a numbered pass is too deep by its aim alone, even if it would add nothing" {
+  with_server(() => {
+    expect outcome("a", load_can) == "OK"
+    expect field(send("a", "PASS 400 20"), "gap") == "-2661.2"
+    expect outcome("a", "PASS 400 15 1") == "too_deep"
+    for request in ["PASS 400 15", "PASS 400 10 1"] {
+      expect field(send("a", request), "gap") == "-2661.2"
+    }
+  })
+}
+
 test "a late TARGET with its number doesn't change the next plate" {
   with_server(() => {
     for (rest, refusal) in [("1", "no_plate"), ("0", "range"), ("1 1", "usage")] {

@@ -26,6 +26,13 @@ test "the first proposal allows for no springback, and a reading deepens the nex
   })
 }
 
+test "if the middle is tighter than the rest of the body, PLAN has the body's first point gauged" {
+  with_server(() => {
+    expect_ok("a", [load_can, "FEED 5663", "SPAN 400", "DEPTH 12", "DEPTH 0", "PASS 400 10 1"])
+    expect send("a", "PLAN") == "OK next=gauge point=220"
+  })
+}
+
 test "PLAN has the top roll raised before it asks for a reading" {
   with_server(() => {
     expect_ok("a", [load_can, "SPAN 400", "FEED -400", "DEPTH 10"])
@@ -107,6 +114,21 @@ test "PLAN says before the first bend that a plate may be too heavy to finish" {
     expect outcome("a", "GAUGE 6283") == "OK"
     expect_fields(send("a", "PLAN"), "next=heavy depth=107.253")
     expect outcome("a", "PASS 1200 107.253 1") == "force"
+  })
+}
+
+test "a heavy plate whose steel is weak enough is finished, with no pre-bend" {
+  with_server(() => {
+    expect outcome("a", "LOAD 12566 3000 73 2000") == "OK"
+    for depth in ["90.000", "108.240", "108.810", "108.828", "108.829"] {
+      expect_fields(send("a", "PLAN"), "next=heavy")
+      expect take_steps("a", until: "gauge") == ["PASS 1200 {depth} 1"]
+      expect take_steps("a", until: "heavy") == ["GAUGE 6283"]
+    }
+
+    expect send("a", "PLAN") == "OK next=done"
+    expect_fields(send("a", "STATUS"), "lead_flat=620 tail_flat=620 gap=39.7")
+    expect send("a", "SEAM") == "OK peak=35.5"
   })
 }
 

@@ -152,3 +152,16 @@ test "TARGET's refusals come in order, and change nothing" {
     expect field(send("a", "TARGET 10000"), "target") == "10000"
   })
 }
+
+test "a tighter target can make a partly rolled plate heavy, until that's put back" {
+  with_server(() => {
+    expect_ok("a", ["LOAD 6000 3000 72 2000", "PASS 1180 87.025 1", "GAUGE 3000", "TARGET 1000 1"])
+    expect send("a", "PLAN")
+      == "OK next=heavy span=1200 depth=198.454 bent_to=907.0 springback=9.30 aim=1000.0 "
+        + "max_force=9202 number=1"
+    expect outcome("a", "TARGET 2000 1") == "OK"
+    expect send("a", "PLAN")
+      == "OK next=pass span=1180 depth=104.869 bent_to=1659.7 springback=17.02 aim=2000.0 "
+        + "max_force=7974 number=2"
+  })
+}
