@@ -162,25 +162,19 @@ pub fn Job.advice(self) -> Advice {
   advice
 }
 
-pub type Move =
-  | depth(Depth)
-  | span(Span)
-  | feed(Feed)
-  | pass(span: Span, depth: Depth)
-  | prebend(end: End, arm: Arm, depth: Depth)
+// A stroke rolls a whole stretch of the plate at one setting, and leaves the top roll raised.
+pub type Stroke = pass(span: Span, depth: Depth) | prebend(end: End, arm: Arm, depth: Depth)
+pub type Move = depth(Depth) | span(Span) | feed(Feed) | stroke(Stroke)
 
-// Whether a move would aim tighter than the target, after the springback that PLAN estimates.
-pub fn Job.is_too_deep(self, move: Move) -> Bool {
-  claim result == not @aims_within_target(move)
+// Whether a stroke would aim tighter than the target, after the springback that PLAN estimates.
+pub fn Job.is_too_deep(self, stroke: Stroke) -> Bool {
+  claim result == not @aims_within_target(stroke)
 
-  // The estimate is never too high, so the real plate curves no more than a move aims to.
-  claim result or @plate.curve_after(@bend_in(move)) * @plate.order.radius <= 1_000_000_000
+  // The estimate is never too high, so the real plate curves no more than a stroke aims to.
+  claim result or @plate.curve_after(bend_in(stroke)) * @plate.order.radius <= 1_000_000_000
 
   proof readings_carry_over(self)
-  setting = match move {
-    :depth(depth) => Rolls.at(@rolls.span, depth)
-    :span(span) => Rolls.at(span, @rolls.depth)
-    :feed(_) => @rolls
+  setting = match stroke {
     :pass(span, depth) => Rolls.at(span, depth)
     :prebend(end, arm, depth) => Rolls.toward(end, arm, depth)
   }
@@ -215,8 +209,8 @@ pub fn Job.make(edit self, move: Move) {
     :depth(depth) => @move_to(@position, rolls_at(@rolls.span, depth))
     :span(span) => @move_to(@position, rolls_at(span, @rolls.depth))
     :feed(distance) => @move_to(@position + distance, @rolls)
-    :pass(span, depth) => @roll_pass(rolls_at(span, depth))
-    :prebend(end, arm, depth) => @prebend(end, arm, depth)
+    :stroke(:pass(span, depth)) => @roll_pass(rolls_at(span, depth))
+    :stroke(:prebend(end, arm, depth)) => @prebend(end, arm, depth)
   }
 }
 
@@ -227,9 +221,11 @@ fn rolls_at(span: Span, depth: Depth) -> Rolls { Rolls.at(span, depth) else fail
 fn Job.roll_pass(edit self, setting: Rolls) {
   proved require setting.offset == 0
 
-  claim succeeds == (old self).is_safe(:pass(setting.span, setting.depth))
+  claim succeeds == (old self).is_safe(:stroke(:pass(setting.span, setting.depth)))
   claim if fails { identical(self, old self) }
-  claim if succeeds { @follows(old self, :pass(setting.span, setting.depth)) }
+  claim if succeeds {
+    @follows(old self, :stroke(:pass(setting.span, setting.depth)))
+  }
 
   length = @plate.order.length
   margin = rolls.end_margin(setting.span)
@@ -246,9 +242,9 @@ fn Job.roll_pass(edit self, setting: Rolls) {
 
 // Rolls one end with the top roll moved toward it, and leaves that raised and back in the middle.
 fn Job.prebend(edit self, end: End, arm: Arm, depth: Depth) {
-  claim succeeds == (old self).is_safe(:prebend(end, arm, depth))
+  claim succeeds == (old self).is_safe(:stroke(:prebend(end, arm, depth)))
   claim if fails { identical(self, old self) }
-  claim if succeeds { @follows(old self, :prebend(end, arm, depth)) }
+  claim if succeeds { @follows(old self, :stroke(:prebend(end, arm, depth))) }
 
   setting = Rolls.toward(end, arm, depth) else fail Refusal.too_tight
   stretch = rolls.prebend_stretch(@plate.order.length, end, arm)

@@ -54,18 +54,18 @@ test "the plate can't be bent tighter than the top roll" {
 
 test "passes go back and forth, and curve all but the ends" {
   var job = job_of(30)
-  job.make(:pass(400, 10))
+  job.make(:stroke(:pass(400, 10)))
   expect (job.position, job.rolls) == (2_780, Rolls.raised(400))
   for point, curve in job.plate.curves() { expect (curve > 0) == (220 <= point <= 2_780) }
 
-  job.make(:pass(1_000, 70))
+  job.make(:stroke(:pass(1_000, 70)))
   expect (job.position, job.rolls) == (520, Rolls.raised(1_000))
 }
 
 test "a pass that's refused doesn't even go to its start" {
   var job = job_of(70)
-  expect job.make(:pass(400, 10)) fails :force
-  expect job.make(:pass(400, 51)) fails :too_tight
+  expect job.make(:stroke(:pass(400, 10))) fails :force
+  expect job.make(:stroke(:pass(400, 51))) fails :too_tight
   expect job == job_of(70)
 }
 
@@ -80,7 +80,7 @@ test "a pre-bend curves just its stretch, from wherever the plate and the rolls 
   }
 
   before = copy job.plate.bends
-  job.make(:prebend(end, arm, 58))
+  job.make(:stroke(:prebend(end, arm, 58)))
   expect job.position == (if end is :lead { 620 } else { 2_380 })
     and job.rolls == Rolls.raised(1_200)
   bend = 116_000_000_000 / (arm * (1_200 - arm))
@@ -96,7 +96,7 @@ test "a pre-bend that's refused doesn't even go to its start" {
   for move in moves { job.make(move) }
 
   before = copy job
-  expect job.make(:prebend(each(End.all), 40, 10)) fails :force
-  expect job.make(:prebend(each(End.all), 40, 59)) fails :too_tight
+  expect job.make(:stroke(:prebend(each(End.all), 40, 10))) fails :force
+  expect job.make(:stroke(:prebend(each(End.all), 40, 59))) fails :too_tight
   expect job == before
 }

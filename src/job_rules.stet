@@ -46,11 +46,11 @@ pub spec fn Job.is_safe(self, move: Move) -> Bool {
         @position + max(distance, 0),
       )
     }
-    :pass(span, depth) => {
+    :stroke(:pass(span, depth)) => {
       margin = (span + 1) / 2 + 20
       @can_roll(span, depth, margin, @plate.order.length - margin)
     }
-    :prebend(end, arm, depth) => {
+    :stroke(:prebend(end, arm, depth)) => {
       Rolls.toward(end, arm, depth) is some(setting) and every point in 0..@plate.bends.size {
         if @is_in_stretch(end, arm, point) { @plate.force(point, setting) <= 8_000 }
       }
@@ -58,19 +58,16 @@ pub spec fn Job.is_safe(self, move: Move) -> Bool {
   }
 }
 
-// The bend that a move rolls the plate to, which may be tighter than the machine allows.
-pub spec fn Job.bend_in(self, move: Move) -> Int {
-  match move {
-    :depth(depth) => 8_000_000 * depth.units / (@rolls.span * @rolls.span)
-    :span(span) => 8_000_000 * @rolls.depth.units / (span * span)
-    :feed(_) => 8_000_000 * @rolls.depth.units / (@rolls.span * @rolls.span)
+// The bend that a stroke rolls the plate to, which may be tighter than the machine allows.
+pub spec fn bend_in(stroke: Stroke) -> Int {
+  match stroke {
     :pass(span, depth) => 8_000_000 * depth.units / (span * span)
     :prebend(_, arm, depth) => 2_000_000 * depth.units / (arm * (1_200 - arm))
   }
 }
 
-pub spec fn Job.aims_within_target(self, move: Move) -> Bool {
-  (@bend_in(move) - @estimate.springback()) * @plate.order.radius <= 1_000_000_000
+pub spec fn Job.aims_within_target(self, stroke: Stroke) -> Bool {
+  (bend_in(stroke) - @estimate.springback()) * @plate.order.radius <= 1_000_000_000
 }
 
 // A point's distance from one end. The same sum gives the point that's at a distance.
@@ -102,7 +99,7 @@ pub spec fn Job.goes_through(self, move: Move, point: Int, setting: Rolls) -> Bo
     }
     :feed(distance) =>
       setting == @rolls and min(distance, 0) <= point - @position <= max(distance, 0)
-    :pass(span, depth) => {
+    :stroke(:pass(span, depth)) => {
       margin = (span + 1) / 2 + 20
       is_rolling = margin <= point <= @plate.order.length - margin
         and setting.span == span
@@ -110,7 +107,7 @@ pub spec fn Job.goes_through(self, move: Move, point: Int, setting: Rolls) -> Bo
         and setting.depth <= depth
       is_lifting or setting.depth == 0 or is_rolling
     }
-    :prebend(end, arm, depth) => {
+    :stroke(:prebend(end, arm, depth)) => {
       start = @from_end(end, 620)
       is_traveling = setting == Rolls.raised(@rolls.span)
         and min(@position, start) <= point <= max(@position, start)
@@ -128,7 +125,7 @@ pub spec fn Job.goes_through(self, move: Move, point: Int, setting: Rolls) -> Bo
 
 // Rule 1, at each moment of a pre-bend. The bottom rolls are half the span from its middle.
 pub proof fn prebend_stays_in_the_rolls(job: Job, move: Move, point: Int, setting: Rolls) {
-  require move is :prebend(_, _, _), job.goes_through(move, point, setting)
+  require move is :stroke(:prebend(_, _, _)), job.goes_through(move, point, setting)
 
   spec middle = point - setting.offset
   claim 2 * (middle - 20) >= setting.span
@@ -154,8 +151,8 @@ pub proof fn force_is_limited_partway(
     :depth(depth) => eases_from(job.plate, sheet, point, setting, job.rolls.span, depth)
     :span(span) => eases_from(job.plate, sheet, point, setting, span, job.rolls.depth)
     :feed(_) => {}
-    :pass(span, depth) => eases_from(job.plate, sheet, point, setting, span, depth)
-    :prebend(end, arm, depth) => {
+    :stroke(:pass(span, depth)) => eases_from(job.plate, sheet, point, setting, span, depth)
+    :stroke(:prebend(end, arm, depth)) => {
       if Rolls.toward(end, arm, depth) is some(hard)
           and setting.is_toward(end, arm)
           and setting.depth <= depth {
@@ -183,14 +180,14 @@ pub spec fn Job.follows(self, before: Job, move: Move) -> Bool {
       @stands_at(there, setting.span, setting.depth)
         and @has_rolled(before, setting.span, setting.depth, min(here, there), max(here, there))
     }
-    :pass(span, depth) => {
+    :stroke(:pass(span, depth)) => {
       first = (span + 1) / 2 + 20
       last = before.plate.order.length - first
       far_end = if here - first <= last - here { last } else { first }
       @stands_at(far_end, span, 0) and @has_rolled(before, span, depth, first, last)
     }
     // Rule 10.
-    :prebend(end, arm, depth) => {
+    :stroke(:prebend(end, arm, depth)) => {
       bend = 2_000_000 * depth.units / (arm * (1_200 - arm))
       @stands_at(before.from_end(end, 620), 1_200, 0)
         and @has_same_plate(before)
@@ -243,8 +240,8 @@ pub proof fn heavy_from_the_start(fresh: Job, later: Job) {
 // Whether `advice` says to make this move.
 pub spec fn proposes(advice: Advice, move: Move) -> Bool {
   match advice {
-    :roll(pass) | :heavy(pass) => move == :pass(pass.rolls.span, pass.rolls.depth)
-    :prebend(end, arm, proposal) => move == :prebend(end, arm, proposal.rolls.depth)
+    :roll(pass) | :heavy(pass) => move == :stroke(:pass(pass.rolls.span, pass.rolls.depth))
+    :prebend(end, arm, proposal) => move == :stroke(:prebend(end, arm, proposal.rolls.depth))
     :gauge(_) | :raise | :done | :overbent(_) => false
   }
 }

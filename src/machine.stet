@@ -37,6 +37,19 @@ pub spec fn fits_circle(length: Int, radius: Int) -> Bool {
   length * 1_000_000_000 <= radius * 6_283_185_307
 }
 
+// Whether a command with this number, or with none, is for the plate that's in the machine.
+pub spec fn Machine.answers_to(self, number: PlateNumber?) -> Bool {
+  number is none or number == @numbers_used
+}
+
+pub spec fn Machine.can_make(self, move: Move, number: PlateNumber?) -> Bool {
+  @job is some(held)
+    and @answers_to(number)
+    and (number is none or (move is :stroke(stroke) and held.aims_within_target(stroke)))
+    and @bearing is :closed
+    and held.is_safe(move)
+}
+
 spec fn takes_a_number(before: Machine, after: Machine) -> Bool {
   match (before.job, after.job) {
     (none, some(_)) => true
@@ -82,10 +95,11 @@ pub fn Machine.load(edit self, order: Order, metal: Steel) {
   @job = Job(order, metal)
 }
 
-pub fn Machine.set_target(edit self, radius: Radius) {
+pub fn Machine.set_target(edit self, radius: Radius, number: PlateNumber? = none) {
   spec has_a_number = old @numbers_used + 1 < Size.largest()
   claim succeeds
     == (old @job is some(held)
+      and (old self).answers_to(number)
       and fits_circle(held.plate.order.length, radius)
       and (radius <= held.plate.order.radius or has_a_number))
 
@@ -97,6 +111,7 @@ pub fn Machine.set_target(edit self, radius: Radius) {
   }
 
   edit current = @job else fail Refusal.no_plate
+  refuse_wrong_plate(number, @numbers_used)
   order = current.plate.order
   refuse_overlap(Order { ..order, radius })
 
@@ -105,15 +120,9 @@ pub fn Machine.set_target(edit self, radius: Radius) {
   current.set_target(radius)
 }
 
-// Changes the target only if that's meant for the plate that's in the machine.
-pub fn Machine.set_numbered_target(edit self, radius: Radius, number: PlateNumber) {
-  @check_number(number)
-  @set_target(radius)
-}
-
-fn Machine.check_number(self, number: PlateNumber) {
-  if @job is none { fail Refusal.no_plate }
-  if number != @numbers_used { fail Refusal.wrong_plate }
+// A command with no number is for whatever plate is in the machine.
+fn refuse_wrong_plate(number: PlateNumber?, present: NumberCount) {
+  if number is some(named) and named != present { fail Refusal.wrong_plate }
 }
 
 fn refuse_overlap(order: Order) {
@@ -124,15 +133,24 @@ fn next_number(used: NumberCount) -> NumberCount {
   NumberCount.of(used + 1) else fail Refusal.no_numbers
 }
 
-pub fn Machine.make(edit self, move: Move) {
+// A stroke with a number has to be meant for this plate, and to suit its target. The number alone
+// can't show that it does, since numbers begin again at a restart and depths get mistyped.
+pub fn Machine.make(edit self, move: Move, number: PlateNumber? = none) {
+  proved require number is none or move is :stroke(_)
+
   claim if fails { identical(self, old self) }
-  claim succeeds == (old @bearing is :closed and old @job is some(held) and held.is_safe(move))
+  claim succeeds == (old self).can_make(move, number)
   claim @bearing == old @bearing and @support == old @support
   claim if succeeds {
     old @job is some(before) and @job is some(after) and after.follows(before, move)
   }
 
-  // Rule 5.
+  // Rule 5, for a stroke with a number, wherever its figures came from.
+  claim if number is not none and old @job is some(before) {
+    @job is some(after) and after.overbends_nothing(before)
+  }
+
+  // Rule 5, for a proposal, even without its number.
   claim every planned: Job {
     if old @job is some(before) and planned.can_plan_for(before) {
       if job.proposes(planned.advice(), move) {
@@ -142,16 +160,13 @@ pub fn Machine.make(edit self, move: Move) {
   }
 
   edit current = @job else fail Refusal.no_plate
+  refuse_wrong_plate(number, @numbers_used)
+  if number is not none and move is :stroke(stroke) and current.is_too_deep(stroke) {
+    fail Refusal.too_deep
+  }
+
   if @bearing is :open { fail Refusal.bearing_open }
   current.make(move)
-}
-
-// Makes a move only if it's meant for the plate that's in the machine, and suits its target. The
-// number alone can't show that, since numbers begin again at a restart and depths get mistyped.
-pub fn Machine.make_numbered(edit self, move: Move, number: PlateNumber) {
-  @check_number(number)
-  if @current().is_too_deep(move) { fail Refusal.too_deep }
-  @make(move)
 }
 
 pub fn Machine.gauge(edit self, point: Int) -> Reading {

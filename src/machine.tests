@@ -102,8 +102,8 @@ test "once the last number is used, only a wider target is refused" {
   bender.load(can, Steel(420, 2))
   before = copy bender
   expect bender.set_target(2_001) fails :no_numbers
-  expect bender.set_numbered_target(2_001, 1) fails :wrong_plate
-  expect bender.set_numbered_target(2_001, Size.largest() - 1) fails :no_numbers
+  expect bender.set_target(2_001, 1) fails :wrong_plate
+  expect bender.set_target(2_001, Size.largest() - 1) fails :no_numbers
   bender.set_target(2_000)
   expect bender == before
   bender.set_target(1_999)

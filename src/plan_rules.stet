@@ -7,7 +7,7 @@ part of state
 pub fn proposal_lasts_as_long_as_its_number(
   edit state: State,
   meanwhile: [Command],
-  move: Move,
+  stroke: Stroke,
 ) -> ProofOnly<Bool> fails nothing {
   claim result
 
@@ -26,10 +26,11 @@ pub fn proposal_lasts_as_long_as_its_number(
 
   held = state.machine.job else return proof_only(true)
   if state.machine.numbers_used != number { return proof_only(true) }
-  proof job.proposal_stays_good(planned, held, move)
-  spec is_too_deep = job.proposes(planned.advice(), move) and not held.aims_within_target(move)
+  proof job.proposal_stays_good(planned, held, stroke)
+  spec move = Move.stroke(stroke)
+  spec is_too_deep = job.proposes(planned.advice(), move) and not held.aims_within_target(stroke)
   spec is_owed = job.promises(planned.advice(), move) and state.machine.bearing is :closed
-  proof_only(not is_too_deep and (not is_owed or accepts_numbered(state.machine, move, number)))
+  proof_only(not is_too_deep and (not is_owed or state.machine.can_make(move, number)))
 }
 
 // Rule 9: the machine accepts the step that PLAN asks for. A pass or a pre-bend needs the bearing
@@ -38,13 +39,15 @@ pub proof fn advice_is_accepted(bender: Machine) {
   claim if bender.job is some(held) {
     match held.advice() {
       :roll(pass) => {
-        accepts(bender, :move(:pass(pass.rolls.span, pass.rolls.depth))) or bender.bearing is :open
+        stroke = Stroke.pass(pass.rolls.span, pass.rolls.depth)
+        accepts(bender, :move(:stroke(stroke), none)) or bender.bearing is :open
       }
       :prebend(end, arm, proposal) => {
-        accepts(bender, :move(:prebend(end, arm, proposal.rolls.depth))) or bender.bearing is :open
+        stroke = Stroke.prebend(end, arm, proposal.rolls.depth)
+        accepts(bender, :move(:stroke(stroke), none)) or bender.bearing is :open
       }
       :gauge(point) => accepts(bender, :gauge(point))
-      :raise => accepts(bender, :move(:depth(0)))
+      :raise => accepts(bender, :move(:depth(0), none))
       :heavy(_) | :done | :overbent(_) => true
     }
   }

@@ -11,8 +11,8 @@ const max_steps = 60
 // Carries out the advice, if it has a step.
 fn take_step(edit work: Job) {
   match work.advice() {
-    :roll(pass) | :heavy(pass) => work.make(:pass(pass.rolls.span, pass.rolls.depth))
-    :prebend(end, arm, proposal) => work.make(:prebend(end, arm, proposal.rolls.depth))
+    :roll(pass) | :heavy(pass) => work.make(:stroke(:pass(pass.rolls.span, pass.rolls.depth)))
+    :prebend(end, arm, proposal) => work.make(:stroke(:prebend(end, arm, proposal.rolls.depth)))
     :gauge(point) => _ = work.gauge(point)
     :raise => work.make(:depth(0))
     :done | :overbent(_) => {}
@@ -157,7 +157,7 @@ test "a point is overbent from the first micrometer that leaves it past the targ
 
 test "done says nothing of the ends that the proposed arm can't reach, even if they're curved" {
   var work = Job(Order { ..can, thickness: 60 }, Steel(420, 2))
-  work.make(:prebend(:lead, 180, 18.36))
+  work.make(:stroke(:prebend(:lead, 180, 18.36)))
   _ = follow_advice(edit work)
   expect work.advice() == :done
 
@@ -244,7 +244,7 @@ test "the ends of any plate are finished, though its whole body is too tight" (
   var work = Job(order, metal)
   most = steel.worst_springback(thickness, order.target())
   too_tight = Rolls.bending_up_to(choose_span(order), order.target() + most + 100)
-  work.make(:pass(too_tight.span, too_tight.depth)) catch :force { return }
+  work.make(:stroke(:pass(too_tight.span, too_tight.depth))) catch :force { return }
 
   expect follow_advice(edit work).is_empty()
   expect work.advice() == :overbent(rolls.end_margin(too_tight.span))

@@ -1,5 +1,5 @@
 // Parses a line into a request. README.md describes each one.
-import ./job { Move }
+import ./job { Move, Stroke }
 import ./machine { Support }
 import ./refusal { Refusal }
 import ./units {
@@ -12,18 +12,19 @@ const default_spacing = 100
 pub type Request = query(Query) | command(Command)
 pub type Query = status | outline(Spacing) | seam | plan
 
-pub type Command =
+// A `number` names the plate that an action is meant for.
+pub type Action =
   | load(Order)
-  | target(Radius)
-  | numbered_target(radius: Radius, number: PlateNumber)
-  | move(Move)
-  | numbered_pass(span: Span, depth: Depth, number: PlateNumber)
-  | numbered_prebend(end: End, arm: Arm, depth: Depth, number: PlateNumber)
+  | target(radius: Radius, number: PlateNumber?)
+  | move(move: Move, number: PlateNumber?)
   | gauge(Int)
   | support(Support)
   | open_bearing
   | close_bearing
   | unload
+
+// Of the moves, only a stroke can have a number.
+pub type Command = Action where it is not :move(:depth(_) | :span(_) | :feed(_), some(_))
 
 type Verb =
   | status
@@ -60,29 +61,19 @@ pub fn parse(line: [u8]) -> Request {
     (:load, [length, width, thickness, radius]) => {
       :command(:load(parse_order(length, width, thickness, radius)))
     }
-    (:target, [radius]) => :command(:target(parse_radius(radius)))
-    (:target, [radius, number]) => {
-      :command(:numbered_target(parse_radius(radius), parse_plate_number(number)))
+    (:target, [radius] | [radius, _]) => {
+      :command(:target(parse_radius(radius), parse_plate_number(words.get(2))))
     }
-    (:depth, [depth]) => :command(:move(:depth(parse_depth(depth))))
-    (:span, [span]) => :command(:move(:span(parse_span(span))))
-    (:feed, [distance]) => :command(:move(:feed(in_range(Feed.of(parse_whole(distance))))))
-    (:pass, [span, depth]) => :command(:move(:pass(parse_span(span), parse_depth(depth))))
-    (:pass, [span, depth, number]) => {
-      :command(:numbered_pass(parse_span(span), parse_depth(depth), parse_plate_number(number)))
+    (:depth, [depth]) => :command(:move(:depth(parse_depth(depth)), none))
+    (:span, [span]) => :command(:move(:span(parse_span(span)), none))
+    (:feed, [distance]) => :command(:move(:feed(in_range(Feed.of(parse_whole(distance)))), none))
+    (:pass, [span, depth] | [span, depth, _]) => {
+      stroke = Stroke.pass(parse_span(span), parse_depth(depth))
+      :command(:move(:stroke(stroke), parse_plate_number(words.get(3))))
     }
-    (:prebend, [end, arm, depth]) => {
-      :command(:move(:prebend(parse_end(end), parse_arm(arm), parse_depth(depth))))
-    }
-    (:prebend, [end, arm, depth, number]) => {
-      :command(
-        :numbered_prebend(
-          parse_end(end),
-          parse_arm(arm),
-          parse_depth(depth),
-          parse_plate_number(number),
-        )
-      )
+    (:prebend, [end, arm, depth] | [end, arm, depth, _]) => {
+      stroke = Stroke.prebend(parse_end(end), parse_arm(arm), parse_depth(depth))
+      :command(:move(:stroke(stroke), parse_plate_number(words.get(4))))
     }
     (:gauge, [point]) => :command(:gauge(parse_whole(point)))
     (:support, ["on"]) => :command(:support(:on))
@@ -113,8 +104,10 @@ fn parse_arm(word: Str) -> Arm { in_range(Arm.of(parse_whole(word))) }
 
 fn parse_depth(word: Str) -> Depth { in_range(Depth.of(in_range(Millimeters.read(word)))) }
 
-fn parse_plate_number(word: Str) -> PlateNumber {
-  in_range(PlateNumber.of(in_range(word.trim_prefix("+").bytes.parse_size_clamped())))
+// A plate's number may be left out.
+fn parse_plate_number(word: Str?) -> PlateNumber? {
+  digits = (try word).trim_prefix("+")
+  in_range(PlateNumber.of(in_range(digits.bytes.parse_size_clamped())))
 }
 
 fn parse_whole(word: Str) -> Int { in_range(word.to_int()) }

@@ -11,16 +11,8 @@ fn written(request: Request) -> Text {
     :query(:seam) => "SEAM"
     :query(:plan) => "PLAN"
     :command(:load(order)) => "LOAD {order.length} {order.width} {order.thickness} {order.radius}"
-    :command(:target(radius)) => "TARGET {radius}"
-    :command(:numbered_target(radius, number)) => "TARGET {radius} {number}"
-    :command(:move(:depth(depth))) => "DEPTH {written_depth(depth)}"
-    :command(:move(:span(span))) => "SPAN {span}"
-    :command(:move(:feed(distance))) => "FEED {distance}"
-    :command(:move(:pass(span, depth))) => "PASS {span} {written_depth(depth)}"
-    :command(:numbered_pass(span, depth, number)) => "PASS {span} {written_depth(depth)} {number}"
-    :command(:move(:prebend(end, arm, depth))) => written_prebend(end, arm, depth)
-    :command(:numbered_prebend(end, arm, depth, number)) =>
-      "{written_prebend(end, arm, depth)} {number}"
+    :command(:target(radius, number)) => "TARGET {radius}{written_number(number)}"
+    :command(:move(move, number)) => "{written_move(move)}{written_number(number)}"
     :command(:gauge(point)) => "GAUGE {point}"
     :command(:support(:on)) => "SUPPORT ON"
     :command(:support(:off)) => "SUPPORT OFF"
@@ -30,8 +22,19 @@ fn written(request: Request) -> Text {
   }
 }
 
-fn written_prebend(end: End, arm: Arm, depth: Depth) -> Text {
-  "PREBEND {if end is :lead { "LEAD" } else { "TAIL" }} {arm} {written_depth(depth)}"
+fn written_move(move: Move) -> Text {
+  match move {
+    :depth(depth) => "DEPTH {written_depth(depth)}"
+    :span(span) => "SPAN {span}"
+    :feed(distance) => "FEED {distance}"
+    :stroke(:pass(span, depth)) => "PASS {span} {written_depth(depth)}"
+    :stroke(:prebend(:lead, arm, depth)) => "PREBEND LEAD {arm} {written_depth(depth)}"
+    :stroke(:prebend(:tail, arm, depth)) => "PREBEND TAIL {arm} {written_depth(depth)}"
+  }
+}
+
+fn written_number(number: PlateNumber?) -> Text {
+  if number is some(named) { " {named}" } else { "" }
 }
 
 fn written_depth(depth: Depth) -> Text {
@@ -81,9 +84,9 @@ test "the numbers in PLAN's reply ask for just the pass that was proposed" (
     reply.words().list() else panic("that isn't a proposal")
   expect next_field == next
   line = "PASS {span_field.trim_prefix("span=")} {depth_field.trim_prefix("depth=")}"
-  expect parse(line) == :command(:move(:pass(span, setting.depth)))
+  expect parse(line) == :command(:move(:stroke(:pass(span, setting.depth)), none))
   numbered = "{line} {number_field.trim_prefix("number=")}"
-  expect parse(numbered) == :command(:numbered_pass(span, setting.depth, number))
+  expect parse(numbered) == :command(:move(:stroke(:pass(span, setting.depth)), number))
 }
 
 test "the numbers in PLAN's reply ask for just the pre-bend that was proposed" (
@@ -99,12 +102,12 @@ test "the numbers in PLAN's reply ask for just the pre-bend that was proposed" (
     reply.words().list() else panic("that isn't a proposal")
   line = "PREBEND {end_field.trim_prefix("end=")} {arm_field.trim_prefix("arm=")} "
     + "{depth_field.trim_prefix("depth=")} {number_field.trim_prefix("number=")}"
-  expect parse(line) == :command(:numbered_prebend(end, arm, setting.depth, number))
+  expect parse(line) == :command(:move(:stroke(:prebend(end, arm, setting.depth)), number))
 }
 
-expect parse("PASS 400 10 {each("+7", "007")}") == :command(:numbered_pass(400, 10, 7))
+expect parse("PASS 400 10 {each("+7", "007")}") == :command(:move(:stroke(:pass(400, 10)), 7))
 expect parse("PASS 400 10 {each("+", "++1", "+0", "1.0", "-99999999999999999999")}") fails :range
-expect parse("TARGET 2000 {each("+7", "007")}") == :command(:numbered_target(2_000, 7))
+expect parse("TARGET 2000 {each("+7", "007")}") == :command(:target(2_000, 7))
 
 expect parse(each("", "  ", "\t")) fails :blank
 expect parse(each("STATUS?", " \r ", "\u{c}", "\u{a0}")) fails :unknown

@@ -4,7 +4,7 @@ part plan_rules, privacy
 
 import random
 import shared_state { SharedState }
-import ./job { Move }
+import ./job { Move, Stroke }
 import ./machine { Machine }
 import ./protocol { Command, Query, Request }
 import ./replies
@@ -46,16 +46,12 @@ spec fn accepts(bender: Machine, command: Command) -> Bool {
 
   match command {
     :load(_) => false
-    :target(radius) | :numbered_target(radius, _) => {
-      machine.fits_circle(held.plate.order.length, radius)
+    :target(radius, number) => {
+      bender.answers_to(number)
+        and machine.fits_circle(held.plate.order.length, radius)
         and (radius <= held.plate.order.radius or has_a_number)
-        and if command is :numbered_target(_, number) { number == bender.numbers_used }
     }
-    :move(move) => is_closed and held.is_safe(move)
-    :numbered_pass(span, depth, number) => { accepts_numbered(bender, :pass(span, depth), number) }
-    :numbered_prebend(end, arm, depth, number) => {
-      accepts_numbered(bender, :prebend(end, arm, depth), number)
-    }
+    :move(move, number) => bender.can_make(move, number)
     :gauge(point) => held.can_gauge(point)
     :support(support) => is_closed or support is :on
     :open_bearing => bender.support is :on and held.rolls.depth == 0
@@ -64,29 +60,13 @@ spec fn accepts(bender: Machine, command: Command) -> Bool {
   }
 }
 
-spec fn accepts_numbered(bender: Machine, move: Move, number: Int) -> Bool {
-  bender.job is some(held)
-    and number == bender.numbers_used
-    and held.aims_within_target(move)
-    and bender.bearing is :closed
-    and held.is_safe(move)
-}
-
 spec fn has_obeyed(before: Machine, after: Machine, command: Command) -> Bool {
   match command {
     :load(order) => after.job is some(now) and now.is_fresh(order)
-    :target(radius) | :numbered_target(radius, _) => {
+    :target(radius, _) => {
       before.job is some(was) and after.job is some(now) and now.is_retargeted(was, radius)
     }
-    :move(move) => before.job is some(was) and after.job is some(now) and now.follows(was, move)
-    :numbered_pass(span, depth, _) => {
-      before.job is some(was) and after.job is some(now) and now.follows(was, :pass(span, depth))
-    }
-    :numbered_prebend(end, arm, depth, _) => {
-      before.job is some(was)
-        and after.job is some(now)
-        and now.follows(was, :prebend(end, arm, depth))
-    }
+    :move(move, _) => before.job is some(was) and after.job is some(now) and now.follows(was, move)
     :gauge(_) => before.job is some(was) and after.job is some(now) and now.is_unmoved(was)
     :support(support) => after.job == before.job and after.support == support
     :open_bearing => after.job == before.job and after.bearing is :open
@@ -111,21 +91,14 @@ fn State.run(edit self, command: Command) -> Text {
   claim has_left_the_rest(old @machine, @machine, command)
 
   // Rule 5, wherever the move's figures came from.
-  claim if command is :numbered_pass(_, _, _) | :numbered_prebend(_, _, _, _) {
-    if old @machine.job is some(before) {
-      @machine.job is some(after) and after.overbends_nothing(before)
-    }
+  claim if command is :move(_, some(_)) and old @machine.job is some(before) {
+    @machine.job is some(after) and after.overbends_nothing(before)
   }
 
   match command {
     :load(order) => @machine.load(order, Steel.draw(edit @mill))
-    :target(radius) => @machine.set_target(radius)
-    :numbered_target(radius, number) => @machine.set_numbered_target(radius, number)
-    :move(move) => @machine.make(move)
-    :numbered_pass(span, depth, number) => @machine.make_numbered(:pass(span, depth), number)
-    :numbered_prebend(end, arm, depth, number) => {
-      @machine.make_numbered(:prebend(end, arm, depth), number)
-    }
+    :target(radius, number) => @machine.set_target(radius, number)
+    :move(move, number) => @machine.make(move, number)
     :gauge(point) => return replies.gauged(@machine.gauge(point))
     :support(support) => @machine.set_support(support)
     :open_bearing => @machine.open_bearing()

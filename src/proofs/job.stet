@@ -74,10 +74,11 @@ proof fn forces_carry_over(job: Job) {
 }
 
 // A tighter reading shows no less springback, so a proposal aims no tighter than it did.
-pub proof fn proposal_stays_good(planned: Job, later: Job, move: Move) {
+pub proof fn proposal_stays_good(planned: Job, later: Job, stroke: Stroke) {
   require planned.can_plan_for(later), later.estimate.best.bend >= planned.estimate.best.bend
 
-  claim if proposes(planned.advice(), move) { later.aims_within_target(move) }
+  spec move = Move.stroke(stroke)
+  claim if proposes(planned.advice(), move) { later.aims_within_target(stroke) }
   claim if promises(planned.advice(), move) { later.is_safe(move) }
 
   steel.tighter_bend(
@@ -86,12 +87,12 @@ pub proof fn proposal_stays_good(planned: Job, later: Job, move: Move) {
   )
   prove later.estimate.springback() >= planned.estimate.springback()
   prove if proposes(planned.advice(), move) and proposal_in(planned.advice()) is some(next) {
-    later.bend_in(move) == next.rolls.bend()
+    bend_in(stroke) == next.rolls.bend()
   }
 
   prove planned.plate.order.target() <= later.plate.order.target()
   prove if proposes(planned.advice(), move) {
-    later.bend_in(move) - later.estimate.springback() <= later.plate.order.target()
+    bend_in(stroke) - later.estimate.springback() <= later.plate.order.target()
   }
 
   forces_carry_over(later)
