@@ -101,7 +101,7 @@ pub fn Job.advice(self) -> Advice {
   }
 
   // Only a heavy pass quotes more than the limit.
-  claim if proposal_in(result) is some(next) { (result is :heavy(_)) == (next.max_force > 8_000) }
+  claim if proposal_in(result) is some(next) { says_heavy(result) == (next.max_force > 8_000) }
 
   // A plate that's overbent anywhere is never called done.
   claim if result is :done {
@@ -131,7 +131,7 @@ pub fn Job.advice(self) -> Advice {
   }
 
   // A proposal is never idle: a pass bends some point further, and a reading settles a doubt.
-  claim if result is :roll(pass) | :heavy(pass) {
+  claim if result is :pass(pass) {
     pass.rolls.span == planner.choose_span(@plate.order)
       and any point in flat..@plate.bends.size - flat { @plate.bends[point] < pass.rolls.bend() }
   }

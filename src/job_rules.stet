@@ -227,9 +227,9 @@ pub spec fn Job.has_rolled(
 pub proof fn heavy_from_the_start(fresh: Job, later: Job) {
   require fresh.is_fresh(later.plate.order)
 
-  claim fresh.advice() is :roll(_) | :heavy(_)
+  claim fresh.advice() is :pass(_)
   claim if proposal_in(later.advice()) is not none {
-    (later.advice() is :heavy(_)) == (fresh.advice() is :heavy(_))
+    says_heavy(later.advice()) == says_heavy(fresh.advice())
   }
 
   prove fresh.plate.bends[1_000] == 0
@@ -240,7 +240,7 @@ pub proof fn heavy_from_the_start(fresh: Job, later: Job) {
 // Whether `advice` says to make this move.
 pub spec fn proposes(advice: Advice, move: Move) -> Bool {
   match advice {
-    :roll(pass) | :heavy(pass) => move == :stroke(:pass(pass.rolls.span, pass.rolls.depth))
+    :pass(pass) => move == :stroke(:pass(pass.rolls.span, pass.rolls.depth))
     :prebend(end, arm, proposal) => move == :stroke(:prebend(end, arm, proposal.rolls.depth))
     :gauge(_) | :raise | :done | :overbent(_) => false
   }
@@ -248,12 +248,14 @@ pub spec fn proposes(advice: Advice, move: Move) -> Bool {
 
 // Whether it gives this move as `pass` or `prebend`, which an operator may send without a thought.
 pub spec fn promises(advice: Advice, move: Move) -> Bool {
-  proposes(advice, move) and advice is :roll(_) | :prebend(_, _, _)
+  proposes(advice, move) and not says_heavy(advice)
 }
+
+pub spec fn says_heavy(advice: Advice) -> Bool { advice is :pass(pass) and pass.is_heavy() }
 
 pub spec fn proposal_in(advice: Advice) -> Proposal? {
   match advice {
-    :roll(proposal) | :heavy(proposal) | :prebend(_, _, proposal) => proposal
+    :pass(proposal) | :prebend(_, _, proposal) => proposal
     :gauge(_) | :raise | :done | :overbent(_) => none
   }
 }

@@ -38,9 +38,9 @@ pub fn proposal_lasts_as_long_as_its_number(
 pub proof fn advice_is_accepted(bender: Machine) {
   claim if bender.job is some(held) {
     match held.advice() {
-      :roll(pass) => {
+      :pass(pass) => {
         stroke = Stroke.pass(pass.rolls.span, pass.rolls.depth)
-        accepts(bender, :move(:stroke(stroke), none)) or bender.bearing is :open
+        accepts(bender, :move(:stroke(stroke), none)) or bender.bearing is :open or pass.is_heavy()
       }
       :prebend(end, arm, proposal) => {
         stroke = Stroke.prebend(end, arm, proposal.rolls.depth)
@@ -48,7 +48,7 @@ pub proof fn advice_is_accepted(bender: Machine) {
       }
       :gauge(point) => accepts(bender, :gauge(point))
       :raise => accepts(bender, :move(:depth(0), none))
-      :heavy(_) | :done | :overbent(_) => true
+      :done | :overbent(_) => true
     }
   }
 }

@@ -17,6 +17,13 @@ pub data Proposal { rolls: Rolls, springback: Springback, max_force: Int }
 // The curve that it's expected to leave.
 pub fn Proposal.aim(self) -> Curvature { @rolls.bend() - @springback }
 
+// Whether the strongest steel would make it too much for the machine. Only a pass can be heavy.
+pub fn Proposal.is_heavy(self) -> Bool {
+  claim result == (@max_force > 8_000)
+
+  @max_force > force_limit
+}
+
 // Bends past the target by the estimated springback. The estimate is never too high, so each pass
 // falls a little short, and the next one only has to add what's still missing.
 pub fn propose(order: Order, springback: Springback) -> Proposal {
@@ -78,8 +85,7 @@ fn worst_force(order: Order, setting: Rolls) -> Int {
 }
 
 pub type Advice =
-  | roll(Proposal)
-  | heavy(Proposal)  // A pass that the strongest steel would make too much for the machine.
+  | pass(Proposal)
   | prebend(end: End, arm: Arm, proposal: Proposal)  // The body is rolled, but this end is due.
   | gauge(point: Int)  // No move would add anything until this point has been measured.
   | raise  // A reading is due, but the gauge would refuse it until the top roll is at depth 0.
@@ -93,10 +99,8 @@ pub fn advise(order: Order, bends: [Curvature], known: Estimate, setting: Rolls)
   spec next = propose(order, known.springback())
   spec margin = rolls.end_margin(next.rolls.span)
   claim match result {
-    :roll(pass) | :heavy(pass) => {
-      pass == next
-        and (result is :heavy(_)) == (pass.max_force > 8_000)
-        and any point in margin..bends.size - margin { bends[point] < next.rolls.bend() }
+    :pass(pass) => {
+      pass == next and any point in margin..bends.size - margin { bends[point] < next.rolls.bend() }
     }
     :gauge(point) => 0 <= point < bends.size and known.verdict(bends[point]) is :unmeasured
     :raise => any bend in bends { known.verdict(bend) is :unmeasured }
@@ -140,10 +144,7 @@ fn next_step(order: Order, bends: [Curvature], known: Estimate) -> Advice {
 
   proposal = propose(order, known.springback())
   slackest = slackest_point(bends, rolls.end_margin(proposal.rolls.span))
-  if bends[slackest] < proposal.rolls.bend() {
-    return if proposal.max_force > force_limit { :heavy(proposal) } else { :roll(proposal) }
-  }
-
+  if bends[slackest] < proposal.rolls.bend() { return :pass(proposal) }
   if known.verdict(bends[slackest]) is :unmeasured { return :gauge(slackest) }
 
   tightest = bends.find_max_by(bend => bend) else panic("a plate has points")

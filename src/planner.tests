@@ -11,7 +11,7 @@ const max_steps = 60
 // Carries out the advice, if it has a step.
 fn take_step(edit work: Job) {
   match work.advice() {
-    :roll(pass) | :heavy(pass) => work.make(:stroke(:pass(pass.rolls.span, pass.rolls.depth)))
+    :pass(pass) => work.make(:stroke(:pass(pass.rolls.span, pass.rolls.depth)))
     :prebend(end, arm, proposal) => work.make(:stroke(:prebend(end, arm, proposal.rolls.depth)))
     :gauge(point) => _ = work.gauge(point)
     :raise => work.make(:depth(0))
@@ -35,9 +35,7 @@ fn take_steps(edit work: Job, until: fn(Advice) -> Bool) -> List<Advice> {
 // Follows the advice as far as the first pre-bend, and returns each pass's depth in micrometers.
 fn roll_body(edit work: Job) -> List<Int> {
   steps = take_steps(edit work, advice => advice is :prebend(_, _, _))
-  steps.filter_map(step => {
-    if step is :roll(pass) | :heavy(pass) { pass.rolls.depth.units } else { none }
-  })
+  steps.filter_map(step => if step is :pass(pass) { pass.rolls.depth.units } else { none })
 }
 
 // Follows the advice to its end, and returns the depths of the body's passes.
@@ -66,7 +64,8 @@ fn expect_gentle_finish(order: Order, metal: Steel) {
   var work = Job(order, metal)
   depths = follow_advice(edit work) catch :force {
     expect worst_force(order, Rolls.raised(max_span)) > force_limit
-    expect Job(order, metal).advice() is :heavy(_) and work.advice() is :heavy(_)
+    expect Job(order, metal).advice() is :pass(first) and first.is_heavy()
+    expect work.advice() is :pass(refused) and refused.is_heavy()
     return
   }
 

@@ -1,4 +1,4 @@
-import ./planner { Advice, Proposal }
+import ./planner { Proposal }
 import ./replies
 import ./rolls { Rolls }
 import ./units { Curvature }
@@ -76,10 +76,8 @@ test "the numbers in PLAN's reply ask for just the pass that was proposed" (
   number: PlateNumber,
 ) {
   setting = Rolls.bending_up_to(span, bend)
-  proposal = Proposal { rolls: setting, springback: 0, max_force: 1 }
-  (advice, next) =
-    each((Advice.roll(proposal), "next=pass"), (Advice.heavy(proposal), "next=heavy"))
-  reply = replies.advised(advice, number)
+  (max_force, next) = each((8_000, "next=pass"), (8_001, "next=heavy"))
+  reply = replies.advised(:pass(Proposal { rolls: setting, springback: 0, max_force }), number)
   ["OK", next_field, span_field, depth_field, .., number_field] =
     reply.words().list() else panic("that isn't a proposal")
   expect next_field == next

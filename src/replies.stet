@@ -53,8 +53,10 @@ pub fn gauged(reading: Reading) -> Text {
 
 pub fn advised(advice: Advice, plate_number: Int) -> Text {
   match advice {
-    :roll(pass) => "OK next=pass span={pass.rolls.span} {proposed(pass, plate_number)}"
-    :heavy(pass) => "OK next=heavy span={pass.rolls.span} {proposed(pass, plate_number)}"
+    :pass(pass) => {
+      next = if pass.is_heavy() { "heavy" } else { "pass" }
+      "OK next={next} span={pass.rolls.span} {proposed(pass, plate_number)}"
+    }
     :prebend(end, arm, proposal) => {
       "OK next=prebend end={end.name} arm={arm} {proposed(proposal, plate_number)}"
     }
