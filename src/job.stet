@@ -1,5 +1,5 @@
 // A plate in the rolls, and the moves that it can safely make.
-part job_rules, proofs/job
+part job_rules, terms/job, proofs/job
 
 import ./estimate { Estimate, Reading }
 import ./planner { Advice, Proposal }

@@ -1,6 +1,8 @@
 // Chooses what to do next. It's given only what a real controller would know, which is the order,
 // the bends that it has made, the gauge's readings and the rolls' setting. It never sees the
 // plate's steel.
+part terms/planner
+
 import ./estimate { Estimate }
 import ./rolls { force_limit, Rolls }
 import ./steel
@@ -181,26 +183,6 @@ fn see_to_ends(order: Order, bends: [Curvature], known: Estimate, pass: Proposal
   }
 
   none
-}
-
-// Whether any point from `arm` + 20 to 620 mm from that end has had less than this bend.
-spec fn is_due(bends: [Curvature], end: End, arm: Arm, bend: Curvature) -> Bool {
-  any point in 0..bends.size {
-    distance = if end is :lead { point } else { bends.size - 1 - point }
-    arm + 20 <= distance <= 620 and bends[point] < bend
-  }
-}
-
-// Whether that end has had the pre-bend for this pass, and no reading of it could call for another.
-spec fn is_finished(order: Order, bends: [Curvature], known: Estimate, end: End, arm: Arm) -> Bool {
-  bend = prebend_for(order, known, end, arm).bend()
-  not is_due(bends, end, arm, bend)
-    and (bend <= known.best.bend
-      or not is_due(bends, end, arm, order.target() + known.most_springback()))
-}
-
-spec fn prebend_for(order: Order, known: Estimate, end: End, arm: Arm) -> Rolls {
-  Rolls.prebending_up_to(end, arm, propose(order, known.springback()).rolls.bend())
 }
 
 // The least bent point that's at least `margin` from each end. The middle wins a tie.

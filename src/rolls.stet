@@ -1,5 +1,7 @@
 // The geometry of the three rolls. The plate lies on two bottom rolls, and the top roll presses it
 // down midway between them, or nearer to one for a pre-bend.
+part terms/rolls
+
 import ./steel { elastic_modulus }
 import ./units {
   curvature_scale, max_arm, max_curvature, max_span, min_arm, Arm, Curvature, Depth, End, Length,
@@ -47,10 +49,6 @@ pub fn Rolls.toward(end: End, arm: Arm, depth: Depth) -> Rolls? {
   offset = offset_toward(end, arm)
   if bend_at(max_span, offset, depth) > max_curvature { return none }
   Rolls { span: max_span, depth, offset }
-}
-
-pub spec fn Rolls.is_toward(self, end: End, arm: Int) -> Bool {
-  @span == 1_200 and arm == if end is :lead { 600 + @offset } else { 600 - @offset }
 }
 
 fn offset_toward(end: End, arm: Arm) -> Offset {

@@ -1,0 +1,22 @@
+// The terms that the claims about the planner's advice are stated in. None of this is run.
+part of planner
+
+// Whether any point from `arm` + 20 to 620 mm from that end has had less than this bend.
+spec fn is_due(bends: [Curvature], end: End, arm: Arm, bend: Curvature) -> Bool {
+  any point in 0..bends.size {
+    distance = if end is :lead { point } else { bends.size - 1 - point }
+    arm + 20 <= distance <= 620 and bends[point] < bend
+  }
+}
+
+// Whether that end has had the pre-bend for this pass, and no reading of it could call for another.
+spec fn is_finished(order: Order, bends: [Curvature], known: Estimate, end: End, arm: Arm) -> Bool {
+  bend = prebend_for(order, known, end, arm).bend()
+  not is_due(bends, end, arm, bend)
+    and (bend <= known.best.bend
+      or not is_due(bends, end, arm, order.target() + known.most_springback()))
+}
+
+spec fn prebend_for(order: Order, known: Estimate, end: End, arm: Arm) -> Rolls {
+  Rolls.prebending_up_to(end, arm, propose(order, known.springback()).rolls.bend())
+}
