@@ -200,7 +200,10 @@ pub fn Job.make(edit self, move: Move) {
 
   // Rule 9, however the plate has been rolled since, and whatever its target has become.
   claim every planned: Job {
-    if planned.has_same_sheet(old self) and promises(planned.advice(), move) { succeeds }
+    if planned.has_same_plate_at_any_target(old self)
+        and proposes_within_force_limit(planned.advice(), move) {
+      succeeds
+    }
   }
 
   proof proposals_carry_over(self)

@@ -1,4 +1,5 @@
-// The proofs of the rules about a Job that no function's own claims state. None of this is run.
+// The rules about a Job that reach beyond one call's start and end. Nothing calls this code.
+// `stet prove` proves it.
 part of job
 
 // Rule 1, at each moment of a pre-bend. The bottom rolls are half the span from its middle.

@@ -29,7 +29,8 @@ pub fn proposal_lasts_as_long_as_its_number(
   proof job.proposal_stays_good(planned, held, stroke)
   spec move = Move.stroke(stroke)
   spec is_too_deep = job.proposes(planned.advice(), move) and not held.aims_within_target(stroke)
-  spec is_owed = job.promises(planned.advice(), move) and state.machine.bearing is :closed
+  spec is_owed =
+    job.proposes_within_force_limit(planned.advice(), move) and state.machine.bearing is :closed
   proof_only(not is_too_deep and (not is_owed or state.machine.can_make(move, number)))
 }
 

@@ -61,13 +61,13 @@ proof fn proposals_carry_over(job: Job) {
 // A proposal's force is bounded by the target that it was proposed for, whatever the plate's bends.
 proof fn forces_carry_over(job: Job) {
   claim every planned: Job {
-    if planned.has_same_sheet(job) and proposal_in(planned.advice()) is some(next) {
+    if planned.has_same_plate_at_any_target(job) and proposal_in(planned.advice()) is some(next) {
       every point in 0..job.plate.bends.size {
         job.plate.force(point, next.rolls) <= next.max_force
       }
     }
   } by {
-    if planned.has_same_sheet(job) and proposal_in(planned.advice()) is some(next) {
+    if planned.has_same_plate_at_any_target(job) and proposal_in(planned.advice()) is some(next) {
       plate.force_is_bounded(job.plate, next.rolls, planned.plate.order.target())
     }
   }
@@ -79,7 +79,7 @@ pub proof fn proposal_stays_good(planned: Job, later: Job, stroke: Stroke) {
 
   spec move = Move.stroke(stroke)
   claim if proposes(planned.advice(), move) { later.aims_within_target(stroke) }
-  claim if promises(planned.advice(), move) { later.is_safe(move) }
+  claim if proposes_within_force_limit(planned.advice(), move) { later.is_safe(move) }
 
   steel.tighter_bend(
     later.plate.steel, later.plate.order.thickness, planned.estimate.best.bend,

@@ -149,7 +149,7 @@ pub spec fn Job.follows(self, before: Job, move: Move) -> Bool {
     :stroke(:prebend(end, arm, depth)) => {
       bend = 2_000_000 * depth.units / (arm * (1_200 - arm))
       @stands_at(before.from_end(end, 620), 1_200, 0)
-        and @has_same_plate(before)
+        and @has_same_plate_and_target(before)
         and @estimate == before.estimate
         and every point, was in before.plate.bends {
           @plate.bends[point]
@@ -174,14 +174,14 @@ pub spec fn Job.has_rolled(
   last: Int,
 ) -> Bool {
   bend = 8_000_000 * depth.units / (span * span)
-  @has_same_plate(before)
+  @has_same_plate_and_target(before)
     and @estimate == before.estimate
     and every point, was in before.plate.bends {
       @plate.bends[point] == if first <= point <= last { max(was, bend) } else { was }
     }
 }
 
-// Whether `advice` says to make this move.
+// Whether `advice` says to make this move, even as a heavy pass.
 pub spec fn proposes(advice: Advice, move: Move) -> Bool {
   match advice {
     :pass(pass) => move == :stroke(:pass(pass.rolls.span, pass.rolls.depth))
@@ -190,8 +190,8 @@ pub spec fn proposes(advice: Advice, move: Move) -> Bool {
   }
 }
 
-// Whether it gives this move as `pass` or `prebend`, which an operator may send without a thought.
-pub spec fn promises(advice: Advice, move: Move) -> Bool {
+// Whether PLAN gives this move as `pass` or `prebend`, and not as `heavy`.
+pub spec fn proposes_within_force_limit(advice: Advice, move: Move) -> Bool {
   proposes(advice, move) and not says_heavy(advice)
 }
 
@@ -204,24 +204,23 @@ pub spec fn proposal_in(advice: Advice) -> Proposal? {
   }
 }
 
-pub spec fn Job.has_same_plate(self, other: Job) -> Bool {
+pub spec fn Job.has_same_plate_and_target(self, other: Job) -> Bool {
   @plate.order == other.plate.order and @plate.steel == other.plate.steel
 }
 
-// Whether `other` is this plate, at any target.
-pub spec fn Job.has_same_sheet(self, other: Job) -> Bool {
+pub spec fn Job.has_same_plate_at_any_target(self, other: Job) -> Bool {
   other.plate.order == Order { ..@plate.order, radius: other.plate.order.radius }
     and other.plate.steel == @plate.steel
 }
 
 // Whether `later` is this plate, at the same target or a tighter one.
 pub spec fn Job.can_plan_for(self, later: Job) -> Bool {
-  @has_same_sheet(later) and later.plate.order.radius <= @plate.order.radius
+  @has_same_plate_at_any_target(later) and later.plate.order.radius <= @plate.order.radius
 }
 
 // Whether each point that's tighter than the target is just as it was before.
 pub spec fn Job.overbends_nothing(self, before: Job) -> Bool {
-  @has_same_plate(before) and every point in 0..@plate.bends.size {
+  @has_same_plate_and_target(before) and every point in 0..@plate.bends.size {
     @plate.curve_at(point) * @plate.order.radius <= 1_000_000_000
       or @plate.bends[point] == before.plate.bends[point]
   }

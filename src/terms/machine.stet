@@ -35,7 +35,8 @@ spec fn is_safe_change(before: Machine, after: Machine) -> Bool {
     // A plate isn't swapped for another, and nothing moves unless the bearing stays closed.
     (some(was), some(now)) => {
       stays_closed = before.bearing is :closed and after.bearing is :closed
-      now.is_retargeted(was, now.plate.order.radius) or (now.has_same_plate(was) and stays_closed)
+      now.is_retargeted(was, now.plate.order.radius)
+        or (now.has_same_plate_and_target(was) and stays_closed)
     }
     (none, none) => true
   }
