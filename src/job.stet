@@ -141,7 +141,8 @@ pub fn Job.advice(self) -> Advice {
     planner.choose_arm(@plate.order) == arm
       and Rolls.toward(end, arm, next.rolls.depth) == next.rolls
       and any point in 0..@plate.bends.size {
-        @is_in_stretch(end, arm, point) and @plate.bends[point] < next.rolls.bend()
+        rolls.is_in_stretch(@plate.order.length, end, arm, point)
+          and @plate.bends[point] < next.rolls.bend()
       }
   }
 

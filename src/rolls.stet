@@ -98,6 +98,10 @@ pub data Stretch { first: Int, last: Int }
 // The points that a pre-bend rolls. It goes from as near to the end as its arm allows, as far as a
 // pass at the widest span would leave flat.
 pub fn prebend_stretch(length: Length, end: End, arm: Arm) -> Stretch {
+  claim every point: Int {
+    (result.first <= point <= result.last) == is_in_stretch(length, end, arm, point)
+  }
+
   near = arm + grip
   far = end_margin(max_span)
   match end {

@@ -35,6 +35,7 @@ pub spec fn Job.can_gauge(self, point: Int) -> Bool {
 
 // What makes each move safe, in the README's terms.
 pub spec fn Job.is_safe(self, move: Move) -> Bool {
+  length = @plate.order.length
   match move {
     :depth(depth) => @can_roll(@rolls.span, depth, @position, @position)
     :span(span) => @can_roll(span, @rolls.depth, @position, @position)
@@ -48,11 +49,11 @@ pub spec fn Job.is_safe(self, move: Move) -> Bool {
     }
     :stroke(:pass(span, depth)) => {
       margin = (span + 1) / 2 + 20
-      @can_roll(span, depth, margin, @plate.order.length - margin)
+      @can_roll(span, depth, margin, length - margin)
     }
     :stroke(:prebend(end, arm, depth)) => {
       Rolls.toward(end, arm, depth) is some(setting) and every point in 0..@plate.bends.size {
-        if @is_in_stretch(end, arm, point) { @plate.force(point, setting) <= 8_000 }
+        if rolls.is_in_stretch(length, end, arm, point) { @plate.force(point, setting) <= 8_000 }
       }
     }
   }
@@ -70,15 +71,6 @@ pub spec fn Job.aims_within_target(self, stroke: Stroke) -> Bool {
   (bend_in(stroke) - @estimate.springback()) * @plate.order.radius <= 1_000_000_000
 }
 
-// A point's distance from one end. The same sum gives the point that's at a distance.
-pub spec fn Job.from_end(self, end: End, point: Int) -> Int {
-  if end is :lead { point } else { @plate.order.length - point }
-}
-
-pub spec fn Job.is_in_stretch(self, end: End, arm: Int, point: Int) -> Bool {
-  arm + 20 <= @from_end(end, point) <= 620
-}
-
 pub spec fn Job.can_roll(self, span: Span, depth: Depth, first: Int, last: Int) -> Bool {
   setting = Rolls.at(span, depth) else return false
   2 * (first - 20) >= span
@@ -88,6 +80,7 @@ pub spec fn Job.can_roll(self, span: Span, depth: Depth, first: Int, last: Int) 
 
 // Whether the rolls have this setting over this point at some moment of a move.
 pub spec fn Job.goes_through(self, move: Move, point: Int, setting: Rolls) -> Bool {
+  length = @plate.order.length
   is_here = point == @position and setting.offset == 0
   is_lifting = is_here and setting.span == @rolls.span and setting.depth <= @rolls.depth
   match move {
@@ -101,22 +94,23 @@ pub spec fn Job.goes_through(self, move: Move, point: Int, setting: Rolls) -> Bo
       setting == @rolls and min(distance, 0) <= point - @position <= max(distance, 0)
     :stroke(:pass(span, depth)) => {
       margin = (span + 1) / 2 + 20
-      is_rolling = margin <= point <= @plate.order.length - margin
+      is_rolling = margin <= point <= length - margin
         and setting.span == span
         and setting.offset == 0
         and setting.depth <= depth
       is_lifting or setting.depth == 0 or is_rolling
     }
     :stroke(:prebend(end, arm, depth)) => {
-      start = @from_end(end, 620)
+      start = rolls.from_end(length, end, 620)
       is_traveling = setting == Rolls.raised(@rolls.span)
         and min(@position, start) <= point <= max(@position, start)
       is_widening = setting == Rolls.raised(setting.span) and point == start
 
       // On its way out and back, the raised top roll is at each longer arm.
       arm_now = if end is :lead { 600 + setting.offset } else { 600 - setting.offset }
-      is_at_the_end =
-        setting.span == 1_200 and arm <= arm_now and @is_in_stretch(end, arm_now, point)
+      is_at_the_end = setting.span == 1_200
+        and arm <= arm_now
+        and rolls.is_in_stretch(length, end, arm_now, point)
       is_rolling = is_at_the_end and setting.depth <= if arm_now == arm { depth } else { 0 }
       is_lifting or is_traveling or is_widening or is_rolling
     }
@@ -125,6 +119,7 @@ pub spec fn Job.goes_through(self, move: Move, point: Int, setting: Rolls) -> Bo
 
 // What each move does, in the README's terms.
 pub spec fn Job.follows(self, before: Job, move: Move) -> Bool {
+  length = before.plate.order.length
   here = before.position
   setting = before.rolls
   match move {
@@ -141,19 +136,19 @@ pub spec fn Job.follows(self, before: Job, move: Move) -> Bool {
     }
     :stroke(:pass(span, depth)) => {
       first = (span + 1) / 2 + 20
-      last = before.plate.order.length - first
+      last = length - first
       far_end = if here - first <= last - here { last } else { first }
       @stands_at(far_end, span, 0) and @has_rolled(before, span, depth, first, last)
     }
     // Rule 10.
     :stroke(:prebend(end, arm, depth)) => {
       bend = 2_000_000 * depth.units / (arm * (1_200 - arm))
-      @stands_at(before.from_end(end, 620), 1_200, 0)
+      @stands_at(rolls.from_end(length, end, 620), 1_200, 0)
         and @has_same_plate_and_target(before)
         and @estimate == before.estimate
         and every point, was in before.plate.bends {
           @plate.bends[point]
-            == if before.is_in_stretch(end, arm, point) { max(was, bend) } else { was }
+            == if rolls.is_in_stretch(length, end, arm, point) { max(was, bend) } else { was }
         }
     }
   }

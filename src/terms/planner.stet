@@ -1,11 +1,10 @@
 // The terms that the claims about the planner's advice are stated in. None of this is run.
 part of planner
 
-// Whether any point from `arm` + 20 to 620 mm from that end has had less than this bend.
+// Whether any point that a pre-bend of that end would roll has had less than this bend.
 spec fn is_due(bends: [Curvature], end: End, arm: Arm, bend: Curvature) -> Bool {
   any point in 0..bends.size {
-    distance = if end is :lead { point } else { bends.size - 1 - point }
-    arm + 20 <= distance <= 620 and bends[point] < bend
+    rolls.is_in_stretch(bends.size - 1, end, arm, point) and bends[point] < bend
   }
 }
 

@@ -7,7 +7,7 @@ spec fn accepts(bender: Machine, command: Command) -> Bool {
   can_load = is_closed and has_a_number
   held = bender.job
     else return command is :close_bearing
-      or (command is :load(order) and can_load and order.length <= order.circumference())
+      or (command is :load(order) and can_load and machine.fits_circle(order.length, order.radius))
 
   match command {
     :load(_) => false
