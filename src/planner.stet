@@ -1,17 +1,16 @@
 // Chooses what to do next. It's given only what a real controller would know, which is the order,
 // the bends that it has made, the gauge's readings and the rolls' setting. It never sees the
 // plate's steel.
-part terms/planner
+part planner_ends, terms/planner
 
 import ./estimate { Estimate }
-import ./rolls { force_limit, Rolls }
+import ./rolls { force_limit, Rolls, Stretch }
 import ./steel
 import ./units {
   max_arm, max_span, min_arm, min_span, Arm, Curvature, End, Order, Span, Springback,
 }
 
 const span_step = 10
-const arm_step = 10
 
 // A pass or a pre-bend, the springback that it allows for, and the most force that it could take.
 pub data Proposal { rolls: Rolls, springback: Springback, max_force: Int }
@@ -52,36 +51,6 @@ pub fn choose_span(order: Order) -> Span {
   max_span
 }
 
-// A short arm leaves a short flat but takes more force. This is the shortest that's safe for any
-// steel of the grade, if there is one. Both ends take the same force.
-pub fn choose_arm(order: Order) -> Arm? {
-  claim if result is some(arm) {
-    arm % 10 == 0 and worst_force(order, Rolls.raised_toward(:lead, arm)) <= 8_000
-  }
-
-  claim every arm in 40..(result else 610) by 10 {
-    worst_force(order, Rolls.raised_toward(:lead, arm)) > 8_000
-  }
-
-  for arm in min_arm..max_arm + 1 by arm_step {
-    if worst_force(order, Rolls.raised_toward(:lead, arm)) <= force_limit { return arm }
-  }
-
-  none
-}
-
-// No arm takes less force than the widest span.
-pub proof fn no_arm_for_heavy_plate(order: Order) {
-  claim choose_arm(order) is none or worst_force(order, Rolls.raised(choose_span(order))) <= 8_000
-
-  rolls.wider_takes_less(
-    order,
-    Rolls.raised_toward(:lead, choose_arm(order) else max_arm).beam_span(),
-    Rolls.raised(max_span).beam_span(),
-    steel.worst_springback(order.thickness, order.target()),
-  )
-}
-
 fn worst_force(order: Order, setting: Rolls) -> Int {
   rolls.force(order, setting.beam_span(), steel.worst_springback(order.thickness, order.target()))
 }
@@ -105,7 +74,7 @@ pub fn advise(order: Order, bends: [Curvature], known: Estimate, setting: Rolls)
       pass == next and any point in margin..bends.size - margin { bends[point] < next.rolls.bend() }
     }
     :gauge(point) => 0 <= point < bends.size and known.verdict(bends[point]) is :unmeasured
-    :raise => any bend in bends { known.verdict(bend) is :unmeasured }
+    :raise => setting.depth > 0 and any bend in bends { known.verdict(bend) is :unmeasured }
     :prebend(end, arm, proposal) => {
       choose_arm(order) == arm
         and proposal.rolls == prebend_for(order, known, end, arm)
@@ -144,70 +113,32 @@ pub fn advise(order: Order, bends: [Curvature], known: Estimate, setting: Rolls)
 fn next_step(order: Order, bends: [Curvature], known: Estimate) -> Advice {
   require bends.size == order.length + 1
 
-  proposal = propose(order, known.springback())
-  slackest = slackest_point(bends, rolls.end_margin(proposal.rolls.span))
-  if bends[slackest] < proposal.rolls.bend() { return :pass(proposal) }
+  pass = propose(order, known.springback())
+  margin = rolls.end_margin(pass.rolls.span)
+  body = Stretch { first: margin, last: order.length - margin }
+  slackest = slackest_point(bends, body, favorite: bends.size / 2)
+  if bends[slackest] < pass.rolls.bend() { return :pass(pass) }
   if known.verdict(bends[slackest]) is :unmeasured { return :gauge(slackest) }
 
   tightest = bends.find_max_by(bend => bend) else panic("a plate has points")
-  match known.verdict(bends[tightest]) {
-    :unmeasured => :gauge(tightest)
-    :within_target => see_to_ends(order, bends, known, proposal) else :done
-    :past_target => see_to_ends(order, bends, known, proposal) else :overbent(tightest)
-  }
+  verdict = known.verdict(bends[tightest])
+  if verdict is :unmeasured { return :gauge(tightest) }
+
+  if step_for_ends(order, bends, known, pass) is some(step) { return step }
+  if verdict is :past_target { :overbent(tightest) } else { :done }
 }
 
-// Brings each end up to the bend that `pass` has given the body, or would have if it weren't
-// tighter already. Returns none once there's nothing more to do for either.
-fn see_to_ends(order: Order, bends: [Curvature], known: Estimate, pass: Proposal) -> Advice? {
-  require bends.size == order.length + 1
+// The least bent point of a stretch. In a tie, `favorite` wins, or else the one nearest the lead.
+fn slackest_point(bends: [Curvature], stretch: Stretch, favorite: Int) -> Int {
+  require 0 <= stretch.first <= favorite <= stretch.last < bends.size
 
-  arm = try choose_arm(order)
-  for end in End.all {
-    prebend = Rolls.prebending_up_to(end, arm, pass.rolls.bend())
-    slackest = slackest_of_end(order, bends, end, arm)
-    if bends[slackest] < prebend.bend() {
-      return :prebend(end, arm, Proposal {
-        ..pass,
-        rolls: prebend,
-        max_force: worst_force(order, prebend),
-      })
-    }
+  claim stretch.first <= result <= stretch.last
+  claim every point in stretch.first..stretch.last + 1 { bends[result] <= bends[point] }
 
-    // A body that's too tight all along can't show how far to go, so the end has to be gauged,
-    // unless it has reached the target at even the most springback.
-    is_backed = prebend.bend() <= known.best.bend
-    if not is_backed and bends[slackest] < order.target() + known.most_springback() {
-      return :gauge(slackest)
-    }
-  }
-
-  none
-}
-
-// The least bent point that's at least `margin` from each end. The middle wins a tie.
-fn slackest_point(bends: [Curvature], margin: Int) -> Int {
-  require 0 <= margin < bends.size / 2
-
-  claim margin <= result < bends.size - margin
-  claim every point in margin..bends.size - margin { bends[result] <= bends[point] }
-
-  var slackest = bends.size / 2
-  for point in margin..bends.size - margin {
+  var slackest = favorite
+  for point in stretch.first..stretch.last + 1 {
     if bends[point] < bends[slackest] { slackest = point }
   }
 
   slackest
-}
-
-// The least bent point that a pre-bend of that end would roll.
-fn slackest_of_end(order: Order, bends: [Curvature], end: End, arm: Arm) -> Int {
-  require bends.size == order.length + 1
-
-  claim 0 <= result < bends.size
-  claim every bend: Curvature { is_due(bends, end, arm, bend) == (bends[result] < bend) }
-
-  stretch = rolls.prebend_stretch(order.length, end, arm)
-  along = bends[stretch.first..stretch.last + 1].find_min_by(bend => bend)
-  stretch.first + (along else panic("a stretch has points"))
 }

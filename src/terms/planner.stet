@@ -9,6 +9,7 @@ spec fn is_due(bends: [Curvature], end: End, arm: Arm, bend: Curvature) -> Bool 
 }
 
 // Whether that end has had the pre-bend for this pass, and no reading of it could call for another.
+// `needs_reading` gives the reasons.
 spec fn is_finished(order: Order, bends: [Curvature], known: Estimate, end: End, arm: Arm) -> Bool {
   bend = prebend_for(order, known, end, arm).bend()
   not is_due(bends, end, arm, bend)
