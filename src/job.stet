@@ -86,11 +86,14 @@ pub fn Job.gauge(edit self, point: Int) -> Reading {
 pub fn Job.advice(self) -> Advice {
   spec target = @plate.order.target()
 
-  // Rule 4. The top roll's last micrometer can be worth 50 in a pass, and 43 more in a pre-bend.
+  // Rule 4.
   claim if proposal_in(result) is some(next) {
     next.springback == @estimate.springback()
-      and target - 93 <= next.rolls.bend() - next.springback <= target
+      and target - rolls.proposal_shortfall() <= next.rolls.bend() - next.springback <= target
   }
+
+  // So its aim is a curve, which a reply can show as a radius.
+  claim if proposal_in(result) is some(next) { next.rolls.bend() > next.springback }
 
   // Rule 5.
   claim if proposal_in(result) is some(next) { @plate.curve_after(next.rolls.bend()) <= target }
@@ -109,10 +112,12 @@ pub fn Job.advice(self) -> Advice {
   }
 
   // No pass is left to roll only once the plate has reached its target, everywhere that the
-  // planner's span can reach. The 50 is what the top roll's last micrometer can be worth.
+  // planner's span can reach.
   spec flat = (planner.choose_span(@plate.order) + 1) / 2 + 20
   claim if result is :prebend(_, _, _) | :done | :overbent(_) {
-    every point in flat..@plate.bends.size - flat { @plate.curve_at(point) >= target - 50 }
+    every point in flat..@plate.bends.size - flat {
+      @plate.curve_at(point) >= target - rolls.pass_shortfall()
+    }
   }
 
   // Rule 14. When the plan ends, no radius is over the target by more than 0.1%, anywhere that the

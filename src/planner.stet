@@ -28,8 +28,10 @@ pub fn Proposal.is_heavy(self) -> Bool {
 // Bends past the target by the estimated springback. The estimate is never too high, so each pass
 // falls a little short, and the next one only has to add what's still missing.
 pub fn propose(order: Order, springback: Springback) -> Proposal {
-  // Rule 4. The 50 is what the top roll's last micrometer can be worth.
-  claim order.target() - 50 <= result.rolls.bend() - springback <= order.target()
+  // Rule 4.
+  claim order.target() - rolls.pass_shortfall()
+    <= result.rolls.bend() - springback
+    <= order.target()
   claim result.springback == springback and result.rolls.span == choose_span(order)
   claim result.max_force == worst_force(order, result.rolls)
 

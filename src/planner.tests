@@ -70,6 +70,8 @@ fn expect_gentle_finish(order: Order, metal: Steel) {
   }
 
   expect work.advice() == :done
+
+  // terms/rolls.stet works out the 50.
   expect order.target() - 50 <= work.plate.curve_at(order.length / 2) <= order.target()
   expect work.plate.curves().all(curve => curve * order.radius <= 1_000_000_000)
   expect_finished_ends(work)

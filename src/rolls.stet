@@ -69,7 +69,7 @@ pub fn Rolls.is_raised(self) -> Bool { @depth == 0 }
 
 // The deepest setting that bends no tighter than `bend`.
 pub fn Rolls.bending_up_to(span: Span, bend: Curvature) -> Rolls {
-  claim result.span == span and bend - 50 <= result.bend() <= bend
+  claim result.span == span and bend - pass_shortfall() <= result.bend() <= bend
 
   Rolls { span, depth: Millimeters.units(bend * span * span / arc_factor) }
 }
@@ -77,7 +77,7 @@ pub fn Rolls.bending_up_to(span: Span, bend: Curvature) -> Rolls {
 // The deepest pre-bend that's no tighter than `bend`, once its own bend is rounded down.
 pub fn Rolls.prebending_up_to(end: End, arm: Arm, bend: Curvature) -> Rolls {
   claim Rolls.toward(end, arm, result.depth) == result
-  claim bend - 43 <= result.bend() <= bend
+  claim bend - prebend_shortfall() <= result.bend() <= bend
   claim 2_000_000 * (result.depth.units + 1) / (arm * (1_200 - arm)) > bend
 
   micrometers = ((bend + 1) * 4 * arm * (max_span - arm) - 1) / arc_factor

@@ -42,10 +42,18 @@ proof fn readings_carry_over(job: Job) {
   }
 }
 
-// What two roundings of the depth can cost is under 0.1% of even the slightest target.
+// The shortfalls in terms/rolls.stet, as the shares of the radius that README.md gives.
 proof fn shortfall_is_slight(order: Order) {
   claim every curve: Curvature {
-    if curve >= order.target() - 93 { 1_001 * order.radius * curve >= 1_000 * 1_000_000_000 }
+    if curve >= order.target() - rolls.pass_shortfall() {
+      10_006 * order.radius * curve >= 10_000 * 1_000_000_000
+    }
+  }
+
+  claim every curve: Curvature {
+    if curve >= order.target() - rolls.proposal_shortfall() {
+      1_001 * order.radius * curve >= 1_000 * 1_000_000_000
+    }
   }
 }
 
