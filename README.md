@@ -1,72 +1,133 @@
 # Steel plate rolling machine
 
-A simulated three-roll bender that curves plate into wind tower sections. Operator consoles drive it
-over TCP. Each plate has a hidden strength, so the machine learns its springback from gauge readings,
-and proposes ever gentler passes until the plate reaches its target radius. Then it pre-bends the ends, so
-that the seam comes out round.
+This program simulates a machine that rolls flat steel plate into sections of a wind turbine's tower.
+An operator drives it over TCP from a *console*, which can be any client that sends lines of text. The
+machine proposes each step, and refuses a move that would drop the plate or overload the rolls.
+
+The plate lies across two bottom rolls, and a top roll presses down between them. The distance between
+the bottom rolls is the *span*, and how far the top roll presses is the *depth*. A few more words are used
+throughout.
+
+- A *can* is one section of a tower. It's a plate that has been curved until its two ends meet, so that
+  they can be welded along a *seam*. The radius that it should have is the *target*.
+- *Springback* is the part of a bend that the steel gives up when the top roll lifts. It depends on the
+  plate's strength, which is hidden, so the machine estimates it from readings of a *gauge* that measures
+  the plate's radius.
+- A *pass* feeds the plate through the rolls from one end to the other, at one depth. It curves the *body*
+  of the plate, but leaves a *flat* at each end, since the plate has to stay on both bottom rolls.
+- A *pre-bend* curves most of the flat at one end, which is either the *lead* or the *tail*. The top roll
+  moves toward one bottom roll to reach it, and the distance that's left between them is the *arm*. Despite
+  the name, this machine proposes its pre-bends after the passes.
+
+The rolls only bend one way, so a plate that's rolled too tight can't be saved by flattening it. That's why
+each proposed pass falls a little short, and the next adds only what's still missing.
+
+## Starting the machine
 
     stet build
     tmp/main --listen 127.0.0.1:7000 --seed 1
 
-`--seed` is optional, and repeats the same plates on every run. All consoles share one machine, there's
-no sign-in, and nothing is saved. So plate numbers begin again at 1 when the server does. A numbered move
-from before a restart may then be accepted, though never if it's too deep, and a number can't guard a TARGET across
-a restart. After reconnecting, look at STATUS and ask PLAN again.
+Then connect a console, such as `nc 127.0.0.1 7000`. `--seed` is optional, and gives the plates the same
+hidden strengths on every run. Each of the two examples below begins on a fresh server with `--seed 1`. A
+line that's marked `>` is what you send, and the next line is the reply.
 
-## Rolling a section
-Connect with any line-based client, such as `nc 127.0.0.1 7000`. Here `>` marks what you send, and `…`
-stands for fields that are left out.
+## Rolling one can
+Load a plate that's 12566 mm long, 3000 mm wide and 30 mm thick, with a target radius of 2000 mm. The reply
+is the *status line*. Its `gap` is the distance between the plate's ends, and its `number` names this plate.
 
     > LOAD 12566 3000 30 2000
     OK plate=12566x3000x30 target=2000 position=620 span=1200 depth=0.000 force=0 lead_flat=12566 tail_flat=12566 gap=12566.0 support=off bearing=closed number=1
-    > FEED -1
-    ERR run_out the plate would leave the rolls
+
+From here on, ask PLAN for the next step, and send what it says. Always send the plate's number with a pass or
+a pre-bend, so that the move is refused if another console has changed the plate or widened its target. The
+first pass allows for no springback, and the gauge then shows that 44% of the bend was lost.
+
     > PLAN
     OK next=pass span=400 depth=10.000 bent_to=2000.0 springback=0.00 aim=2000.0 max_force=3671 number=1
     > PASS 400 10.000 1
-    OK … lead_flat=220 tail_flat=220 gap=7035.3 …
+    OK plate=12566x3000x30 target=2000 position=12346 span=400 depth=0.000 force=0 lead_flat=220 tail_flat=220 gap=7035.3 support=off bearing=closed number=1
     > PLAN
     OK next=gauge point=6283
     > GAUGE 6283
     OK radius=3573.5 bent_to=2000.0 springback=44.03
+
+Each later pass allows for the springback that has been measured, and adds less depth than the one before.
+Three more bring the body to its radius.
+
     > PLAN
     OK next=pass span=400 depth=14.403 bent_to=1388.6 springback=30.57 aim=2000.1 max_force=3671 number=1
     > PASS 400 14.403 1
-    OK … gap=251.7 …
+    OK plate=12566x3000x30 target=2000 position=220 span=400 depth=0.000 force=0 lead_flat=220 tail_flat=220 gap=251.7 support=off bearing=closed number=1
+    > PLAN
+    OK next=gauge point=6283
+    > GAUGE 6283
+    OK radius=2039.5 bent_to=1388.6 springback=31.92
+    > PLAN
+    OK next=pass span=400 depth=14.596 bent_to=1370.2 springback=31.49 aim=2000.2 max_force=3671 number=1
+    > PASS 400 14.596 1
+    OK plate=12566x3000x30 target=2000 position=12346 span=400 depth=0.000 force=0 lead_flat=220 tail_flat=220 gap=12.4 support=off bearing=closed number=1
+    > PLAN
+    OK next=gauge point=6283
+    > GAUGE 6283
+    OK radius=2001.6 bent_to=1370.2 springback=31.54
+    > PLAN
+    OK next=pass span=400 depth=14.604 bent_to=1369.5 springback=31.53 aim=2000.0 max_force=3671 number=1
+    > PASS 400 14.604 1
+    OK plate=12566x3000x30 target=2000 position=220 span=400 depth=0.000 force=0 lead_flat=220 tail_flat=220 gap=2.6 support=off bearing=closed number=1
+    > PLAN
+    OK next=gauge point=6283
+    > GAUGE 6283
+    OK radius=2000.1 bent_to=1369.5 springback=31.53
 
-Two more rounds of that, at depths of 14.596 and 14.604, close the gap to 2.6 mm. But the flat ends would
-still meet in a ridge, so PLAN has each one pre-bent.
+The flats would still meet in a ridge, so PLAN has each end pre-bent. SEAM gives the angle of the ridge that's
+left, in degrees.
 
-    > SEAM
-    OK peak=12.6
     > PLAN
     OK next=prebend end=lead arm=50 depth=20.993 bent_to=1369.5 springback=31.53 aim=2000.1 max_force=7660 number=1
     > PREBEND LEAD 50 20.993 1
-    OK … lead_flat=70 tail_flat=220 gap=10.9 …
+    OK plate=12566x3000x30 target=2000 position=620 span=1200 depth=0.000 force=0 lead_flat=70 tail_flat=220 gap=10.9 support=off bearing=closed number=1
     > PLAN
-    OK next=prebend end=tail arm=50 depth=20.993 …
+    OK next=prebend end=tail arm=50 depth=20.993 bent_to=1369.5 springback=31.53 aim=2000.1 max_force=7660 number=1
     > PREBEND TAIL 50 20.993 1
-    OK … lead_flat=70 tail_flat=70 gap=0.9 …
-    > SEAM
-    OK peak=4.0
+    OK plate=12566x3000x30 target=2000 position=11946 span=1200 depth=0.000 force=0 lead_flat=70 tail_flat=70 gap=0.9 support=off bearing=closed number=1
     > PLAN
     OK next=done
+    > SEAM
+    OK peak=4.0
+
+The can now wraps the top roll, so it has to come off sideways, past the bearing at the end of that roll. The
+bearing won't open until the overhead support has the plate's weight. Close it again for the next plate.
+
     > BEARING OPEN
     ERR unsupported the plate isn't supported
     > SUPPORT ON
-    OK … gap=0.9 support=on bearing=closed number=1
+    OK plate=12566x3000x30 target=2000 position=11946 span=1200 depth=0.000 force=0 lead_flat=70 tail_flat=70 gap=0.9 support=on bearing=closed number=1
     > BEARING OPEN
-    OK … support=on bearing=open number=1
+    OK plate=12566x3000x30 target=2000 position=11946 span=1200 depth=0.000 force=0 lead_flat=70 tail_flat=70 gap=0.9 support=on bearing=open number=1
     > UNLOAD
     OK plate=none support=off bearing=open
+    > BEARING CLOSE
+    OK plate=none support=off bearing=closed
 
-If the radius was mistyped, or the drawing is revised, send TARGET at any stage and go on following PLAN. Here the
-same can was loaded with 2200 for 2000, and rolled until it was `done` with a gap of 1242 mm.
+## Changing the radius
+If the radius was mistyped, or the drawing is revised, send TARGET at any stage. Here a plate is loaded with 2200
+in place of 2000, and the mistake is noticed after the first pass. The reading still counts, so PLAN's next pass
+already allows for springback. From there, go on following PLAN as above.
 
-    > TARGET 2000 1
-    OK plate=12566x3000x30 target=2000 … gap=1242.0 …
+    > LOAD 12566 3000 30 2200
+    OK plate=12566x3000x30 target=2200 position=620 span=1200 depth=0.000 force=0 lead_flat=12566 tail_flat=12566 gap=12566.0 support=off bearing=closed number=1
     > PLAN
-    OK next=pass span=400 depth=14.568 bent_to=1372.9 springback=31.36 aim=2000.0 max_force=3671 number=1
+    OK next=pass span=400 depth=9.090 bent_to=2200.2 springback=0.00 aim=2200.2 max_force=3644 number=1
+    > PASS 400 9.090 1
+    OK plate=12566x3000x30 target=2200 position=12346 span=400 depth=0.000 force=0 lead_flat=220 tail_flat=220 gap=8423.7 support=off bearing=closed number=1
+    > PLAN
+    OK next=gauge point=6283
+    > GAUGE 6283
+    OK radius=4220.4 bent_to=2200.2 springback=47.87
+    > TARGET 2000 1
+    OK plate=12566x3000x30 target=2000 position=12346 span=400 depth=0.000 force=0 lead_flat=220 tail_flat=220 gap=8423.7 support=off bearing=closed number=1
+    > PLAN
+    OK next=pass span=400 depth=14.351 bent_to=1393.6 springback=30.32 aim=2000.0 max_force=3671 number=1
 
 ## The protocol
 A request is one line, in either case. Distances are in mm, and are whole numbers apart from a depth,
