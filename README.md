@@ -129,52 +129,107 @@ already allows for springback. From there, go on following PLAN as above.
     > PLAN
     OK next=pass span=400 depth=14.351 bent_to=1393.6 springback=30.32 aim=2000.0 max_force=3671 number=1
 
-## The protocol
-A request is one line, in either case. Distances are in mm, and are whole numbers apart from a depth,
-which may have three decimals. Forces are in kN. A point of the plate is its distance from the leading end.
+## Requests
+A request is one line, in upper or lower case. Distances are in mm, and are whole numbers apart from a depth,
+which may have three decimals. Forces are in kN. A *point* of the plate is its distance from the lead. DEPTH,
+SPAN, FEED, PASS and PREBEND are the *moves*.
 
 | Request | What it does |
 |-|-|
-| `LOAD length width thickness radius` | Puts in a flat plate, 2000–32000 long, 100–4000 wide and 8–100 thick, with a target radius of 1000–10000. It can't be longer than that circle. Each plate that goes in gets the next number, from 1. |
-| `TARGET radius [number]` | Changes the target radius of the plate that's in, 1000–10000, at any depth and with the bearing open or closed. It bends nothing, and readings still count. The plate can't be longer than the new circle (`overlap`), but may already be tighter than it. A wider target gives the plate the next number, so that moves proposed for the old one are refused: ask PLAN again. With a number that isn't the one that the plate has now, it's refused as `wrong_plate`. With none, it changes whatever plate is in. |
-| `DEPTH mm` | Sets how far the top roll presses down, 0–450. At 0 it just touches flat plate. |
-| `SPAN mm` | Sets the distance between the bottom rolls, 400–1200. Narrower leaves shorter flats, and takes more force. |
-| `FEED mm` | Feeds the plate through the rolls, or back if it's negative. |
-| `PASS span depth [number]` | Raises the top roll, goes to the nearer end, rolls to the other end at that setting, and raises it again. With a number that isn't the one that the plate has now, it's refused as `wrong_plate`. With the right one, it's refused as `too_deep` if it would aim tighter than the target, after the springback that PLAN now estimates. With none, it's a pass by hand, on whatever plate is in, and may be as deep as you like. |
-| `PREBEND end arm depth [number]` | Curves the `LEAD` or `TAIL` end, with the top roll `arm` (40–600) from the bottom roll nearer that end, at a span of 1200. It raises the top roll, goes to that end, and rolls the points that are `arm` + 20 to 620 from it. It leaves the top roll raised and back in the middle, the span at 1200, and the position 620 from that end. A shorter arm leaves a shorter flat, and takes more force. `depth`, `number` and the refusals are as for PASS. |
-| `GAUGE point` | With the top roll at depth 0, gives a point's permanent `radius`, the radius it was `bent_to`, and the percentage of that bend lost to `springback`. |
+| `LOAD length width thickness radius` | Puts in a flat plate, 2000–32000 long, 100–4000 wide and 8–100 thick, with a target of 1000–10000. |
+| `TARGET radius [number]` | Changes the plate's target, 1000–10000. |
+| `DEPTH mm` | Sets the depth, 0–450. At 0 the top roll is raised, and just touches flat plate. |
+| `SPAN mm` | Sets the span, 400–1200. A narrower one leaves shorter flats, and takes more force. |
+| `FEED mm` | Feeds the plate up to 32000 through the rolls, or back if it's negative. |
+| `PASS span depth [number]` | Rolls the whole body at that span and depth. |
+| `PREBEND end arm depth [number]` | Curves the `LEAD` or the `TAIL`, with an arm of 40–600. |
+| `GAUGE point` | Gives the point's permanent `radius`, the radius it was `bent_to`, and the percentage of that bend lost to `springback`. |
 | `PLAN` | Proposes the next step, and changes nothing. |
 | `OUTLINE [spacing]` | Gives `OK points=N`, then N lines of `point x y radius`, 100 apart by default. A radius may be `flat`. |
-| `SEAM` | Gives `OK peak=P`, and changes nothing. P is how many degrees less the plate turns through than its length would at the target radius, so it may be negative. On a closed can, that's the ridge at the weld. |
+| `SEAM` | Gives `OK peak=P`, the ridge at the weld in degrees, and changes nothing. |
 | `SUPPORT ON`, `SUPPORT OFF` | Takes the plate's weight from overhead, or lets it go. |
-| `BEARING OPEN`, `BEARING CLOSE` | Works the top roll's end bearing, which only opens with the plate supported and the top roll at depth 0. While it's open, nothing can be moved or loaded, and the support can't let go. |
+| `BEARING OPEN`, `BEARING CLOSE` | Opens or closes the top roll's end bearing. |
 | `UNLOAD` | Takes the plate off past the open bearing. |
 | `STATUS` | Gives the status line, which is also the reply to all but GAUGE, PLAN, OUTLINE and SEAM. |
 
-In the status line, `position` is the point under the top roll, `lead_flat` and `tail_flat` are the flat
-stretches at the ends, and `gap` is the distance between the ends, which is negative once they have passed
-each other or the plate has crossed itself. Whenever a plate is in, the line ends in its `number`.
+**PASS** raises the top roll and goes to the nearer end. It then rolls to the other end, and raises the top roll
+again. It leaves a flat of half the span plus 20 mm at each end.
 
-PLAN's `next` is one of these:
-- `pass`: send PASS with its `span`, `depth` and `number`. Always send the number, since another console may have
-  changed the plate or widened its target, and the pass could ruin it. `aim` is the radius expected after the estimated `springback`.
-  `max_force` allows for the strongest steel, and is never over 8000.
-- `heavy`: a pass with the same fields, whose `max_force` is over 8000. You may still send it, but the steel is hidden, so
-  this pass or a later one may be refused as `force`. Such a plate may be stuck half rolled, and gets no pre-bends.
-- `prebend`: send PREBEND with its `end`, `arm`, `depth` and `number`. The body is rolled, and that end isn't yet. The other
-  fields are a pass's, and `max_force` is never over 8000. If the body is too tight to show the springback, PLAN has an end
-  gauged and pre-bent again, until it's as close to the target as for `done`.
-- `gauge`: send GAUGE with its `point`.
-- `raise`: send `DEPTH 0`. A reading is due, and the top roll is down.
-- `done`: the plate is at its target, apart from the ends that the shortest safe arm can't reach. Plate that's too heavy
-  for any arm gets no pre-bend. Long flats can still leave a wide gap.
-- `overbent`: nothing is left to roll or pre-bend, but `point` was rolled too tight, by hand or for an earlier target. There's
-  no tolerance. A tighter TARGET only helps a plate that's short enough for it, so not one that's cut to its full circle.
+**PREBEND** raises the top roll, goes to its end and sets the span to 1200. It then rolls the points that are
+`arm` + 20 to 620 from that end, and finishes 620 from it, with the top roll raised and back in the middle. A
+shorter arm leaves a shorter flat, and takes more force.
 
-A refusal is `ERR name explanation`, and src/refusal.stet lists them. A line that's empty, or only spaces and tabs, is
-refused as `blank`, and the console stays connected. The server hangs up after any other line that isn't a command
-(`unknown`), after any line of over 256 bytes (`too_long`), when it's full (`busy`), and after 30 minutes of silence.
-It also hangs up, with no reply, on a line that takes over 30 seconds to arrive.
+**TARGET** works at any depth, and with the bearing open or closed. It bends nothing, and earlier readings still
+count. The plate may already be tighter than its new target.
+
+**A plate's number** keeps a command from reaching the wrong plate. Each plate that's loaded gets the next number,
+from 1. It gets another whenever its target is widened, since a move that was proposed for the old target could
+overbend it. A PASS, a PREBEND or a TARGET that has a number is refused unless that's the plate's present one, and
+one that has none acts on whatever plate is in.
+
+**In the status line,** `position` is the point under the top roll, and `lead_flat` and `tail_flat` are the lengths of
+the flats. The `gap` is negative once the ends have passed each other, or the plate has crossed itself. The line
+ends in a `number` whenever a plate is in.
+
+**SEAM's peak** is how many degrees less the plate turns through than its length would at the target radius. So it's
+only the ridge at the weld once the can has closed, and it may be negative.
+
+## What PLAN says
+PLAN's reply begins with `next`, which tells you what to do. A *proposal* is a `pass`, a `heavy` or a `prebend`. Its
+`aim` is the radius that's expected after the estimated `springback`, and its `max_force` is the most that it could
+take, with the strongest steel. The rolls' limit is 8000 kN.
+
+- `pass` means that you should send PASS with its `span`, `depth` and `number`.
+- `heavy` is a pass whose `max_force` is over the limit. You may still send it, but see Limits first.
+- `prebend` means that the body is rolled. Send PREBEND with its `end`, `arm`, `depth` and `number`. If the body is too
+  tight to show the springback, PLAN has an end gauged and pre-bent again, until it's as close to the target as for `done`.
+- `gauge` means that you should send GAUGE with its `point`.
+- `raise` means that a reading is due while the top roll is down. Send `DEPTH 0`.
+- `done` means that the plate is at its target, apart from the flats that the shortest safe arm can't reach.
+- `overbent` means that nothing is left to roll, but `point` was rolled too tight, by hand or for an earlier target.
+
+## Refusals
+A refusal is `ERR name explanation`, and changes nothing. The console stays connected, except after the last three.
+
+| Name | What it means |
+|-|-|
+| `blank` | The line is empty, or has only spaces and tabs. |
+| `usage` | The command has too many or too few arguments, or a word that it doesn't take. |
+| `range` | A figure is malformed or out of its range, or GAUGE's point isn't on the plate. |
+| `no_plate` | The command needs a plate, and none is loaded. |
+| `occupied` | LOAD found a plate already in the machine. |
+| `overlap` | The plate is longer than a circle of the radius that LOAD or TARGET gave. |
+| `wrong_plate` | The number isn't the plate's present one. The plate may have been changed or its target widened, so ask PLAN again. |
+| `no_numbers` | LOAD or a wider TARGET needs a new number, and all of some 2^56 have been used. |
+| `too_deep` | A PASS or a PREBEND with a number would aim tighter than the target, after the springback that PLAN now estimates. |
+| `too_tight` | The move would bend the plate tighter than the top roll itself, whose radius is 400 mm. |
+| `run_out` | The move would leave an end less than 20 mm past its bottom roll. |
+| `force` | The move would take more than 8000 kN. A wider span, a longer arm or less depth takes less. |
+| `loaded` | GAUGE and BEARING OPEN need the top roll raised. Send `DEPTH 0`. |
+| `unsupported` | BEARING OPEN needs the plate to be supported. Send `SUPPORT ON`. |
+| `bearing_open` | No move, LOAD or SUPPORT OFF is allowed while the bearing is open. Send `BEARING CLOSE`. |
+| `bearing_closed` | UNLOAD needs the bearing open. Send `BEARING OPEN`. |
+| `unknown` | The line doesn't begin with a command, or isn't UTF-8. The server hangs up. |
+| `too_long` | The line has over 256 bytes, even if it's blank. The server hangs up. |
+| `busy` | The server has no room for another console, and hangs up. |
+
+## Limits
+- **A move without a number ignores the target.** It's taken as work by hand, so it can overbend the plate for good.
+- **`done` ignores the gap.** Thick plate needs a long arm, and plate that's too heavy for any arm gets no pre-bend.
+  Its long flats can leave too wide a gap to weld, so look at STATUS and SEAM.
+- **`overbent` has no tolerance.** One point that's tighter than the target by any amount is enough. A tighter TARGET
+  only helps a plate that's short enough for the smaller circle, so it can't save one that's cut to its full circle.
+- **A `heavy` plate may stick half rolled.** Its steel is hidden, so any of its passes may be refused as `force`, even
+  after earlier ones were accepted, and it gets no pre-bends. PLAN warns of this before the first bend. But a tighter
+  TARGET can turn `pass` into `heavy`, and then the warning may come when the plate is already partly rolled.
+- **UNLOAD takes no number, and takes off an unfinished plate.** A plate that has come off can't be loaded again.
+- **Numbers begin again at 1 after a restart,** since nothing is saved. A numbered command from before the restart may
+  then be accepted for another plate, though never a move that's too deep for it. After you reconnect, look at STATUS
+  and ask PLAN again.
+- **A mistyped verb hangs up,** so that a client that speaks another protocol can't move the rolls. The server also hangs
+  up after 30 minutes of silence, and on a line that takes over 30 seconds to arrive. However a console is cut off, the
+  machine stays as it was, even under load.
+- **All consoles share one machine.** There's no sign-in and no lockout, so whoever can reach the port can drive it.
 
 ## What's proved
 These hold for every plate and every hidden strength, with force and curve as the simulation works them out.

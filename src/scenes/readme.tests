@@ -1,5 +1,6 @@
 // What README.md shows of the protocol.
 import server/scenarios
+import /src/refusal { Refusal }
 import ./helpers { send, with_server }
 
 with scenarios
@@ -21,4 +22,8 @@ test "each example in README.md runs as shown" {
       expect send("a", request.trim_prefix("> ")) == reply
     }
   })
+}
+
+test "README.md says what each refusal means" {
+  expect section("Refusals").contains("| `{each(Refusal.all).name}` |")
 }
