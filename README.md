@@ -232,79 +232,54 @@ A refusal is `ERR name explanation`, and changes nothing. The console stays conn
 - **All consoles share one machine.** There's no sign-in and no lockout, so whoever can reach the port can drive it.
 
 ## What's proved
-These hold for every plate and every hidden strength, with force and curve as the simulation works them out.
+The brief in SPEC.md makes three promises. Each is proved for every plate and every hidden strength, with force and
+curve as the simulation works them out.
 
-**Moves** (src/job.stet, src/job_rules.stet and src/state.stet)
-- The plate always reaches at least 20 mm past both bottom rolls, even partway through a pre-bend.
-- The force is never over 8000 kN: at rest, at any point that a move rolls, or while the rolls travel between settings.
-- With a plate in and the bearing closed, a move without a number is refused only if it would break one of those
-  rules, or bend the plate tighter than the top roll's own 400 mm radius.
-- A PASS or a PREBEND with a number is refused if that isn't the plate's present number, or if it aims tighter than the
-  target after estimated springback. Otherwise it follows the same rules as one without.
-- A move with a number never bends a point past the present target, wherever its figures came from.
-- An accepted DEPTH, SPAN, FEED, PASS or PREBEND leaves the rolls where the table above says. It bends just the
-  points that it rolls, at the setting that was sent.
+1. **A move that would feed the plate out of the rolls, or exceed their force limit, is refused.** The plate always
+   reaches at least 20 mm past both bottom rolls, and the force is never over 8000 kN, even partway through a move.
+2. **A proposal never aims tighter than the target after estimated springback.** Nor does it bend any point of the real
+   plate past the target that it was proposed for.
+3. **The end bearing won't open until the plate is supported and the top roll is at depth 0,** where it presses no point
+   of the plate. Both stay so while it's open on that plate, and a plate comes off in no other way.
 
-**The plan** (src/job.stet, src/planner.stet, src/plan_rules.stet and src/privacy.stet)
+The rest of what's proved falls under four heads. `stet prove --list-claims` prints the exact claims.
 
-A proposal is a step that PLAN gives as `pass`, `heavy` or `prebend`.
-- A proposal never aims tighter than the target after estimated springback.
-- Rolling it takes no point of the real plate past the target, and no more force than its `max_force`.
-- Even without its number, it bends no point past the target, until the plate is changed or its target is widened.
-- While its number is good and the server hasn't been restarted, it's never `too_deep`, whatever commands came in between.
-  With the bearing closed it's accepted, except that a `heavy` pass may be refused, even after earlier ones were accepted.
-- The GAUGE or the `DEPTH 0` that PLAN asks for is accepted if no other command comes in between.
-- A `pass` or a `prebend` is never refused for force on its plate, however that has been rolled or retargeted since.
-- A proposal is `heavy` exactly when its `max_force` is over 8000. At any one target, either all of a plate's proposals are
-  `heavy` or none is, and PLAN gives one while the plate is still flat.
-- A proposal presses some point tighter than it has been pressed before, though all of that may spring back. PLAN only
-  asks for a reading where its estimate can't yet tell whether the point is past the target.
-- A pre-bend is only proposed once the body is rolled. Its arm is the shortest multiple of 10 whose `max_force` is
-  8000 or less, and its depth is the deepest that bends no tighter than the pass would. The tail is only proposed when
-  the lead needs none.
-- `done` means that no point is tighter than the target, and that the body is within 0.06% of the target radius. The
-  body is all but half the proposed span plus 20 mm at each end. If any arm's `max_force` is within the limit, all
-  but the shortest such arm plus 20 mm at each end is within 0.1%. `done` promises nothing about the gap.
-- `overbent` names the tightest point, which really is past the target. No point of the body has a radius more than
-  0.06% over the target, and no point that the shortest safe arm can reach has one more than 0.1% over it.
-- PLAN says `raise` only when the top roll is down, and in place of a reading. Its other answers don't depend on the depth.
-- PLAN learns about the hidden steel only from GAUGE's readings. Apart from those, its reply depends only on the plate's
-  size, targets and number, the top roll's depth and the bends that were made. Other replies do show how the real plate
-  behaves, in the force, the gap, the outline and a refusal for force.
+**The machine does what it's told.** A command is refused only for a reason in the table of refusals, and then leaves
+the machine as it was. An accepted move leaves the rolls where this page says, and bends just the points that it rolls.
+No other command bends anything, and the gauge reads true. A plate is never longer than its target's circle. No line
+can panic the parser, and no request can panic the machine or the wording of its reply.
 
-**The machine** (src/machine.stet and src/state.stet)
-- The end bearing opens exactly when the plate is supported and the top roll is at depth 0, where it presses no
-  point of the plate. Both stay so for as long as it's open on that plate.
-- UNLOAD is accepted exactly when there's a plate and the bearing is open, and a plate comes off in no other way.
-- LOAD is accepted exactly when the machine is empty, the bearing is closed, the plate fits its circle and
-  the plate numbers haven't run out, which takes some 2^56 of them. It starts with a flat plate, and nothing learned.
-- TARGET is accepted exactly when there's a plate that fits the new circle, and any number that was sent is that plate's
-  present one, except that a wider target needs a number to be left. It sets the radius, and leaves the plate's size, curve
-  and steel, the rolls, the position, the support and the bearing as they were. Asking for the present radius changes nothing.
-- A plate is never longer than the circle of its target radius.
-- Each plate gets the next number at LOAD and whenever its target is widened, and nothing else uses one.
-- SUPPORT is accepted exactly when there's a plate, except that it can't let go while the bearing is open.
-- GAUGE is accepted exactly when the point is on the plate and the top roll is at depth 0. It reads true, and moves nothing.
-- Only SUPPORT and UNLOAD move the support, and only BEARING moves the bearing.
-- A refused command leaves the machine as it was.
-- No line can panic the parser, and no request can panic the machine or the wording of its reply.
+**A number protects the plate.** A command with any number but the plate's present one is refused. A move that has a
+number never bends a point past the present target, wherever its figures came from.
 
-These rules are about what the machine decides and does. That a line is read as the right request, and that a reply
-shows the right words and figures, is only tested. The proofs take one request at a time, and trust the standard library's
-`shared_state` to make consoles take turns. They don't cover running out of memory or time.
+**PLAN's steps can be taken.** The GAUGE or the `DEPTH 0` that it asks for is accepted if no other command comes in
+between. Until a restart, a proposal is accepted for as long as its number is good, unless the bearing is open, or it's
+`heavy` and takes too much force. It never takes more than its `max_force`. At any one target, either all of a plate's
+proposals are `heavy` or none is, and PLAN gives one while the plate is still flat.
+
+**PLAN tells the truth, and can't see the steel.** At `done`, no point is tighter than the target, and at `overbent`, the
+point that's named is the tightest and really is past it. At either, no radius is more than 0.06% over the target in the
+body that the proposed span reaches, or more than 0.1% over it wherever the shortest safe arm reaches. That span is the
+narrowest, and that arm the shortest, in steps of 10 mm, whose `max_force` is within the limit. If no span is, PLAN
+proposes the widest. PLAN learns about the hidden steel only from GAUGE's readings, though other replies do show how the
+real plate behaves.
+
+These proofs are about what the machine decides and does, and not about the text that it reads and sends. They take one
+request at a time, and trust the standard library's `shared_state` to make consoles take turns. They don't cover running
+out of memory or time. No rule rests on a check at run time, apart from the refusals themselves.
 
 ## What's only tested
-- The physics. Springback and the size of the force are compared with textbook values, and with a beam of thin
-  layers that's bent and released many times, from elastic to the tightest bend, with the top roll in the middle
-  or toward either end. That beam shares the shallow arc in NOTES.md, which nothing checks.
-  The outline, the gap and the seam's peak are compared with trigonometry.
-- That the gap is negative on a plate that crosses itself, and never on one that's nowhere tighter than its target.
-- That following the plan comes to an end, by ever gentler passes, unless one is refused for force, and that the
-  estimate uses the best reading.
-- That the plan also comes to an end after TARGET, and on an overbent plate, and that earlier readings still count after TARGET.
-- That `max_force`, and so the proposed span or arm, isn't needlessly large on a few sample plates, and that each plate gets a steel of its own.
-- That each line is parsed into the right request, and that the numbers in PLAN's reply ask for the move that was proposed, on its plate.
-- The wording of the replies, including which refusal is given, and that a blank line leaves the console connected.
-- Consoles that act at the same time, drop out, fall silent or find the server full, and the longest plate on real sockets.
-
-No rule rests on a check at run time, apart from the refusals themselves.
+- **The physics is compared with other models.** Springback and force are checked against textbook values, and against a
+  beam of thin layers that's bent and released many times. That beam shares the shallow arc in NOTES.md, which nothing
+  checks. The outline, the gap and the seam's peak are checked against trigonometry.
+- **The gap's sign is tested.** It's negative on a plate that crosses itself, and never on one that's nowhere tighter than
+  its target.
+- **The plan is followed to its end on many plates.** It gets there by ever gentler passes, unless one is refused for
+  force. It also ends after work by hand, after TARGET and on an overbent plate. The estimate uses the best reading, even
+  one from before a TARGET.
+- **A few sample plates are checked** to see that `max_force` isn't needlessly large, and that each gets a steel of its own.
+- **The text of the protocol is tested.** That covers reading each line as the right request, the words and figures of the
+  replies, which refusal is given, and the examples on this page. It also covers that the figures in PLAN's reply ask for
+  the move that was proposed.
+- **Consoles are simulated** as they act at the same time, drop out, fall silent, send blank lines or find the server full.
+  The longest plate is also rolled on real sockets.
