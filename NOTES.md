@@ -17,36 +17,38 @@
 14. PLAN never says `done` or `overbent` while an end still needs a pre-bend that the machine can safely make.
 
 ## Other rules
-- There's no lockout between consoles, so whoever can reach the port can drive the machine.
-- The machine's sizes and its force limit are those in README.md, which were chosen to suit tower sections.
-- The gauge is exact, and reads the point that the operator picks.
-- A pass is gentler if it adds no more depth to the pass before it than that one added to its own.
-- The end bearing doesn't open without a plate, since nothing is supported.
+### The plate
 - A plate's yield strength is 355 to 500 MPa, and it keeps 1 to 4% of its stiffness after yield. Both are drawn at LOAD, and are the same all along it.
-- Springback is wholly elastic, and curved plate doesn't yield again until it passes its tightest bend so far.
+- Springback is wholly elastic, and curved plate doesn't yield again until it passes its tightest bend so far. So repeating a pass adds nothing.
 - Only the point under the top roll is bent, to the shallow arc 8 × depth / span². The rolls' diameters and the plate's weight are ignored. So at a light first press a real machine would read up to half as much force again, and at depth 450 and span 1200 the radius is 400, where a true circle's is 625.
-- The rolls only bend one way, so an overbent plate can't be flattened, and repeating a pass adds nothing.
+- A pre-bend bends to 2 × depth / (arm × (1200 − arm)), rounded down as a pass's bend is. It takes the force of a pass to that bend at a span of arm × (1200 − arm) / 300, unrounded.
 - Radii, the outline and the gap are those of the middle of the plate's thickness, as it would lie with no load.
 - The outline starts at (0, 0), sets off along x and curls toward y.
 - The plate doesn't collide with itself. Its ends have passed each other when it wraps more than a full turn around its own centroid, or when it crosses itself anywhere. A crossing less than 1 mm deep may be missed.
-- The rolls are unloaded only at depth 0, though on curved plate `force` reads 0 before that. At any other depth, BEARING OPEN and GAUGE are refused as `loaded`, after their other refusals.
+
+### The machine
+- A pass from the exact middle of the plate starts at the lead. Half of an odd span is rounded up in the flats that it leaves.
+- LOAD raises the top roll and sets the widest span. UNLOAD frees the support, and leaves the bearing open.
+- The rolls are unloaded only at depth 0, though on curved plate `force` reads 0 before that.
+- GAUGE and SEAM work with the bearing open or closed, and SEAM at any depth. Its peak is never `-0.0`.
+- SUPPORT and BEARING OPEN need a plate. Asking for the state that the support or the bearing is already in isn't refused for that.
+
+### PLAN
+- A pass is gentler if it adds no more depth to the pass before it than that one added to its own.
 - The estimate is the springback of the most bent point gauged that wasn't past the present target, whatever the target was when it was gauged. It starts at none for each plate.
 - After TARGET, PLAN may ask again for a reading that's past the target, if a tighter one was taken whose radius is in the same whole millimeter.
-- A tighter TARGET can turn PLAN's `pass` into `heavy`, even on a plate that's partly rolled.
-- A proposed pass's span is the narrowest multiple of 10 mm whose `max_force` is within the limit, or else the widest. `max_force` takes the strongest steel to yield right through, so the span can be some 50 mm wider than that steel needs.
-- A pre-bend bends to 2 × depth / (arm × (1200 − arm)), rounded down as a pass's bend is. It takes the force of a pass to that bend at a span of arm × (1200 − arm) / 300, unrounded.
+- `max_force` takes the strongest steel to yield right through, so the proposed span can be some 50 mm wider than that steel needs.
 - The body is rolled when one more micrometer of depth would aim past the target. Only then, and only if the tightest point needs no reading, does PLAN see to the ends.
-- A proposed pre-bend's arm is the shortest multiple of 10 mm whose `max_force` is within the limit. Its depth is the deepest that bends no tighter than the pass that PLAN would propose, comparing both bends after they're rounded.
-- An end is due if any point of that pre-bend's stretch has had less than the pre-bend's own bend. The lead goes before the tail, at any depth of the top roll.
-- On an overbent plate, PLAN asks for a reading of an end's least bent point after its pre-bend, unless a reading within the target has been taken at that bend or a tighter one, or a reading past the target shows that the end has reached it. The lead is pre-bent and gauged until it's finished, and then the tail.
-- `done` and `overbent` ignore the gap, and the ends that the proposed arm can't reach, even if a shorter arm by hand has half curved them. A plate that's too heavy for any arm is done once its body is rolled, and can have 620 mm flats and a gap of 153 mm.
-- GAUGE and SEAM work with the bearing open or closed, and SEAM at any depth. Its peak is never `-0.0`. SUPPORT needs a plate. Asking for the state that the support or the bearing is already in isn't refused for that.
-- PASS's number is refused as `range` unless it's a whole number of 1 or more, of any size. Then comes `no_plate`, then `wrong_plate`, then `too_deep`, and then PASS's other refusals. So with a number, a bend that's tighter than the top roll is `too_deep`. PREBEND has the same refusals in the same order and words, and an end other than LEAD or TAIL is `usage`.
+- A reading of the body or of an end is asked for at its least bent point. In a tie, the middle of the plate wins, or else the point nearest the lead.
+- A proposed pre-bend's depth is the deepest that bends no tighter than the pass that PLAN would propose, comparing both bends after they're rounded.
+- An end is due if any point of that pre-bend's stretch has had less than the pre-bend's own bend. The lead is finished before the tail.
+- On an overbent plate, PLAN asks for a reading of an end after its pre-bend, unless a reading within the target has been taken at that bend or a tighter one, or a reading past the target shows that the end has reached it.
+- `done` and `overbent` ignore the ends that the proposed arm can't reach, even if a shorter arm by hand has half curved them.
+- The top roll's depth only decides whether PLAN says `raise` in place of `gauge`.
+
+### Refusals
+- A plate's number in a request is refused as `range` unless it's a whole number of 1 or more, of any size.
+- The refusals of PASS, PREBEND and TARGET begin with `usage`, `range`, `no_plate` and `wrong_plate`, in that order. For a move, `too_deep` comes next, so with a number, a bend that's tighter than the top roll is `too_deep`. For TARGET, `overlap` comes next.
+- `no_numbers` and `loaded` come after a command's other refusals.
 - `too_deep` compares a move's bend after it's rounded down, as PLAN does. It goes by the aim alone, even if the move would add nothing to the plate.
-- A TARGET for the present radius changes nothing.
-- TARGET's number is read as PASS's is. Its refusals, in order, are `usage`, `range`, `no_plate`, `wrong_plate`, `overlap` and `no_numbers`.
-- A wider TARGET gives the plate the next number. A tighter one keeps its number, since what was proposed before only falls short.
-- Once the plate numbers have run out, after some 2^56 of them, LOAD and a wider TARGET are refused as `no_numbers`, after their other refusals.
-- LOAD raises the top roll and sets the widest span. UNLOAD frees the support, and leaves the bearing open.
-- A console that disconnects leaves the machine as it was, even under load.
-- Only spaces and tabs before the LF or CR LF make a line `blank`, and any other white space alone is `unknown`. A line of over 256 bytes is `too_long`, even if it's blank.
+- Only spaces and tabs before the LF or CR LF make a line `blank`, and any other white space alone is `unknown`.

@@ -160,12 +160,12 @@ again. It leaves a flat of half the span plus 20 mm at each end.
 shorter arm leaves a shorter flat, and takes more force.
 
 **TARGET** works at any depth, and with the bearing open or closed. It bends nothing, and earlier readings still
-count. The plate may already be tighter than its new target.
+count. The plate may already be tighter than its new target. Asking for the present radius changes nothing.
 
 **A plate's number** keeps a command from reaching the wrong plate. Each plate that's loaded gets the next number,
 from 1. It gets another whenever its target is widened, since a move that was proposed for the old target could
-overbend it. A PASS, a PREBEND or a TARGET that has a number is refused unless that's the plate's present one, and
-one that has none acts on whatever plate is in.
+overbend it. A tighter target keeps the number. A PASS, a PREBEND or a TARGET that has a number is refused unless
+that's the plate's present one, and one that has none acts on whatever plate is in.
 
 **In the status line,** `position` is the point under the top roll, and `lead_flat` and `tail_flat` are the lengths of
 the flats. The `gap` is negative once the ends have passed each other, or the plate has crossed itself. The line
