@@ -240,17 +240,17 @@ curve as the simulation works them out.
 2. **A proposal never aims tighter than the target after estimated springback.** Nor does it bend any point of the real
    plate past the target that it was proposed for.
 3. **The end bearing won't open until the plate is supported and the top roll is at depth 0,** where it presses no point
-   of the plate. Both stay so while it's open on that plate, and a plate comes off in no other way.
+   of the plate. Both stay so while it's open on that plate, and a plate only comes off past the open bearing.
 
 The rest of what's proved falls under four heads. `stet prove --list-claims` prints the exact claims.
 
-**The machine does what it's told.** A command is refused only for a reason in the table of refusals, and then leaves
-the machine as it was. An accepted move leaves the rolls where this page says, and bends just the points that it rolls.
-No other command bends anything, and the gauge reads true. A plate is never longer than its target's circle. No line
-can panic the parser, and no request can panic the machine or the wording of its reply.
+**The machine does what it's told.** A command that works the machine or its gauge is refused only for a reason in the
+table of refusals, and then leaves the machine as it was. An accepted move leaves the rolls where this page says, and
+bends just the points that it rolls. No other command bends anything, and the gauge reads true. A plate is never longer
+than its target's circle. No line can panic the parser, and no request can panic the machine or the wording of its reply.
 
-**A number protects the plate.** A command with any number but the plate's present one is refused. A move that has a
-number never bends a point past the present target, wherever its figures came from.
+**A plate's number protects it.** A command that names any other number than the present one is refused. A move that
+names one never bends a point past the present target, wherever its figures came from.
 
 **PLAN's steps can be taken.** The GAUGE or the `DEPTH 0` that it asks for is accepted if no other command comes in
 between. Until a restart, a proposal is accepted for as long as its number is good, unless the bearing is open, or it's
