@@ -3,7 +3,7 @@
 ## Rules that must always hold
 1. The plate never leaves the rolls: it always lies across both bottom rolls, even partway through a move.
 2. The rolls never bear more than their force limit, even partway through a move.
-3. A refused command changes nothing, and a safe move isn't refused. A PASS, a PREBEND or a TARGET is refused if it has a number that isn't the plate's present one, and so is a move with a number that aims tighter than the target.
+3. A refused command changes nothing. A PASS, a PREBEND or a TARGET is refused if it has a number that isn't the plate's present one, and so is a move with a number that aims tighter than the target. With the bearing closed, no other safe move is refused.
 4. A proposed pass or pre-bend never aims tighter than the target after estimated springback.
 5. A proposed pass or pre-bend never bends the plate that it was proposed for past the target that it was proposed for, whatever its hidden strength. A move that's sent with a number never bends a point past the present target, wherever its figures came from.
 6. The end bearing is never open on a plate unless it's supported and the top roll is at depth 0.
