@@ -53,6 +53,7 @@ pub proof fn heavy_from_the_start(fresh: Job, later: Job) {
     says_heavy(later.advice()) == says_heavy(fresh.advice())
   }
 
+  // Point 1000 is in the body of even the shortest plate, so a flat one is due a pass.
   prove fresh.plate.bends[1_000] == 0
 
   planner.no_arm_for_heavy_plate(later.plate.order)
